@@ -1,0 +1,126 @@
+// The street network, with an index that finds the streets near a position.
+import ./geo { Position }
+import ./links { Link, Place, Street }
+
+// The side of one cube of the index, in meters.
+const cell_size = 200.0
+
+pub data StreetName { id: Text, name: Text }
+
+// A straight part of a street, no longer than a cell. Its offsets are from the street's start.
+type Segment { street: Size, start: Position, end: Position, start_offset: Size, length: Size }
+
+type Cell = (Int, Int, Int)
+
+pub type StreetMap {
+  pub readonly streets: List<Street> = [],
+  pub readonly names: List<StreetName> = [],
+  pub readonly junctions: List<Position> = [],
+  exits: List<List<Link>> = [],  // for each junction
+  cells: Map<Cell, List<Segment>> = Map(),
+}
+  claim every junction, links in @exits {
+    every link in links { link.start() == junction }
+  }
+
+// The place on a link that's nearest to some position, and how many meters away it is.
+pub data Nearby { place: Place, meters: F64 }
+
+pub fn StreetMap.new() -> StreetMap { StreetMap {} }
+
+// Returns the new junction's number.
+pub fn StreetMap.add_junction(edit self, position: Position) -> Size {
+  @junctions.push(position)
+  @exits.push([])
+  @junctions.size - 1
+}
+
+// Adds a street whose shape runs from the junction `from` to the junction `to`.
+pub fn StreetMap.add_street(
+  edit self,
+  take name: StreetName,
+  from: Size,
+  to: Size,
+  is_one_way: Bool,
+  shape: [Position],
+) {
+  number = @streets.size
+  segments = split_into_segments(number, shape)
+  for segment in segments {
+    each_cell(segment.start, segment.end, cell => @cells.get_or_insert(cell, []).push(segment))
+  }
+
+  street = Street { number, from, to, length: segments.sum(segment => segment.length), is_one_way }
+  for link in street.links() { @exits[link.start()].push(link) }
+  @streets.push(street)
+  @names.push(name)
+}
+
+// Returns the links that a bus may take when it reaches the end of `link`.
+pub fn StreetMap.links_after(self, link: Link) -> [Link] {
+  claim every next in result { next.start() == link.end() }
+
+  @exits[link.end()]
+}
+
+// Returns the nearest place on each link that comes within `radius` meters of the position.
+pub fn StreetMap.places_near(self, position: Position, radius: F64) -> List<Nearby> {
+  var nearest = Map<Size, (F64, Size)>()  // meters away and offset, for each street
+  reach = Position { x: radius, y: radius, z: radius }
+  each_cell(position - reach, position + reach, cell => {
+    segments = @cells.get(cell) else return
+    for segment in segments {
+      found = segment.nearest(position)
+      if found.0 > radius { continue }
+      edit best = nearest.get_or_insert(segment.street, found)
+      if found < best { best = found }
+    }
+  })
+
+  var places = List<Nearby>()
+  for number, (meters, from_start) in nearest {
+    for link in @streets[number].links() {
+      offset = if link.direction is :forward { from_start } else { link.length() - from_start }
+      places.push(Nearby { place: Place { link, offset }, meters })
+    }
+  }
+
+  places
+}
+
+// Returns how many meters away the segment passes, and the street's offset there.
+fn Segment.nearest(self, to: Position) -> (F64, Size) {
+  fraction = geo.nearest_fraction(@start, @end, to)
+  meters = geo.meters_between(geo.part_way(@start, @end, fraction), to)
+  (meters, @start_offset + (fraction * F64(@length)).round().to_int_clamped(0, @length))
+}
+
+fn split_into_segments(street: Size, shape: [Position]) -> List<Segment> {
+  var segments = List<Segment>(), start_offset = 0
+  for i in 1..shape.size {
+    (from, to) = (shape[i - 1], shape[i])
+    count = cell_number(geo.meters_between(from, to)) + 1
+    for k in 0..count {
+      start = geo.part_way(from, to, F64(k) / F64(count))
+      end = geo.part_way(from, to, F64(k + 1) / F64(count))
+      length = geo.centimeters(geo.meters_between(start, end))
+      segments.push(Segment { street, start, end, start_offset, length })
+      start_offset += length
+    }
+  }
+
+  segments
+}
+
+fn cell_number(meters: F64) -> Int {
+  (meters / cell_size).floor().to_int() else panic("a distance on earth fits in an Int")
+}
+
+// Visits each cell of the box that has these opposite corners.
+fn each_cell(a: Position, b: Position, visit: fn(Cell)) {
+  for x in cell_number(min(a.x, b.x))..=cell_number(max(a.x, b.x)) {
+    for y in cell_number(min(a.y, b.y))..=cell_number(max(a.y, b.y)) {
+      for z in cell_number(min(a.z, b.z))..=cell_number(max(a.z, b.z)) { visit((x, y, z)) }
+    }
+  }
+}
