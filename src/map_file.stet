@@ -31,7 +31,7 @@ pub fn parse(text: Str) -> StreetMap {
     line = reader.line
     if not ids.add(row.id) { fail BadMap { line, problem: :repeated_id } }
 
-    shape = parse_shape(row.shape) else fail BadMap { line, problem: :bad_shape }
+    var shape = parse_shape(row.shape) else fail BadMap { line, problem: :bad_shape }
     (first, last) = (shape[0], shape[shape.size - 1])
     from = junctions.get_or_insert_by(row.from, () => map.add_junction(first))
     to = junctions.get_or_insert_by(row.to, () => map.add_junction(last))
@@ -39,6 +39,9 @@ pub fn parse(text: Str) -> StreetMap {
       fail BadMap { line, problem: :moved_junction }
     }
 
+    // Closing any small gap keeps a route from being shorter than a straight line.
+    shape[0] = map.junctions[from]
+    shape[shape.size - 1] = map.junctions[to]
     map.add_street(StreetName { id: row.id, name: row.name }, from, to, row.one_way, shape)
   }
 

@@ -1,6 +1,7 @@
 // Small maps for tests, which are laid out in meters east and north of a point on the equator.
 import ./geo { Position }
 import ./links { Direction, Link, Place }
+import ./routes { Route }
 import ./street_map { StreetMap, StreetName }
 
 pub fn latitude(north: Int) -> F64 { F64(north) / 110_574.276 }
@@ -34,4 +35,36 @@ pub fn place(map: StreetMap, name: Str, meters: Int) -> Place {
   links = map.streets.flat_map(street => street.links())
   link = links.first_where(link => link_name(map, link) == name) else panic("no such link")
   Place { link, offset: meters * 100 }
+}
+
+pub type Traffic = two_way | one_way | other_way | closed
+
+// Makes a town of four by four junctions, 200 m apart. Its first streets have the given traffic,
+// and the rest are two-way. "e12" runs east from column 1 of row 2, and "n12" runs north.
+pub fn grid(traffic: [Traffic]) -> StreetMap {
+  var lines = List<Line>(), count = 0
+  for column in 0..4 {
+    for row in 0..4 {
+      for (letter, east, north) in [("e", column + 1, row), ("n", column, row + 1)] {
+        if east == 4 or north == 4 { continue }
+        id = "{letter}{column}{row}"
+        from = (column * 200, row * 200)
+        to = (east * 200, north * 200)
+        match traffic.get(count) else :two_way {
+          :two_way => lines.push(Line { id, from, to })
+          :one_way => lines.push(Line { id, from, to, is_one_way: true })
+          :other_way => lines.push(Line { id, from: to, to: from, is_one_way: true })
+          :closed => {}
+        }
+
+        count += 1
+      }
+    }
+  }
+
+  town(lines)
+}
+
+pub fn route_name(map: StreetMap, route: Route) -> Text {
+  route.links.map(link => link_name(map, link)).join(" ")
 }

@@ -1,0 +1,152 @@
+// Finds the cheapest way to each place where a bus may be now, from any place where it may have
+// been before. Costs are in centimeters of driving.
+//
+// This is one A* search from all of the origins at once. A route is limited by its length and
+// ranked by its cost, so a link is visited again if a dearer route reaches it in a shorter
+// distance.
+import ./geo { Position }
+import ./links { Link, Place }
+import ./routes { Route, is_connected }
+import ./street_map { StreetMap }
+
+// Without this cost, noise near a junction would be explained by turning back and forth.
+const u_turn_cost = 150_00
+
+// An origin with the cost of having reached it, or a target with the cost of ending there.
+pub data CostedPlace { place: Place, cost: Size }
+
+pub data Query {
+  origins: List<CostedPlace>,
+  targets: List<CostedPlace>,  // on different links
+  center: Position,            // Every target is within `radius` meters of this.
+  radius: F64,
+  max_length: Size,
+  // A bus can't reverse. If a target is up to this far behind an origin, the bus stays where it is.
+  max_slip: Size,
+  // An arrival that costs more than this over the cheapest is left out.
+  margin: Size,
+}
+
+pub data Arrival { origin: Size, route: Route, cost: Int }
+
+// A link that the search has reached. The length and the cost are those at the link's start, which
+// for an origin's own link is behind the bus.
+type Visit { link: Link, previous: Size?, origin: Size, length: Int, cost: Int }
+
+// Each visit is its origin's own link, or carries on from where an earlier visit ended.
+spec fn lead_from(visits: [Visit], origins: [CostedPlace]) -> Bool {
+  every number, visit in visits {
+    visit.origin < origins.size
+      and if visit.previous is some(previous) {
+        previous < number
+          and visits[previous].origin == visit.origin
+          and visits[previous].link.end() == visit.link.start()
+      } else {
+        visit.link == origins[visit.origin].place.link
+      }
+  }
+}
+
+spec fn leaves_from(arrival: Arrival, origins: [CostedPlace]) -> Bool {
+  arrival.origin < origins.size and arrival.route.start() == origins[arrival.origin].place
+}
+
+// A visit's number, after the least that an arrival through it could cost.
+type Candidate = (Int, Size)
+
+// Returns the cheapest arrival for each target that can be reached, with the cheapest first.
+pub fn best_arrivals(map: StreetMap, query: Query) -> List<Arrival> {
+  claim every arrival in result { leaves_from(arrival, query.origins) }
+
+  var visits = List<Visit>(), candidates = Heap<Candidate>()
+  for origin, start in query.origins {
+    invariant lead_from(visits, query.origins)
+
+    Place { link, offset } = start.place
+    candidates.push((start.cost, visits.size), (a, b) => a < b)
+    visits.push(Visit { link, previous: none, origin, length: -offset, cost: start.cost - offset })
+  }
+
+  var arrivals = List<Arrival>(), latest_visits = Map<Int, Visit>(), max_cost = Int.max_value()
+  while candidates.pop((a, b) => a < b) is some((least_cost, number)) and least_cost <= max_cost {
+    invariant lead_from(visits, query.origins)
+    invariant every arrival in arrivals { leaves_from(arrival, query.origins) }
+
+    visit = visits[number]
+    if visit.previous is not none {
+      id = visit.link.id()
+      if latest_visits.get(id) is some(rival) and rival.is_as_good_as(visit) { continue }
+      latest_visits[id] = visit
+    }
+
+    if query.arrival_by(visits, number) is some(arrival) {
+      max_cost = min(max_cost, arrival.cost + query.margin)
+      arrivals.push(arrival)
+    }
+
+    left = query.least_distance_left(map.junctions[visit.link.end()])
+    if visit.length + visit.link.length() + left > query.max_length { continue }
+    for link in map.links_after(visit.link) {
+      invariant lead_from(visits, query.origins)
+      invariant number < visits.size and visits[number] == visit
+
+      next = visit.followed_by(link, number)
+      candidates.push((next.cost + left, visits.size), (a, b) => a < b)
+      visits.push(next)
+    }
+  }
+
+  var reached = Set<Int>()
+  arrivals.sort_by(arrival => arrival.cost)
+  arrivals.retain(
+    arrival => arrival.cost <= max_cost and reached.add(arrival.route.end().link.id())
+  )
+  arrivals
+}
+
+fn Visit.is_as_good_as(self, other: Visit) -> Bool {
+  @cost <= other.cost and @length <= other.length
+}
+
+fn Visit.followed_by(self, link: Link, own_number: Size) -> Visit {
+  is_u_turn = link.street == @link.street and link.direction != @link.direction
+  Visit {
+    link,
+    previous: own_number,
+    origin: @origin,
+    length: @length + @link.length(),
+    cost: @cost + @link.length() + if is_u_turn { u_turn_cost } else { 0 },
+  }
+}
+
+// Returns the arrival at the target that's on a visit's link, if there is one and it's in reach.
+fn Query.arrival_by(self, visits: [Visit], number: Size) -> Arrival? {
+  proved require lead_from(visits, @origins)
+  claim if result is some(arrival) { leaves_from(arrival, @origins) }
+
+  visit = visits[number]
+  target = try @targets.first_where(target => target.place.link == visit.link)
+  start_offset = @origins[visit.origin].place.offset
+  entry_offset = if visit.previous is none { start_offset } else { 0 }
+  end_offset = max(target.place.offset, entry_offset)
+  if target.place.offset < entry_offset - @max_slip { return none }
+  if visit.length + end_offset > @max_length { return none }
+
+  var links: List<Link> = [visit.link], at = number
+  while visits[at].previous is some(previous) {
+    invariant at < visits.size and visits[at].origin == visit.origin
+    invariant links.size > 0 and is_connected(links)
+    invariant links[0] == visits[at].link and links[links.size - 1] == visit.link
+    invariant links.size > 1 or at == number
+
+    links.insert(0, visits[previous].link)
+    at = previous
+  }
+
+  route = Route(links, start_offset, end_offset)
+  Arrival { origin: visit.origin, route, cost: visit.cost + end_offset + target.cost }
+}
+
+fn Query.least_distance_left(self, from: Position) -> Int {
+  max(geo.centimeters(geo.meters_between(from, @center) - @radius), 0)
+}
