@@ -1,6 +1,7 @@
 // Small maps for tests, which are laid out in meters east and north of a point on the equator.
 import ./geo { Position }
 import ./links { Direction, Link, Place }
+import ./points { Point }
 import ./routes { Route }
 import ./street_map { StreetMap, StreetName }
 
@@ -67,4 +68,22 @@ pub fn grid(traffic: [Traffic]) -> StreetMap {
 
 pub fn route_name(map: StreetMap, route: Route) -> Text {
   route.links.map(link => link_name(map, link)).join(" ")
+}
+
+// Tests count time in seconds from 08:00 UTC on Monday, 2 March 2020.
+pub fn moment(seconds: Int) -> Moment { Moment.from_seconds(1_583_136_000 + seconds) }
+
+pub fn point(seconds: Int, east: Int, north: Int) -> Point {
+  Point { time: moment(seconds), position: at(east, north) }
+}
+
+// A road that divides into two, which run 40 m apart until the northern one turns away.
+pub fn fork() -> StreetMap {
+  town([
+    Line { id: "stem", from: (0, 0), to: (500, 0), is_one_way: true },
+    Line { id: "south", from: (500, 0), to: (2500, 0), is_one_way: true },
+    Line { id: "ramp", from: (500, 0), to: (600, 40), is_one_way: true },
+    Line { id: "north", from: (600, 40), to: (1500, 40), is_one_way: true },
+    Line { id: "away", from: (1500, 40), to: (1500, 900), is_one_way: true },
+  ])
 }

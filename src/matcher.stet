@@ -1,0 +1,182 @@
+// Fits one trip's points to the map. It keeps the cheapest path to each link near the latest point,
+// and commits the oldest leg of those paths when they agree on it or when it can't wait any longer.
+//
+// A path's cost is its length, plus a penalty for each point that grows with the square of the
+// point's distance from it.
+import ./geo
+import ./links { Place }
+import ./points { Point }
+import ./routes { Route }
+import ./search { CostedPlace, Query }
+import ./street_map { StreetMap }
+
+// No path is faster than this, in meters a second. It's 126 km/h.
+const max_speed = 35.0
+
+// The usual error of a position, in meters along each axis.
+pub type Noise = F64 where 1.0 <= it <= 200.0, "must be 1 to 200 meters"
+
+// A street that's further than this from a point isn't considered.
+pub fn search_radius(noise: Noise) -> F64 { noise * 4.5 }
+
+// How far a bus could have gone between two points, in centimeters.
+pub fn reach(elapsed: Duration, noise: Noise) -> Int {
+  geo.centimeters(elapsed.float_seconds() * max_speed + search_radius(noise) * 2.0)
+}
+
+fn miss_cost(meters: F64, noise: Noise) -> Int { geo.centimeters(meters * meters / noise) }
+
+pub type BreakReason =
+  | off_map   // One of the two points is near no street.
+  | no_route  // No legal route joins them in the time.
+
+pub type Course = drive(Route) | broken(BreakReason)
+
+// What a bus did between two points.
+pub data Leg { start: Moment, end: Moment, course: Course } where start < end
+
+// Where a bus was at some time. It has no place at a break, or before a trip's first leg.
+pub data Mark { time: Moment, place: Place? }
+
+pub fn Leg.first(self) -> Mark {
+  Mark { time: @start, place: if @course is :drive(route) { route.start() } else { none } }
+}
+
+pub fn Leg.last(self) -> Mark {
+  Mark { time: @end, place: if @course is :drive(route) { route.end() } else { none } }
+}
+
+// No time passes between the two marks, and the bus doesn't jump.
+pub spec fn joins(a: Mark, b: Mark) -> Bool {
+  a.time == b.time and (a.place is none or b.place is none or a.place == b.place)
+}
+
+// One way that the bus may have gone since the last commit. It has no end if it's off the map.
+type Path { legs: List<Frozen<Leg>>, end: Place?, cost: Size }
+
+spec fn Path.runs(self, from: Mark, until: Moment) -> Bool {
+  tip = Mark { time: until, place: @end }
+  if @legs.size == 0 { return joins(from, tip) }
+
+  joins(from, @legs[0].first())
+    and joins(@legs[@legs.size - 1].last(), tip)
+    and every i in 1..@legs.size { joins(@legs[i - 1].last(), @legs[i].first()) }
+}
+
+pub type Matcher {
+  pub readonly committed: Mark,  // the end of the last committed leg
+  pub readonly latest: Moment,   // the time of the last point
+  paths: List<Path>,             // cheapest first
+}
+  claim @paths.size > 0 and every path in @paths { path.runs(@committed, @latest) }
+
+  // What's committed is never taken back.
+  claim every method except [commit] { @committed == old @committed }
+
+pub fn Matcher.new(map: StreetMap, noise: Noise, first: Point) -> Matcher {
+  claim result.committed.time == first.time and result.latest == first.time
+
+  Matcher {
+    committed: Mark { time: first.time, place: none },
+    latest: first.time,
+    paths: fresh_paths([], targets_for(map, noise, first)),
+  }
+}
+
+// Extends the paths to a new point. If none can reach it, the cheapest goes on after a break.
+pub fn Matcher.add(edit self, map: StreetMap, noise: Noise, point: Point) {
+  require point.time > @latest
+  claim @latest == point.time
+
+  targets = targets_for(map, noise, point)
+  var paths = @extended(map, noise, point, targets)
+  if paths.is_empty() {
+    is_on_map = @paths[0].end is not none and not targets.is_empty()
+    course: Course = :broken(if is_on_map { :no_route } else { :off_map })
+    leg = Leg { start: @latest, end: point.time, course }
+    paths = fresh_paths(@paths[0].legs + [Frozen.of(leg)], targets)
+  }
+
+  @paths = paths
+  @latest = point.time
+}
+
+// Commits and returns the next leg, if every path agrees on it or it ended by `deadline`.
+pub fn Matcher.commit(edit self, deadline: Moment) -> Leg? {
+  claim @latest == old @latest
+
+  // Each leg begins when and where the one before it ended.
+  claim if result is some(leg) {
+    joins(old @committed, leg.first()) and @committed == leg.last()
+  } else {
+    @committed == old @committed
+  }
+
+  // A leg is only kept waiting if it ended after the deadline.
+  claim if result is none {
+    @committed.time == @latest or @paths[0].legs[0].end > deadline
+  }
+
+  leg = copy try @paths[0].legs.first()
+  is_agreed = @paths.all(path => path.begins_with(leg))
+  if not is_agreed and leg.end > deadline { return none }
+
+  @paths.retain(path => path.begins_with(leg))
+  for edit path in @paths { _ = path.legs.remove(0) }
+  @committed = leg.last()
+  leg.into_owned()
+}
+
+fn Path.begins_with(self, leg: Frozen<Leg>) -> Bool { @legs.size > 0 and @legs[0] == leg }
+
+fn targets_for(map: StreetMap, noise: Noise, point: Point) -> List<CostedPlace> {
+  map.places_near(point.position, search_radius(noise)).map(near => {
+    CostedPlace { place: near.place, cost: miss_cost(near.meters, noise) }
+  })
+}
+
+// Returns paths that start over at the targets after these legs.
+fn fresh_paths(legs: List<Frozen<Leg>>, targets: List<CostedPlace>) -> List<Path> {
+  claim result.size > 0 and every path in result { path.legs == legs }
+
+  if targets.is_empty() { return [Path { legs, end: none, cost: 0 }] }
+  targets
+    .sorted_by(target => target.cost)
+    .map(target => Path { legs, end: target.place, cost: target.cost })
+}
+
+// Returns the cheapest way to extend a path to each target that one can reach.
+fn Matcher.extended(
+  self,
+  map: StreetMap,
+  noise: Noise,
+  point: Point,
+  targets: List<CostedPlace>,
+) -> List<Path> {
+  claim every path in result { path.runs(@committed, point.time) }
+
+  if targets.is_empty() { return [] }
+  var origins = List<CostedPlace>()
+  for path in @paths {
+    place = path.end else return []
+    origins.push(CostedPlace { place, cost: path.cost })
+  }
+
+  radius = search_radius(noise)
+  query = Query {
+    origins,
+    targets,
+    center: point.position,
+    radius,
+    max_length: reach(point.time - @latest, noise),
+    max_slip: geo.centimeters(radius * 2.0),
+    margin: miss_cost(radius, noise),
+  }
+
+  arrivals = search.best_arrivals(map, query)
+  arrivals.map(arrival => {
+    leg = Leg { start: @latest, end: point.time, course: :drive(arrival.route) }
+    legs = @paths[arrival.origin].legs + [Frozen.of(leg)]
+    Path { legs, end: arrival.route.end(), cost: arrival.cost - arrivals[0].cost }
+  })
+}

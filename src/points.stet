@@ -1,0 +1,4 @@
+// The positions that buses report.
+import ./geo { Position }
+
+pub data Point { time: Moment, position: Position }
