@@ -1,5 +1,7 @@
 // Small maps for tests, which are laid out in meters east and north of a point on the equator.
+import tzdata
 import ./geo { Position }
+import ./layovers { Schedule }
 import ./links { Direction, Link, Place }
 import ./points { Point }
 import ./routes { Route }
@@ -86,4 +88,11 @@ pub fn fork() -> StreetMap {
     Line { id: "north", from: (600, 40), to: (1500, 40), is_one_way: true },
     Line { id: "away", from: (1500, 40), to: (1500, 900), is_one_way: true },
   ])
+}
+
+// Makes a schedule of layovers within 50 m of one spot. A row has `from,to,days,vehicle`.
+pub fn schedule_at(map: StreetMap, east: Int, rows: [Str], zone_name: Str = "UTC") -> Schedule {
+  var text = "latitude,longitude,radius,from,to,days,vehicle\n"
+  for row in rows { text.add("0,{longitude(east)},20,{row}\n") }
+  layovers.parse(text, tzdata.load(zone_name) else panic("no such zone"), map, 30.0)
 }

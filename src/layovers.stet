@@ -1,0 +1,147 @@
+// The schedule of where and when buses rest between runs.
+import csv
+import time { TimeOfDay }
+import zone { Zone }
+import ./geo
+import ./routes { Piece }
+import ./street_map { StreetMap }
+
+// These are in the order of `Date.weekday`.
+type Weekday = mon | tue | wed | thu | fri | sat | sun
+
+// A window of local time, which comes around on each of its days.
+type Layover {
+  opens: Duration,  // after midnight
+  length: Duration,
+  days: List<Weekday>,
+  vehicle: Text?,  // none if it's for any bus
+}
+
+// The part of a link, in centimeters, on which a bus counts as being at a layover.
+type Stand { layover: Size, from: Int, to: Int }
+
+pub type Schedule {
+  zone: Zone = Zone.new_utc(),
+  layovers: List<Layover> = [],
+  stands: Map<Int, List<Stand>> = Map(),  // by link id
+}
+
+pub fn Schedule.empty() -> Schedule { Schedule {} }
+
+// How long a bus was scheduled to rest, and on which of its route's pieces.
+pub data Rest { piece: Size, length: Duration }
+
+type Window = (Moment, Moment)
+
+// Returns the time between `start` and `end` that's in a layover on these pieces, if there's any.
+// Time that's in two layovers counts once.
+pub fn Schedule.rest(self, vehicle: Str, pieces: [Piece], start: Moment, end: Moment) -> Rest? {
+  var windows = List<Window>(), first_piece: Size? = none
+  for number, piece in pieces {
+    stands = @stands.get(piece.link.id()) else continue
+    utc_offset = @zone.offset_at(start).seconds * 1s
+    for stand in stands {
+      layover = @layovers[stand.layover]
+      if piece.to < stand.from or stand.to < piece.from { continue }
+      if layover.vehicle is some(only) and only != vehicle { continue }
+
+      // Every window is moved by the same offset, so they can stay in local time.
+      windows.append(layover.windows_between(start + utc_offset, end + utc_offset))
+      if first_piece is none and not windows.is_empty() { first_piece = number }
+    }
+  }
+
+  Rest { piece: try first_piece, length: time_covered(windows) }
+}
+
+// Returns the parts of the layover's windows that are between two local times.
+fn Layover.windows_between(self, start: Moment, end: Moment) -> List<Window> {
+  var windows = List<Window>()
+  var midnight = start.round_down(24h) - 24h  // Yesterday's window may still be open.
+  while midnight < end {
+    (from, to) = (max(midnight + @opens, start), min(midnight + @opens + @length, end))
+    if from < to and @days.has(Weekday.all[time.date(midnight).weekday() - 1]) {
+      windows.push((from, to))
+    }
+
+    midnight += 24h
+  }
+
+  windows
+}
+
+fn time_covered(take windows: List<Window>) -> Duration {
+  windows.sort()
+  var total = 0s, covered_until: Moment? = none
+  for (from, to) in windows {
+    new_from = max(from, covered_until else from)
+    if new_from < to {
+      total += to - new_from
+      covered_until = to
+    }
+  }
+
+  total
+}
+
+type Radius = F64 where 0.0 <= it <= 1000.0, "must be 0 to 1000 meters"
+
+data Row {
+  latitude: F64,
+  longitude: F64,
+  radius: Radius,
+  from: TimeOfDay,
+  to: TimeOfDay,
+  days: Text = "",
+  vehicle: Text? = none,
+}
+
+Row is csv.Csv
+
+pub table Problem | message: LogLine {
+  bad_position    | "the latitude or the longitude is out of range"
+  bad_days        | "the days aren't a list such as `mon tue sat`"
+  no_street       | "no street is near this layover"
+}
+
+pub data BadSchedule { line: Size, problem: Problem }
+
+pub BadSchedule is Shown {
+  fn text(self) -> LogLine { "line {@line}: {@problem.message}" }
+}
+
+// Reads a schedule from CSV. Noise can place a standing bus some way from where it is, so each
+// radius is widened by `allowance` meters.
+pub fn parse(text: Str, zone: Zone, map: StreetMap, allowance: F64) -> Schedule {
+  var schedule = Schedule { zone }, reader = csv.named_reader(text, ',')
+  while reader.next() {
+    row = reader.decode<Row>(csv.RecordOptions { allow_missing: ["days", "vehicle"] })
+    line = reader.line
+    days = parse_days(row.days) else fail BadSchedule { line, problem: :bad_days }
+    position = geo.from_degrees(row.latitude, row.longitude)
+      else fail BadSchedule { line, problem: :bad_position }
+    places = map.places_near(position, row.radius + allowance)
+    if places.is_empty() { fail BadSchedule { line, problem: :no_street } }
+
+    for near in places {
+      half = geo.centimeters(((row.radius + allowance).powi(2) - near.meters.powi(2)).sqrt())
+      (from, to) = (near.place.offset - half, near.place.offset + half)
+      stand = Stand { layover: schedule.layovers.size, from, to }
+      schedule.stands.get_or_insert(near.place.link.id(), []).push(stand)
+    }
+
+    (opens, closes) = (row.from.ms_since_midnight() * 1ms, row.to.ms_since_midnight() * 1ms)
+    length = if opens < closes { closes - opens } else { closes + 24h - opens }
+    schedule.layovers.push(Layover { opens, length, days, vehicle: row.vehicle })
+  }
+
+  schedule
+}
+
+fn parse_days(text: Str) -> List<Weekday>? {
+  if text.is_blank() { return Weekday.all.map(day => day) }
+
+  var days = List<Weekday>()
+  for word in text.words() { days.push(try Weekday.from_name(word)) }
+  days
+}

@@ -1,0 +1,59 @@
+import ./towns { fork, moment, place, schedule_at }
+
+// The seconds of rest for bus 7 if it stands 200 m along the stem between these two times.
+fn rest_seconds(rows: [Str], start: Int, end: Int, zone_name: Str = "UTC") -> Int {
+  map = fork()
+  piece = Piece { link: place(map, "stem", 0).link, from: 200_00, to: 200_00 }
+  rest = schedule_at(map, 200, rows, zone_name).rest("7", [piece], moment(start), moment(end))
+  (rest?.length else 0s).seconds()
+}
+
+test "only the time inside a window counts, and counts once" {
+  expect rest_seconds(["08:01,08:05,,"], 0, 60) == 0
+  expect rest_seconds(["08:01,08:05,,"], 50, 80) == 20
+  expect rest_seconds(["08:01,08:05,,"], 0, 600) == 240
+  expect rest_seconds(["08:03,08:06,,", "08:01,08:05,,", "08:02,08:03,,"], 0, 600) == 300
+  expect rest_seconds(["08:01,08:02,,", "08:04,08:05,,"], 0, 600) == 120
+}
+
+test "a layover may be for some days, or for one bus" {
+  expect rest_seconds(["08:00,09:00,mon fri,7"], 0, 30) == 30
+  expect rest_seconds(["08:00,09:00,sat sun,"], 0, 30) == 0
+  expect rest_seconds(["08:00,09:00,,8"], 0, 30) == 0
+}
+
+test "a window that passes midnight belongs to the day on which it opens" {
+  expect rest_seconds(["23:00,08:01,sun,"], 0, 120) == 60
+  expect rest_seconds(["23:00,08:01,mon,"], 0, 120) == 0
+  expect rest_seconds(["00:00,00:00,,"], 0, 86_400) == 86_400
+}
+
+test "windows follow the local clock into summer time" {
+  week = 7 * 86_400
+  expect rest_seconds(["03:00,03:10,,"], 0, 30, "America/New_York") == 30
+  expect rest_seconds(["03:00,03:10,,"], week, week + 30, "America/New_York") == 0
+  expect rest_seconds(["04:00,04:10,,"], week, week + 30, "America/New_York") == 30
+}
+
+test "a route has to come near the layover" {
+  map = fork()
+  schedule = schedule_at(map, 200, ["08:00,09:00,,"])
+  link = place(map, "stem", 0).link
+  expect schedule.rest("7", [Piece { link, from: 0, to: 149_00 }], moment(0), moment(30)) is none
+  expect schedule.rest("7", [Piece { link, from: 0, to: 500_00 }], moment(0), moment(30))
+    == Rest { piece: 0, length: 30s }
+}
+
+test "a layover that could never apply is refused" {
+  expect schedule_at(fork(), -900, ["08:00,09:00,,"]) fails BadSchedule {
+    line: 2,
+    problem: :no_street,
+  }
+
+  expect schedule_at(fork(), 0, ["08:00,09:00,monday,"]) fails BadSchedule {
+    problem: :bad_days,
+    ..,
+  }
+
+  expect schedule_at(fork(), 0, ["8 am,09:00,,"]) fails csv.RecordError { column: "from", .. }
+}
