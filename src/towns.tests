@@ -1,10 +1,12 @@
 // Small maps for tests, which are laid out in meters east and north of a point on the equator.
 import tzdata
+import ./events { Event }
 import ./geo { Position }
 import ./layovers { Schedule }
 import ./links { Direction, Link, Place }
 import ./points { Point }
 import ./routes { Route }
+import ./setup { Setup }
 import ./street_map { StreetMap, StreetName }
 
 pub fn latitude(north: Int) -> F64 { F64(north) / 110_574.276 }
@@ -95,4 +97,25 @@ pub fn schedule_at(map: StreetMap, east: Int, rows: [Str], zone_name: Str = "UTC
   var text = "latitude,longitude,radius,from,to,days,vehicle\n"
   for row in rows { text.add("0,{longitude(east)},20,{row}\n") }
   layovers.parse(text, tzdata.load(zone_name) else panic("no such zone"), map, 30.0)
+}
+
+pub fn setup_for(map: StreetMap) -> Setup {
+  Setup { map, schedule: Schedule.empty(), noise: 20.0, wait: 2m, silence: 5m }
+}
+
+fn span(start: Moment, end: Moment) -> Text {
+  "{(start - moment(0)).seconds()}-{(end - moment(0)).seconds()}"
+}
+
+// Describes each event in a few words.
+pub fn outline(map: StreetMap, events: [Event]) -> List<Text> {
+  events.map(event => match event {
+    :stretch(vehicle, stretch) => {
+      streets = stretch.shares.map(share => link_name(map, share.piece.link)).join(" ")
+      "{vehicle} {span(stretch.start, stretch.end)} {streets}"
+    }
+    :gap(gap) => "{gap.vehicle} {span(gap.start, gap.end)} {gap.reason.name}"
+    :trip_closed(trip) => "{trip.vehicle} {span(trip.start, trip.end)} closed by {trip.reason.name}"
+    :rejected(_, reason) => copy reason.name
+  })
 }

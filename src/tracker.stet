@@ -1,0 +1,78 @@
+// Opens and closes the trips of a set of buses.
+import ./events { CloseReason, Event }
+import ./points { Point }
+import ./setup { Setup }
+import ./trip { Trip }
+
+// A point, with the number of its line and the feed's time when it arrived.
+pub data Report { line: Size, vehicle: Text, point: Point, arrived: Moment }
+
+// Silence is measured from `heard`, which is by the feed's clock, so that a bus whose own clock is
+// slow doesn't seem to be silent.
+type OpenTrip { trip: Trip, heard: Moment }
+
+pub type Tracker {
+  open: Map<Text, OpenTrip> = Map(),
+  // Where each bus's closed trips end. It stops a feed that repeats itself from being counted
+  // twice.
+  reported_until: Map<Text, Moment> = Map(),
+}
+
+pub fn Tracker.new() -> Tracker { Tracker {} }
+
+pub fn Tracker.add(edit self, setup: Setup, report: Report, edit events: List<Event>) {
+  Report { line, vehicle, point, arrived } = report
+  if @is_out_of_order(setup, vehicle, point.time) {
+    events.push(:rejected(line, :out_of_order))
+    return
+  }
+
+  heard = max(arrived, point.time)
+  if edit @open.get(vehicle) is some(open) and is_same_trip(setup, open.trip.latest(), point.time) {
+    open.heard = heard
+    open.trip.add(setup, point, edit events)
+    return
+  }
+
+  if @open.has(vehicle) { @close(setup, vehicle, :silence, edit events) }
+  @open[vehicle] = OpenTrip { trip: Trip(setup, vehicle, point), heard }
+}
+
+// Applies the waiting limit and the limit on silence, given the feed's time.
+pub fn Tracker.sweep(edit self, setup: Setup, now: Moment, edit events: List<Event>) {
+  var silent = List<Text>()
+  for vehicle, edit open in @open {
+    quiet_for = now - open.heard
+    open.trip.commit_due(setup, open.trip.latest() + quiet_for, edit events)
+    if quiet_for > setup.silence { silent.push(vehicle) }
+  }
+
+  for vehicle in silent { @close(setup, vehicle, :silence, edit events) }
+}
+
+pub fn Tracker.close_all(edit self, setup: Setup, edit events: List<Event>) {
+  for vehicle in @open.keys() { @close(setup, vehicle, :shutdown, edit events) }
+}
+
+fn is_same_trip(setup: Setup, a: Moment, b: Moment) -> Bool { (a - b).abs() <= setup.silence }
+
+fn Tracker.is_out_of_order(self, setup: Setup, vehicle: Str, time: Moment) -> Bool {
+  if @reported_until.get(vehicle) is some(until) and time <= until { return true }
+  open = @open.get(vehicle) else return false
+
+  // One point that's dated far too late has reported nothing, and mustn't shut out those after it.
+  is_stray = open.trip.has_one_point() and not is_same_trip(setup, open.trip.latest(), time)
+  time <= open.trip.latest() and not is_stray
+}
+
+fn Tracker.close(
+  edit self,
+  setup: Setup,
+  vehicle: Str,
+  reason: CloseReason,
+  edit events: List<Event>,
+) {
+  OpenTrip { trip, .. } = @open.swap_remove(vehicle) else panic("only an open trip is closed")
+  if not trip.has_one_point() { @reported_until[vehicle] = trip.latest() }
+  trip.close(setup, reason, edit events)
+}

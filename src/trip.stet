@@ -1,0 +1,57 @@
+// One bus's run of points, with no long silence between any two.
+import ./events { Break, CloseReason, ClosedTrip, Event }
+import ./matcher { Leg, Matcher }
+import ./points { Point }
+import ./setup { Setup }
+import ./stretches { Stretch }
+
+pub type Trip { vehicle: Text, start: Moment, matcher: Matcher, points: Size = 1 }
+
+pub fn Trip.new(setup: Setup, vehicle: Str, first: Point) -> Trip {
+  Trip { vehicle, start: first.time, matcher: Matcher(setup.map, setup.noise, first) }
+}
+
+// The time of the last point.
+pub fn Trip.latest(self) -> Moment { @matcher.latest }
+
+pub fn Trip.has_one_point(self) -> Bool { @points == 1 }
+
+pub fn Trip.add(edit self, setup: Setup, point: Point, edit events: List<Event>) {
+  require point.time > @latest()
+
+  @points += 1
+  @matcher.add(setup.map, setup.noise, point)
+  @commit_due(setup, point.time, edit events)
+}
+
+// Commits the legs that are agreed, or have waited for as long as they may. `now` is by this bus's
+// own clock.
+pub fn Trip.commit_due(edit self, setup: Setup, now: Moment, edit events: List<Event>) {
+  while @matcher.commit(now - setup.wait) is some(leg) { events.push(@event_for(setup, leg)) }
+}
+
+pub fn Trip.close(take self, setup: Setup, reason: CloseReason, edit events: List<Event>) {
+  end = @latest()
+  @commit_due(setup, end + setup.wait, edit events)
+  closed = ClosedTrip { vehicle: @vehicle, start: @start, end, points: @points, reason }
+  events.push(:trip_closed(closed))
+}
+
+fn Trip.event_for(self, setup: Setup, leg: Leg) -> Event {
+  // A leg is reported with its own times and its own route.
+  claim match leg.course {
+    :drive(route) => result is :stretch(_, stretch)
+      and stretch.start == leg.start
+      and stretch.end == leg.end
+      and stretch.shares.map(share => share.piece) == route.pieces()
+    :broken(_) => result is :gap(gap) and gap.start == leg.start and gap.end == leg.end
+  }
+
+  match leg.course {
+    :drive(route) => {
+      rest = setup.schedule.rest(@vehicle, route.pieces(), leg.start, leg.end)
+      :stretch(@vehicle, Stretch(route, leg.start, leg.end, rest))
+    }
+    :broken(reason) => :gap(Break { vehicle: @vehicle, start: leg.start, end: leg.end, reason })
+  }
+}
