@@ -15,4 +15,4 @@ pub data ClosedTrip { vehicle: Text, start: Moment, end: Moment, points: Size, r
 pub type CloseReason = silence | shutdown
 
 // Why a line of input wasn't used.
-pub type Rejection = out_of_order
+pub type Rejection = bad_line | bad_time | future_time | bad_position | out_of_order
