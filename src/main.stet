@@ -13,16 +13,18 @@ import ./matcher { Noise }
 import ./output
 import ./setup { Setup }
 import ./tracker { Report, Tracker }
+import ./travel_times { TravelTimes }
 
 // Turns bus positions into street travel times.
 data Options {
-  feed: cli.File?,      // lines of vehicle,time,latitude,longitude (default: standard input)
-  map: cli.File,        // the streets, as CSV
-  layovers: cli.File?,  // the scheduled layovers, as CSV
-  zone: Text = "UTC",   // the time zone of the layovers, such as America/Chicago
-  noise: Noise = 20.0,  // the usual error of a position
-  wait: Limit = 2m,     // how long a decision may wait for later points
-  silence: Limit = 5m,  // how long a trip stays open with no point
+  feed: cli.File?,       // lines of vehicle,time,latitude,longitude (default: standard input)
+  map: cli.File,         // the streets, as CSV
+  layovers: cli.File?,   // the scheduled layovers, as CSV
+  zone: Text = "UTC",    // the time zone of the layovers, such as America/Chicago
+  noise: Noise = 20.0,   // the usual error of a position
+  wait: Limit = 2m,      // how long a decision may wait for later points
+  silence: Limit = 5m,   // how long a trip stays open with no point
+  period: Period = 15m,  // how long each period of travel times is
 }
 
 Options is cli.Cli {
@@ -33,6 +35,10 @@ Options is cli.Cli {
 
 // A stretch's milliseconds are multiplied by its centimeters, and with a day's they still fit.
 type Limit = Duration where 0s <= it <= 24h, "must be 0s to 24h"
+
+type Period = Duration
+  where it >= 1s and it % 1s == 0s and 24h % it == 0s,
+    "must be whole seconds that divide a day evenly"
 
 data BadSetup { message: Text }
 
@@ -52,7 +58,8 @@ fn load_setup(options: Options) -> Setup {
     Schedule.empty()
   }
 
-  Setup { map, schedule, noise: options.noise, wait: options.wait, silence: options.silence }
+  Options { noise, wait, silence, period, .. } = options
+  Setup { map, schedule, noise, wait, silence, period }
 }
 
 fn print(setup: Setup, events: [Event]) {
@@ -60,7 +67,7 @@ fn print(setup: Setup, events: [Event]) {
 }
 
 fn run(setup: Setup, feed_path: Path?) {
-  var tracker = Tracker.new(), line = 0
+  var tracker = Tracker.new(), times = TravelTimes(setup.period), line = 0
   io.reader_or_stdin(feed_path).each_line(bytes => {
     var events = List<Event>()
     line += 1
@@ -72,11 +79,14 @@ fn run(setup: Setup, feed_path: Path?) {
       :nothing => {}
     }
 
+    for event in events { times.record(event) }
     print(setup, events)
   })
 
   var events = List<Event>()
   tracker.close_all(setup, edit events)
+  for event in events { times.record(event) }
+  times.publish_all(edit events)
   print(setup, events)
 }
 

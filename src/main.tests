@@ -50,6 +50,20 @@ test "the layovers are read in the given time zone" with scenarios {
   })
 }
 
+test "a street's travel time leaves out the layover on it" with scenarios {
+  input = "7,0,0,0.005\n7,100,0,0.015\n7,400,0,0.015\n7,500,0,0.025\n"
+  expected = [
+    `{"type":"travel_time","street":"b","name":"Birch Road","direction":"forward",`,
+    `"start":"1970-01-01T00:00:00.000Z","end":"1970-01-01T01:00:00.000Z","meters":1113.18,`,
+    `"buses":1,"total_seconds":100.000,"mean_seconds":100.000,"km_per_hour":40.1,"late":false}`,
+  ]
+  with_tool(() => {
+    output = run_command("--map map --layovers rests --period 1h", input: input).stdout
+    expect output.lines().filter(line => line.contains("travel_time")) == [expected.join("")]
+    expect run_command("--map map", input: input).stdout.contains(`"mean_seconds":400.000`)
+  })
+}
+
 fn failure(exit_code: Int, message: Str) -> CommandResult {
   CommandResult { exit_code, stderr: "roadspeeds: {message}\n" }
 }
@@ -62,6 +76,8 @@ test "a bad option or file is reported" with scenarios {
     expect run_command("--map feed")
       == failure(2, "feed: two columns have the same name, on line 1")
     expect run_command("--map map --zone Mars") == failure(2, "there's no time zone called Mars")
-    expect run_command(each("", "--map map --noise 0", "--map map --wait 25h")).exit_code == 2
+    expect run_command(
+      each("", "--map map --noise 0", "--map map --wait 25h", "--map map --period 7m")
+    ).exit_code == 2
   })
 }

@@ -1,13 +1,19 @@
 // Writes each event as one line of JSON.
 import json { Json }
-import ./events { Break, ClosedTrip, Event, Rejection }
+import ./events { Break, ClosedTrip, Event, Rejection, TravelTime }
 import ./links { Direction }
 import ./street_map { StreetMap }
 import ./stretches { Seconds, Share, Stretch }
 
 type Meters = Decimal(2)
+type Speed = Decimal(1)
 
-type Line = stretch(StretchLine) | gap(Break) | trip_closed(ClosedTrip) | rejected(RejectedLine)
+type Line =
+  | stretch(StretchLine)
+  | gap(Break)
+  | trip_closed(ClosedTrip)
+  | travel_time(TravelTimeLine)
+  | rejected(RejectedLine)
 
 Line is Json {
   tag = :member("type")
@@ -25,6 +31,20 @@ data PathItem {
   layover_seconds: Seconds,
 }
 
+data TravelTimeLine {
+  street: Text,
+  name: Text,
+  direction: Direction,
+  start: Moment,
+  end: Moment,
+  meters: Meters,
+  buses: Int,
+  total_seconds: Seconds,
+  mean_seconds: Seconds,
+  km_per_hour: Speed?,  // none if the street is too short to take any time
+  late: Bool,
+}
+
 data RejectedLine { line: Int, reason: Rejection }
 
 pub fn line_for(map: StreetMap, event: Event) -> Text {
@@ -32,6 +52,7 @@ pub fn line_for(map: StreetMap, event: Event) -> Text {
     :stretch(vehicle, stretch) => :stretch(stretch_line(map, vehicle, stretch))
     :gap(gap) => :gap(gap)
     :trip_closed(trip) => :trip_closed(trip)
+    :travel_time(row) => :travel_time(travel_time_line(map, row))
     :rejected(number, reason) => :rejected(RejectedLine { line: number, reason })
   }
 
@@ -56,4 +77,26 @@ fn path_item(map: StreetMap, share: Share) -> PathItem {
     seconds: share.driving,
     layover_seconds: share.layover,
   }
+}
+
+fn travel_time_line(map: StreetMap, row: TravelTime) -> TravelTimeLine {
+  street = map.names[row.link.street.number]
+  TravelTimeLine {
+    street: street.id,
+    name: street.name,
+    direction: row.link.direction,
+    start: row.start,
+    end: row.end,
+    meters: Meters.units(row.link.length()),
+    buses: row.buses,
+    total_seconds: row.total,
+    mean_seconds: row.total.div(row.buses, :half_up),
+    km_per_hour: km_per_hour(row.link.length() * row.buses, row.total),
+    late: row.is_late,
+  }
+}
+
+fn km_per_hour(centimeters: Int, time: Seconds) -> Speed? {
+  if time == 0 { return none }
+  Speed.from_ratio(centimeters * 36, time.units, :half_up)  // 1 cm/ms is 36 km/h.
 }

@@ -9,4 +9,5 @@ pub data Setup {
   noise: Noise,
   wait: Duration,     // how long a decision may wait for later points
   silence: Duration,  // how long a trip stays open with no point
+  period: Duration where it > 0s,
 }

@@ -100,7 +100,7 @@ pub fn schedule_at(map: StreetMap, east: Int, rows: [Str], zone_name: Str = "UTC
 }
 
 pub fn setup_for(map: StreetMap) -> Setup {
-  Setup { map, schedule: Schedule.empty(), noise: 20.0, wait: 2m, silence: 5m }
+  Setup { map, schedule: Schedule.empty(), noise: 20.0, wait: 2m, silence: 5m, period: 15m }
 }
 
 fn span(start: Moment, end: Moment) -> Text {
@@ -116,6 +116,11 @@ pub fn outline(map: StreetMap, events: [Event]) -> List<Text> {
     }
     :gap(gap) => "{gap.vehicle} {span(gap.start, gap.end)} {gap.reason.name}"
     :trip_closed(trip) => "{trip.vehicle} {span(trip.start, trip.end)} closed by {trip.reason.name}"
+    :travel_time(row) => {
+      late = if row.is_late { " late" } else { "" }
+      seconds = row.total.to_int(:half_up)
+      "{link_name(map, row.link)} {span(row.start, row.end)} {row.buses} in {seconds}s{late}"
+    }
     :rejected(_, reason) => copy reason.name
   })
 }

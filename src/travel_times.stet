@@ -1,0 +1,75 @@
+// Adds up how long buses took to drive each link from end to end, for each period.
+import ./events { Event, TravelTime }
+import ./links { Link }
+import ./stretches { Seconds, Stretch }
+
+type Tally { buses: Size = 0, total: Seconds = 0 }
+
+type Period { is_late: Bool, tallies: Map<Link, Tally> = Map() }
+
+pub type TravelTimes {
+  period: Duration where it > 0s,
+  // How long each bus has driven on its current link, if it was seen to enter at the link's start.
+  on_link: Map<Text, Seconds> = Map(),
+  periods: Map<Moment, Period> = Map(),  // by when they begin
+  published_until: Moment = Moment.epoch(),
+}
+
+pub fn TravelTimes.new(period: Duration) -> TravelTimes {
+  require period > 0s
+
+  TravelTimes { period }
+}
+
+// Each bus's events have to be recorded in order.
+pub fn TravelTimes.record(edit self, event: Event) {
+  match event {
+    :stretch(vehicle, stretch) => @follow(vehicle, stretch)
+    :gap(gap) => _ = @on_link.swap_remove(gap.vehicle)
+    :trip_closed(trip) => _ = @on_link.swap_remove(trip.vehicle)
+    :rejected(_, _) | :travel_time(_) => {}
+  }
+}
+
+fn TravelTimes.follow(edit self, vehicle: Str, stretch: Stretch) {
+  var driven: Seconds? = @on_link.get(vehicle), clock = stretch.start
+  for number, share in stretch.shares {
+    driven = driven.map(seconds => seconds + share.driving)
+    clock += (share.driving + share.layover).units * 1ms
+
+    has_left_link = number < stretch.shares.size - 1
+    if has_left_link {
+      if driven is some(seconds) { @count(share.piece.link, seconds, left_at: clock) }
+      driven = 0
+    }
+  }
+
+  if driven is some(seconds) { @on_link[vehicle] = seconds }
+}
+
+fn TravelTimes.count(edit self, link: Link, seconds: Seconds, left_at: Moment) {
+  start = left_at.round_down(@period)
+  is_late = start + @period <= @published_until
+  edit tally =
+    @periods.get_or_insert(start, Period { is_late }).tallies.get_or_insert(link, Tally {})
+  tally.buses += 1
+  tally.total += seconds
+}
+
+// Reports the periods that ended by `until`, and forgets them.
+pub fn TravelTimes.publish(edit self, until: Moment, edit events: List<Event>) {
+  @published_until = max(@published_until, until)
+  for start in @periods.keys().filter(start => start + @period <= until).sorted() {
+    Period { is_late, tallies } = @periods.swap_remove(start) else panic("it was just listed")
+    end = start + @period
+    for entry in tallies.entry_list().sorted_by(entry => entry.key.id()) {
+      (link, buses, total) = (entry.key, entry.value.buses, entry.value.total)
+      events.push(:travel_time(TravelTime { link, start, end, buses, total, is_late }))
+    }
+  }
+}
+
+pub fn TravelTimes.publish_all(edit self, edit events: List<Event>) {
+  last_start = @periods.keys().max() else return
+  @publish(last_start + @period, edit events)
+}
