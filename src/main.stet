@@ -7,13 +7,12 @@ import system
 import tzdata
 import ./events { Event }
 import ./feed
+import ./fleet { Fleet }
 import ./layovers { Schedule }
 import ./map_file
 import ./matcher { Noise }
 import ./output
 import ./setup { Setup }
-import ./tracker { Report, Tracker }
-import ./travel_times { TravelTimes }
 
 // Turns bus positions into street travel times.
 data Options {
@@ -67,27 +66,12 @@ fn print(setup: Setup, events: [Event]) {
 }
 
 fn run(setup: Setup, feed_path: Path?) {
-  var tracker = Tracker.new(), times = TravelTimes(setup.period), line = 0
-  io.reader_or_stdin(feed_path).each_line(bytes => {
-    var events = List<Event>()
-    line += 1
-    match feed.parse_line(bytes, Clock.now()) {
-      :point(vehicle, point) => {
-        tracker.add(setup, Report { line, vehicle, point, arrived: point.time }, edit events)
-      }
-      :rejected(reason) => events.push(:rejected(line, reason))
-      :nothing => {}
-    }
-
-    for event in events { times.record(event) }
-    print(setup, events)
+  var fleet = Fleet(setup)
+  io.reader_or_stdin(feed_path).each_line(line => {
+    print(setup, fleet.add(setup, [feed.parse_line(line, Clock.now())]))
   })
 
-  var events = List<Event>()
-  tracker.close_all(setup, edit events)
-  for event in events { times.record(event) }
-  times.publish_all(edit events)
-  print(setup, events)
+  print(setup, fleet.finish(setup))
 }
 
 fn report_error(exit_code: u8, message: Str) -> u8 {

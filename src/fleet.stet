@@ -1,0 +1,122 @@
+// The worker's whole state. It divides the buses into lanes, which are matched on all cores, and
+// gives the same events in the same order however many cores there are.
+import fnv
+import ./events { Event }
+import ./feed { Entry }
+import ./feed_clock { FeedClock }
+import ./setup { Setup }
+import ./tracker { Report, Tracker }
+import ./travel_times { TravelTimes }
+
+const lane_count = 32
+
+// How often, by the feed's clock, it looks for what has waited too long.
+const sweep_interval = 5s
+
+// An event, after the number of the line that caused it.
+type NumberedEvent = (Size, Event)
+
+type Lane { tracker: Tracker, waiting: List<Report> = [], events: List<NumberedEvent> = [] }
+
+pub type Fleet {
+  lanes: List<Lane>,
+  clock: FeedClock,
+  travel_times: TravelTimes,
+  lines_read: Size = 0,
+  last_sweep: Moment = Moment.epoch(),
+  rejections: List<NumberedEvent> = [],
+}
+
+pub fn Fleet.new(setup: Setup) -> Fleet {
+  Fleet {
+    lanes: List.filled_by(lane_count, _ => Lane { tracker: Tracker.new() }),
+    clock: FeedClock.new(),
+    travel_times: TravelTimes(setup.period),
+  }
+}
+
+// Takes the next lines of the feed.
+pub fn Fleet.add(edit self, setup: Setup, take entries: List<Entry>) -> List<Event> {
+  var events = List<Event>()
+  for entry in take entries {
+    @lines_read += 1
+    match take entry {
+      :point(vehicle, point) => {
+        @clock.hear(vehicle, point.time)
+        now = @clock.now() else panic("a bus has been heard")
+        lane = Int(fnv.hash_32(vehicle)) % lane_count
+        @lanes[lane].waiting.push(Report { line: @lines_read, vehicle, point, arrived: now })
+        @sweep_if_due(setup, now, edit events)
+      }
+      :rejected(reason) => @rejections.push((@lines_read, :rejected(@lines_read, reason)))
+      :nothing => {}
+    }
+  }
+
+  @run_lanes(setup, edit events, (_, _) => {})
+  events
+}
+
+// Notes that a second of real time has passed.
+pub fn Fleet.tick(edit self, setup: Setup) -> List<Event> {
+  var events = List<Event>()
+  @clock.tick()
+  if @clock.now() is some(now) { @sweep_if_due(setup, now, edit events) }
+  events
+}
+
+// Closes every trip and publishes every period, even one that hasn't ended.
+pub fn Fleet.finish(take self, setup: Setup) -> List<Event> {
+  var events = List<Event>()
+  @run_lanes(setup, edit events, (edit tracker, edit found) => tracker.close_all(setup, edit found))
+  @travel_times.publish_all(edit events)
+  events
+}
+
+fn Fleet.sweep_if_due(edit self, setup: Setup, now: Moment, edit events: List<Event>) {
+  // The feed's time wavers, but if it has gone back a long way the sweeps have to follow it.
+  if @last_sweep - setup.silence <= now < @last_sweep + sweep_interval { return }
+  @last_sweep = now
+  @run_lanes(
+    setup,
+    edit events,
+    (edit tracker, edit found) => tracker.sweep(setup, now, edit found),
+  )
+
+  // The point that shows a bus to have left a street can follow a silence, and then has its wait.
+  @travel_times.publish(now - setup.silence - setup.wait, edit events)
+}
+
+// Matches the points that are waiting, and then calls `after` on each lane's tracker.
+fn Fleet.run_lanes(
+  edit self,
+  setup: Setup,
+  edit events: List<Event>,
+  after: pure fn(edit Tracker, edit List<Event>),
+) {
+  next_line = @lines_read + 1
+  @lanes.parallel_each((_, edit lane) => {
+    for report in take replace(edit lane.waiting, []) {
+      lane.collect(
+        report.line,
+        (edit tracker, edit found) => tracker.add(setup, report, edit found),
+      )
+    }
+
+    lane.collect(next_line, after)
+  })
+
+  var numbered = replace(edit @rejections, [])
+  for edit lane in @lanes { numbered.append(replace(edit lane.events, [])) }
+  numbered.sort_by_int(((line, _)) => line)
+  for (_, event) in take numbered {
+    @travel_times.record(event)
+    events.push(event)
+  }
+}
+
+fn Lane.collect(edit self, line: Size, step: fn(edit Tracker, edit List<Event>)) {
+  var found = List<Event>()
+  step(edit @tracker, edit found)
+  for event in take found { @events.push((line, event)) }
+}
