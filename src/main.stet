@@ -3,16 +3,17 @@
 // Fits bus positions to a street map, and prints the paths and the streets' travel times.
 import cli
 import io
+import sockets
 import system
 import tzdata
-import ./events { Event }
-import ./feed
-import ./fleet { Fleet }
 import ./layovers { Schedule }
 import ./map_file
 import ./matcher { Noise }
-import ./output
 import ./setup { Setup }
+import ./worker
+
+// How long the worker has to print what's pending after a request to stop.
+const grace = 30s
 
 // Turns bus positions into street travel times.
 data Options {
@@ -61,19 +62,6 @@ fn load_setup(options: Options) -> Setup {
   Setup { map, schedule, noise, wait, silence, period }
 }
 
-fn print(setup: Setup, events: [Event]) {
-  io.write_stdout(events.map(event => output.line_for(setup.map, event)).join(""))
-}
-
-fn run(setup: Setup, feed_path: Path?) {
-  var fleet = Fleet(setup)
-  io.reader_or_stdin(feed_path).each_line(line => {
-    print(setup, fleet.add(setup, [feed.parse_line(line, Clock.now())]))
-  })
-
-  print(setup, fleet.finish(setup))
-}
-
 fn report_error(exit_code: u8, message: Str) -> u8 {
   io.report(exit_code, "roadspeeds: {system.unquoted_line(message)}")
 }
@@ -81,6 +69,11 @@ fn report_error(exit_code: u8, message: Str) -> u8 {
 fn main() -> u8 {
   options = cli.read<Options>("roadspeeds") catch e { return cli.report(e) }
   setup = load_setup(options) catch e { return report_error(2, e.message) }
-  run(setup, options.feed?.path()) catch e { return report_error(1, "{e.unquoted()}") }
-  0
+  (exit_code, received) = sockets.until_signal([:int, :term, :hup], grace, () => {
+    worker.run(setup, options.feed?.path()) catch e { return report_error(1, "{e.unquoted()}") }
+    0
+  })
+
+  if received is some(signal) { Signals.exit_with_signal(signal) }
+  exit_code
 }

@@ -1,5 +1,6 @@
 // These tests run the real main on a simulated machine.
-import server/scenarios { CommandResult, run_command }
+import tasks
+import server/scenarios { CommandResult, becomes_true, run_command, start_command }
 
 // Three one-way streets in a row, of 1,113 m each. A thousandth of a degree is a tenth of one.
 const streets = """
@@ -79,5 +80,64 @@ test "a bad option or file is reported" with scenarios {
     expect run_command(
       each("", "--map map --noise 0", "--map map --wait 25h", "--map map --period 7m")
     ).exit_code == 2
+  })
+}
+
+const along_birch_road = "7,0,0,0.005\n7,100,0,0.015\n7,200,0,0.025\n"
+
+test "a feed that stays open gets its stretches at once, and the rest after silence"
+    with scenarios {
+  with_tool(() => {
+    process = start_command("--map map")
+    process.type_text(along_birch_road)
+    expect becomes_true(1s, () => process.stdout().count(`"stretch"`) == 2)
+
+    _ = tasks.sleep(290s)
+    expect not process.stdout().contains("trip_closed")
+    expect becomes_true(30s, () => process.stdout().contains(`"reason":"silence"`))
+    expect not process.stdout().contains("travel_time")
+    _ = tasks.sleep(15m)
+    printed = process.stdout()
+    expect printed.contains(`"mean_seconds":100.000`)
+
+    process.close_input()
+    expect process.wait_for_exit(1s) == 0 and process.stdout() == printed
+  })
+}
+
+test "a request to stop prints all that's pending, but drops a line that's cut short"
+    with scenarios {
+  with_tool(() => {
+    process = start_command("--map map")
+    process.type_text(along_birch_road + "7,230,0,0.02")
+    _ = tasks.sleep(2s)
+    process.signal(:term)
+    expect process.wait_for_exit(5s) == 143
+    expect process.stdout() == run_command("--map map", input: along_birch_road).stdout
+  })
+}
+
+test "the worker stops when its output is closed, though the feed stays open" with scenarios {
+  with_tool(() => {
+    process = start_command("--map map")
+    process.close_output()
+    process.type_text(along_birch_road)
+    expect process.wait_for_exit(5s) == 1
+    expect process.stderr().starts_with("roadspeeds: standard output: ")
+  })
+}
+
+test "the output is the same wherever the feed pauses" (cut: u8) with scenarios {
+  feed = "\u{feff}vehicle,time,latitude,longitude\r\n8,0,0,0.001\r\n{along_birch_road}8,210,0,0.021"
+  with_tool(() => {
+    process = start_command("--map map")
+    at = Int(cut) % feed.size
+    process.type_bytes(feed.bytes[..at])
+    _ = tasks.sleep(500ms)
+    process.type_bytes(feed.bytes[at..])
+    process.close_input()
+    expect process.wait_for_exit(5s) == 0
+    expect process.stdout() == run_command("--map map", input: feed).stdout
+    expect process.stdout().contains(`"buses":2`) and not process.stdout().contains("rejected")
   })
 }
