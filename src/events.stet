@@ -12,7 +12,14 @@ pub type Event =
 
 pub data Break { vehicle: Text, start: Moment, end: Moment, reason: BreakReason }
 
-pub data ClosedTrip { vehicle: Text, start: Moment, end: Moment, points: Size, reason: CloseReason }
+pub data ClosedTrip {
+  vehicle: Text,
+  start: Moment,
+  end: Moment,
+  points: Size,
+  thinned: Size,
+  reason: CloseReason,
+}
 
 pub type CloseReason = silence | shutdown
 

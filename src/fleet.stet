@@ -36,7 +36,12 @@ pub fn Fleet.new(setup: Setup) -> Fleet {
 }
 
 // Takes the next lines of the feed.
-pub fn Fleet.add(edit self, setup: Setup, take entries: List<Entry>) -> List<Event> {
+pub fn Fleet.add(
+  edit self,
+  setup: Setup,
+  take entries: List<Entry>,
+  may_thin: Bool = false,
+) -> List<Event> {
   var events = List<Event>()
   for entry in take entries {
     @lines_read += 1
@@ -45,7 +50,8 @@ pub fn Fleet.add(edit self, setup: Setup, take entries: List<Entry>) -> List<Eve
         @clock.hear(vehicle, point.time)
         now = @clock.now() else panic("a bus has been heard")
         lane = Int(fnv.hash_32(vehicle)) % lane_count
-        @lanes[lane].waiting.push(Report { line: @lines_read, vehicle, point, arrived: now })
+        report = Report { line: @lines_read, vehicle, point, arrived: now, may_thin }
+        @lanes[lane].waiting.push(report)
         @sweep_if_due(setup, now, edit events)
       }
       :rejected(reason) => @rejections.push((@lines_read, :rejected(@lines_read, reason)))

@@ -3,6 +3,7 @@ import csv
 import time { TimeOfDay }
 import zone { Zone }
 import ./geo
+import ./links { Link }
 import ./routes { Piece }
 import ./street_map { StreetMap }
 
@@ -27,6 +28,8 @@ pub type Schedule {
 }
 
 pub fn Schedule.empty() -> Schedule { Schedule {} }
+
+pub fn Schedule.has_layover_on(self, link: Link) -> Bool { @stands.has(link.id()) }
 
 // How long a bus was scheduled to rest, and on which of its route's pieces.
 pub data Rest { piece: Size, length: Duration }

@@ -10,6 +10,7 @@ import ./layovers { Schedule }
 import ./map_file
 import ./matcher { Noise }
 import ./setup { Setup }
+import ./thinning { Policy }
 import ./worker
 
 // How long the worker has to print what's pending after a request to stop.
@@ -25,10 +26,12 @@ data Options {
   wait: Limit = 2m,      // how long a decision may wait for later points
   silence: Limit = 5m,   // how long a trip stays open with no point
   period: Period = 15m,  // how long each period of travel times is
+  thin: Policy = :busy,  // when to thin points on unambiguous roads
 }
 
 Options is cli.Cli {
   feed as "FEED"
+  thin as "--thin"
   zone as "--zone NAME"
   noise as "--noise METERS"
 }
@@ -70,7 +73,10 @@ fn main() -> u8 {
   options = cli.read<Options>("roadspeeds") catch e { return cli.report(e) }
   setup = load_setup(options) catch e { return report_error(2, e.message) }
   (exit_code, received) = sockets.until_signal([:int, :term, :hup], grace, () => {
-    worker.run(setup, options.feed?.path()) catch e { return report_error(1, "{e.unquoted()}") }
+    worker.run(setup, options.thin, options.feed?.path()) catch e {
+      return report_error(1, "{e.unquoted()}")
+    }
+
     0
   })
 

@@ -34,7 +34,7 @@ test "each kind of event is a line of JSON" with scenarios {
     `{"type":"break","vehicle":"7","start":"1970-01-01T00:00:40.000Z",`,
     `"end":"1970-01-01T00:01:10.000Z","reason":"off_map"}` + "\n",
     `{"type":"trip_closed","vehicle":"7","start":"1970-01-01T00:00:00.000Z",`,
-    `"end":"1970-01-01T00:01:10.000Z","points":3,"reason":"shutdown"}` + "\n",
+    `"end":"1970-01-01T00:01:10.000Z","points":3,"thinned":0,"reason":"shutdown"}` + "\n",
   ]
   with_tool(() => {
     expect run_command("--map map", input: input) == CommandResult { stdout: expected.join("") }
@@ -139,5 +139,13 @@ test "the output is the same wherever the feed pauses" (cut: u8) with scenarios 
     expect process.wait_for_exit(5s) == 0
     expect process.stdout() == run_command("--map map", input: feed).stdout
     expect process.stdout().contains(`"buses":2`) and not process.stdout().contains("rejected")
+  })
+}
+
+test "a worker that keeps up only thins points if it's told to" with scenarios {
+  input = "7,0,0,0.002\n7,10,0,0.003\n7,20,0,0.004\n"
+  with_tool(() => {
+    expect run_command("--map map", input: input).stdout.contains(`"thinned":0,`)
+    expect run_command("--map map --thin always", input: input).stdout.contains(`"thinned":1,`)
   })
 }

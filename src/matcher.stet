@@ -24,6 +24,12 @@ pub fn reach(elapsed: Duration, noise: Noise) -> Int {
   geo.centimeters(elapsed.float_seconds() * max_speed + search_radius(noise) * 2.0)
 }
 
+// How far behind a standing bus noise can put its next point, in centimeters.
+pub fn max_slip(noise: Noise) -> Int { geo.centimeters(search_radius(noise) * 2.0) }
+
+// A path is dropped if it costs this much more than the cheapest.
+pub fn margin(noise: Noise) -> Int { miss_cost(search_radius(noise), noise) }
+
 fn miss_cost(meters: F64, noise: Noise) -> Int { geo.centimeters(meters * meters / noise) }
 
 pub type BreakReason =
@@ -101,6 +107,23 @@ pub fn Matcher.add(edit self, map: StreetMap, noise: Noise, point: Point) {
   @latest = point.time
 }
 
+// Returns where the bus is, if there's only one path and all of it has been committed.
+pub fn Matcher.settled_place(self) -> Place? {
+  if @paths.size == 1 and @paths[0].legs.is_empty() { @paths[0].end } else { none }
+}
+
+// Moves a settled bus along its link, with no search.
+pub fn Matcher.coast(edit self, time: Moment, to: Place) {
+  require time > @latest
+  require @settled_place() is some(from) and from.link == to.link and from.offset <= to.offset
+  claim @latest == time
+
+  from = @settled_place() else panic("the bus is settled")
+  leg = Leg { start: @latest, end: time, course: :drive(Route([to.link], from.offset, to.offset)) }
+  @paths = [Path { legs: [Frozen.of(leg)], end: to, cost: 0 }]
+  @latest = time
+}
+
 // Commits and returns the next leg, if every path agrees on it or it ended by `deadline`.
 pub fn Matcher.commit(edit self, deadline: Moment) -> Leg? {
   claim @latest == old @latest
@@ -162,15 +185,14 @@ fn Matcher.extended(
     origins.push(CostedPlace { place, cost: path.cost })
   }
 
-  radius = search_radius(noise)
   query = Query {
     origins,
     targets,
     center: point.position,
-    radius,
+    radius: search_radius(noise),
     max_length: reach(point.time - @latest, noise),
-    max_slip: geo.centimeters(radius * 2.0),
-    margin: miss_cost(radius, noise),
+    max_slip: max_slip(noise),
+    margin: margin(noise),
   }
 
   arrivals = search.best_arrivals(map, query)

@@ -5,7 +5,7 @@ import ./setup { Setup }
 import ./trip { Trip }
 
 // A point, with the number of its line and the feed's time when it arrived.
-pub data Report { line: Size, vehicle: Text, point: Point, arrived: Moment }
+pub data Report { line: Size, vehicle: Text, point: Point, arrived: Moment, may_thin: Bool = false }
 
 // Silence is measured from `heard`, which is by the feed's clock, so that a bus whose own clock is
 // slow doesn't seem to be silent.
@@ -21,7 +21,7 @@ pub type Tracker {
 pub fn Tracker.new() -> Tracker { Tracker {} }
 
 pub fn Tracker.add(edit self, setup: Setup, report: Report, edit events: List<Event>) {
-  Report { line, vehicle, point, arrived } = report
+  Report { line, vehicle, point, arrived, may_thin } = report
   if @is_out_of_order(setup, vehicle, point.time) {
     events.push(:rejected(line, :out_of_order))
     return
@@ -30,7 +30,7 @@ pub fn Tracker.add(edit self, setup: Setup, report: Report, edit events: List<Ev
   heard = max(arrived, point.time)
   if edit @open.get(vehicle) is some(open) and is_same_trip(setup, open.trip.latest(), point.time) {
     open.heard = heard
-    open.trip.add(setup, point, edit events)
+    open.trip.add(setup, point, may_thin, edit events)
     return
   }
 

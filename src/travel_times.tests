@@ -49,7 +49,14 @@ test "a link isn't counted across a break or the end of a trip" {
   (start, end) = (moment(20), moment(30))
   interruption = each(
     Event.gap(Break { vehicle: "7", start, end, reason: :no_route }),
-    Event.trip_closed(ClosedTrip { vehicle: "7", start, end, points: 2, reason: :silence }),
+    Event.trip_closed(ClosedTrip {
+      vehicle: "7",
+      start,
+      end,
+      points: 2,
+      thinned: 0,
+      reason: :silence,
+    }),
   )
   expect published([drive("7", "e00 e10", 0, 20), interruption, drive("7", "e10 e20", 30, 50)])
     == []

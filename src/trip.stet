@@ -1,39 +1,77 @@
 // One bus's run of points, with no long silence between any two.
 import ./events { Break, CloseReason, ClosedTrip, Event }
+import ./links { Place }
 import ./matcher { Leg, Matcher }
 import ./points { Point }
 import ./setup { Setup }
 import ./stretches { Stretch }
+import ./thinning
 
-pub type Trip { vehicle: Text, start: Moment, matcher: Matcher, points: Size = 1 }
+// The last of a run of points on an unambiguous road, which stands in for them all.
+type Held { time: Moment, place: Place }
+
+pub type Trip {
+  vehicle: Text,
+  start: Moment,
+  matcher: Matcher,
+  held: Held? = none,
+  points: Size = 1,
+  thinned: Size = 0,
+}
 
 pub fn Trip.new(setup: Setup, vehicle: Str, first: Point) -> Trip {
   Trip { vehicle, start: first.time, matcher: Matcher(setup.map, setup.noise, first) }
 }
 
 // The time of the last point.
-pub fn Trip.latest(self) -> Moment { @matcher.latest }
+pub fn Trip.latest(self) -> Moment { @held?.time else @matcher.latest }
 
 pub fn Trip.has_one_point(self) -> Bool { @points == 1 }
 
-pub fn Trip.add(edit self, setup: Setup, point: Point, edit events: List<Event>) {
+pub fn Trip.add(edit self, setup: Setup, point: Point, may_thin: Bool, edit events: List<Event>) {
   require point.time > @latest()
 
   @points += 1
-  @matcher.add(setup.map, setup.noise, point)
+  if may_thin and @unambiguous_place(setup, point) is some(place) {
+    if @held is not none { @thinned += 1 }
+    @held = Held { time: point.time, place }
+  } else {
+    @release_held()
+    @matcher.add(setup.map, setup.noise, point)
+  }
+
   @commit_due(setup, point.time, edit events)
+}
+
+fn Trip.unambiguous_place(self, setup: Setup, point: Point) -> Place? {
+  from = try (@held?.place else @matcher.settled_place())
+  thinning.place_further_on(setup, from, point.time - @latest(), point.position)
+}
+
+fn Trip.release_held(edit self) {
+  if @held.take() is some(held) { @matcher.coast(held.time, held.place) }
 }
 
 // Commits the legs that are agreed, or have waited for as long as they may. `now` is by this bus's
 // own clock.
 pub fn Trip.commit_due(edit self, setup: Setup, now: Moment, edit events: List<Event>) {
-  while @matcher.commit(now - setup.wait) is some(leg) { events.push(@event_for(setup, leg)) }
+  deadline = now - setup.wait
+  if @matcher.latest <= deadline { @release_held() }
+  while @matcher.commit(deadline) is some(leg) { events.push(@event_for(setup, leg)) }
 }
 
 pub fn Trip.close(take self, setup: Setup, reason: CloseReason, edit events: List<Event>) {
   end = @latest()
   @commit_due(setup, end + setup.wait, edit events)
-  closed = ClosedTrip { vehicle: @vehicle, start: @start, end, points: @points, reason }
+  closed = ClosedTrip {
+    vehicle: @vehicle,
+    start: @start,
+    end,
+    points: @points,
+    thinned: @thinned,
+    reason,
+  }
+
   events.push(:trip_closed(closed))
 }
 

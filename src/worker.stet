@@ -11,6 +11,7 @@ import ./feed
 import ./fleet { Fleet }
 import ./output
 import ./setup { Setup }
+import ./thinning { Load, Policy }
 
 const queue_size = 16
 
@@ -24,10 +25,10 @@ fn outbox(take request: queue.Request<Text>) -> queue.Response<Text> { Outbox.ha
 
 // Works until the feed ends or the task is canceled, and then prints all that's pending. It does
 // that before it fails for a feed that can't be read, too.
-pub fn run(setup: Setup, feed_path: Path?) {
+pub fn run(setup: Setup, policy: Policy, feed_path: Path?) {
   with Inbox = Queue<Input>.new(queue_size), Outbox = Queue<Text>.new(queue_size) {
     (_, read_error, _) = tasks.all(
-      () => tasks.uncanceled(forever, () => match_inputs(setup)),
+      () => tasks.uncanceled(forever, () => match_inputs(setup, policy)),
       () => gather_inputs(feed_path),
       () => tasks.uncanceled(forever, write_outputs),
     )
@@ -72,20 +73,25 @@ fn read_lines(feed_path: Path?) {
   }
 }
 
-fn match_inputs(setup: Setup) {
-  var fleet = Fleet(setup)
-  while queue.pop_many(inbox, queue_size) is :ok(inputs) {
-    for input in inputs {
-      events = match input {
-        :lines(lines) => {
-          now = Clock.now()
-          fleet.add(setup, parallel.map(lines, line => feed.parse_line(line, now)))
-        }
-        :tick => fleet.tick(setup)
+fn match_inputs(setup: Setup, policy: Policy) {
+  var fleet = Fleet(setup), load = Load.new(), idle_since = Clock.monotonic()
+  while queue.pop(inbox) is :ok(input) {
+    started = Clock.monotonic()
+    events = match input {
+      :lines(lines) => {
+        now = Clock.now()
+        entries = parallel.map(lines, line => feed.parse_line(line, now))
+        fleet.add(setup, entries, policy.should_thin(load))
       }
-
-      if not send(setup, events) { return queue.close(inbox) }
+      :tick => fleet.tick(setup)
     }
+
+    if not send(setup, events) { return queue.close(inbox) }
+
+    // Waiting for a slow consumer counts as work, since thinning gives it less to read.
+    finished = Clock.monotonic()
+    load.record(waited: started - idle_since, worked: finished - started)
+    idle_since = finished
   }
 
   _ = send(setup, fleet.finish(setup))

@@ -1,0 +1,78 @@
+import ./events { Event }
+import ./fleet { Fleet }
+import ./points { Point }
+import ./towns { Line, fork, outline, point, schedule_at, setup_for, town }
+
+fn run(setup: Setup, points: [Point], may_thin: Bool) -> List<Event> {
+  var fleet = Fleet(setup)
+  events = fleet.add(setup, points.map(point => :point("7", point)), may_thin)
+  events + fleet.finish(setup)
+}
+
+fn thinned(setup: Setup, points: [Point]) -> List<Text> {
+  outline(setup.map, run(setup, points, true))
+}
+
+test "a run of points on a lone street becomes one stretch, which keeps its last point" {
+  points = List.filled_by(4, i => point(i * 10, i * 90, 0))
+  expect thinned(setup_for(fork()), points) == ["7 0-30 stem", "7 0-30 closed by shutdown"]
+  expect run(setup_for(fork()), points, true).last() is some(:trip_closed(trip))
+    and trip.points == 4
+    and trip.thinned == 2
+}
+
+test "points are kept beside another street, and on a street with a layover" {
+  beside_north = List.filled_by(4, i => point(i * 10, 800 + i * 90, 0))
+  expect thinned(setup_for(fork()), beside_north).size == 4
+
+  setup = Setup { ..setup_for(fork()), schedule: schedule_at(fork(), 200, ["08:00,09:00,,"]) }
+  expect thinned(setup, List.filled_by(4, i => point(i * 10, i * 90, 0))).size == 4
+}
+
+test "thinning doesn't hold a decision past the waiting limit, or hide a jump" {
+  standing = List.filled_by(6, i => point(i * 60, 100, 0))
+  expect thinned(setup_for(fork()), standing).first_items(2) == ["7 0-120 stem", "7 120-240 stem"]
+  expect thinned(setup_for(fork()), [point(0, 1700, 0), point(1, 2200, 0)])[0] == "7 0-1 no_route"
+}
+
+test "thinning starts after a busy second, and stops after a quiet one" {
+  var load = Load.new()
+  load.record(waited: 0s, worked: 900ms)
+  expect not Policy.busy.should_thin(load)
+  load.record(waited: 100ms, worked: 0s)
+  expect Policy.busy.should_thin(load) and not Policy.off.should_thin(load)
+  load.record(waited: 700ms, worked: 300ms)
+  expect not Policy.busy.should_thin(load) and Policy.always.should_thin(load)
+}
+
+type Seconds = Int where 1 <= it <= 40
+type Advance = Int where -150 <= it <= 350
+type Aside = Int where -95 <= it <= 95
+
+test "thinning changes no travel time" (
+  steps: [(Seconds, Advance, Aside); 40],
+  is_one_way: Bool,
+  has_layover: Bool,
+) {
+  ends = [0, 700, 1600, 1750, 3000]
+  map = town(List.filled_by(4, i => Line {
+    id: "s{i}",
+    from: (ends[i], 0),
+    to: (ends[i + 1], 0),
+    is_one_way,
+  }))
+
+  layovers: List<Str> = if has_layover { ["08:01,08:09,,"] } else { [] }
+  setup = Setup { ..setup_for(map), schedule: schedule_at(map, 1000, layovers) }
+
+  // The bus turns back at each end of the road.
+  var points = List<Point>(), now = 0, driven = 300
+  for (seconds, advance, aside) in steps {
+    now += seconds
+    driven += advance
+    points.push(point(now, 3000 - (driven.floor_mod(6000) - 3000).abs(), aside))
+  }
+
+  expect run(setup, points, true).filter(event => event is :travel_time(_) | :gap(_))
+    == run(setup, points, false).filter(event => event is :travel_time(_) | :gap(_))
+}
