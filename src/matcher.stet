@@ -13,6 +13,10 @@ import ./street_map { StreetMap }
 // No path is faster than this, in meters a second. It's 126 km/h.
 const max_speed = 35.0
 
+// How much a point's distance from a path counts against the path's length. With more, noise is
+// explained by detours, and with less, real corners are cut. test/accuracy.py measures both.
+const miss_weight = 0.6
+
 // The usual error of a position, in meters along each axis.
 pub type Noise = F64 where 1.0 <= it <= 200.0, "must be 1 to 200 meters"
 
@@ -30,7 +34,9 @@ pub fn max_slip(noise: Noise) -> Int { geo.centimeters(search_radius(noise) * 2.
 // A path is dropped if it costs this much more than the cheapest.
 pub fn margin(noise: Noise) -> Int { miss_cost(search_radius(noise), noise) }
 
-fn miss_cost(meters: F64, noise: Noise) -> Int { geo.centimeters(meters * meters / noise) }
+fn miss_cost(meters: F64, noise: Noise) -> Int {
+  geo.centimeters(miss_weight * meters * meters / noise)
+}
 
 pub type BreakReason =
   | off_map   // One of the two points is near no street.

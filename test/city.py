@@ -1,0 +1,112 @@
+"""Makes up a city and its buses, and keeps the truth about where they drove. It isn't a test."""
+import math
+import random
+from datetime import datetime
+
+START = 1_583_136_000  # 08:00 UTC on 2 March 2020
+LATITUDE, LONGITUDE = 45.0, 7.0
+METERS_NORTH, METERS_EAST = 111_131.8, 78_846.8  # in one degree, at that latitude
+
+
+def degrees(east, north):
+    return LATITUDE + north / METERS_NORTH, LONGITUDE + east / METERS_EAST
+
+
+class City:
+    """A grid whose blocks have the given lengths, and in which every third street is one-way."""
+
+    def __init__(self, size, block_lengths):
+        self.random = random.Random(1)
+        edges = [0]
+        for _ in range(size - 1):
+            edges.append(edges[-1] + self.random.choice(block_lengths))
+        self.spots = {(x, y): (edges[x], edges[y]) for x in range(size) for y in range(size)}
+        self.streets = []
+        self.links = {}  # from (id, direction) to its two junctions
+        self.exits = {junction: [] for junction in self.spots}
+        for x, y in self.spots:
+            for end, line in (((x + 1, y), y), ((x, y + 1), x)):
+                if end in self.spots:
+                    ends = (end, (x, y)) if line % 6 == 4 else ((x, y), end)
+                    self.add_street(*ends, is_one_way=line % 3 == 1 and line < size - 1)
+
+    def add_street(self, start, end, is_one_way):
+        street = f"s{len(self.streets)}"
+        self.streets.append((street, start, end, is_one_way))
+        ways = [("forward", start, end)] + ([] if is_one_way else [("backward", end, start)])
+        for direction, entry, exit in ways:
+            self.links[street, direction] = entry, exit
+            self.exits[entry].append((street, direction))
+
+    def write_map(self, path):
+        with open(path, "w") as file:
+            file.write("id,from,to,one_way,shape\n")
+            for street, start, end, is_one_way in self.streets:
+                shape = ", ".join("{1:.7f} {0:.7f}".format(*degrees(*self.spots[j])) for j in (start, end))
+                file.write(f'{street},"{start}","{end}",{str(is_one_way).lower()},"LINESTRING ({shape})"\n')
+
+    def heading(self, link):
+        (x0, y0), (x1, y1) = self.links[link]
+        return x1 - x0, y1 - y0
+
+    def drive(self, seconds):
+        """Returns a bus's timeline of (time, east, north), and its drives of (link, entered, left)."""
+        link = self.random.choice(self.exits[self.random.choice(self.streets)[1]])
+        now, timeline, drives = 0.0, [], []
+        while now <= seconds:
+            start, end = (self.spots[junction] for junction in self.links[link])
+            driving = math.dist(start, end) / self.random.uniform(6, 13)
+            dwell = self.random.uniform(10, 45) if self.random.random() < 0.3 else 0
+            part = self.random.uniform(0.1, 0.9)
+            stop = [a + (b - a) * part for a, b in zip(start, end)]
+            stopped = now + driving * part
+            timeline += [(now, *start), (stopped, *stop), (stopped + dwell, *stop)]
+            drives.append((link, now, now + driving + dwell))
+            now += driving + dwell
+            exits = self.exits[self.links[link][1]]
+            onward = [way for way in exits if way[0] != link[0]] or exits
+            weights = [8 if self.heading(way) == self.heading(link) else 1 for way in onward]
+            link = self.random.choices(onward, weights)[0]
+        return timeline + [(now, *end)], drives
+
+    def write_feed(self, path, buses, seconds, interval, noise):
+        """Writes the buses' noisy points in order of time, and returns each bus's true drives."""
+        points, truth = [], {}
+        for bus in range(buses):
+            timeline, truth[f"bus{bus}"] = self.drive(seconds)
+            at = 0
+            for now in range(self.random.randrange(interval), seconds, interval):
+                while timeline[at + 1][0] <= now:
+                    at += 1
+                (t0, *a), (t1, *b) = timeline[at : at + 2]
+                spot = (p + (q - p) * (now - t0) / (t1 - t0) for p, q in zip(a, b))
+                points.append((START + now, bus, *degrees(*(self.random.gauss(p, noise) for p in spot))))
+        with open(path, "w") as file:
+            file.writelines(f"bus{bus},{now},{lat:.6f},{lon:.6f}\n" for now, bus, lat, lon in sorted(points))
+        return truth
+
+
+def seconds_of(timestamp):
+    return datetime.fromisoformat(timestamp.replace("Z", "+00:00")).timestamp() - START
+
+
+def check_rules(city, events):
+    """Checks the printed paths against the city: no jump, no wrong way, and no second lost."""
+    ends = {}
+    for event in events:
+        if event["type"] == "trip_closed":
+            assert ends.pop(event["vehicle"], (event["start"],))[0] == event["end"], event
+        if event["type"] not in ("stretch", "break"):
+            continue
+        time, place = ends.get(event["vehicle"], (event["start"], None))
+        assert time == event["start"], event
+        path = event.get("path", [])
+        links = [(item["street"], item["direction"]) for item in path]
+        assert all(link in city.links for link in links), event
+        assert all(city.links[a][1] == city.links[b][0] for a, b in zip(links, links[1:])), event
+        if path:
+            assert place in (None, (links[0], path[0]["from_meters"])), event
+            shared = sum(item["seconds"] + item["layover_seconds"] for item in path)
+            assert abs(shared - (seconds_of(event["end"]) - seconds_of(time))) < 1e-5, event
+        ends[event["vehicle"]] = event["end"], (links[-1], path[-1]["to_meters"]) if path else None
+    assert not ends, "every trip is closed"
