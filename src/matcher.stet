@@ -3,12 +3,12 @@
 //
 // A path's cost is its length, plus a penalty for each point that grows with the square of the
 // point's distance from it.
-import ./geo
+import ./geo { Position }
 import ./links { Place }
 import ./points { Point }
 import ./routes { Route }
 import ./search { CostedPlace, Query }
-import ./street_map { StreetMap }
+import ./street_map { Nearby, StreetMap }
 
 // No path is faster than this, in meters a second. It's 126 km/h.
 const max_speed = 35.0
@@ -36,6 +36,14 @@ pub fn margin(noise: Noise) -> Int { miss_cost(search_radius(noise), noise) }
 
 fn miss_cost(meters: F64, noise: Noise) -> Int {
   geo.centimeters(miss_weight * meters * meters / noise)
+}
+
+// A point, with the places on the map that it could stand for.
+pub data Sighting { time: Moment, position: Position, nearby: List<Nearby> }
+
+pub fn locate(map: StreetMap, noise: Noise, point: Point) -> Sighting {
+  Point { time, position } = point
+  Sighting { time, position, nearby: map.places_near(position, search_radius(noise)) }
 }
 
 pub type BreakReason =
@@ -91,16 +99,16 @@ pub fn Matcher.new(map: StreetMap, noise: Noise, first: Point) -> Matcher {
   Matcher {
     committed: Mark { time: first.time, place: none },
     latest: first.time,
-    paths: fresh_paths([], targets_for(map, noise, first)),
+    paths: fresh_paths([], targets_for(noise, locate(map, noise, first))),
   }
 }
 
 // Extends the paths to a new point. If none can reach it, the cheapest goes on after a break.
-pub fn Matcher.add(edit self, map: StreetMap, noise: Noise, point: Point) {
+pub fn Matcher.add(edit self, map: StreetMap, noise: Noise, point: Sighting) {
   require point.time > @latest
   claim @latest == point.time
 
-  targets = targets_for(map, noise, point)
+  targets = targets_for(noise, point)
   var paths = @extended(map, noise, point, targets)
   if paths.is_empty() {
     is_on_map = @paths[0].end is not none and not targets.is_empty()
@@ -158,10 +166,8 @@ pub fn Matcher.commit(edit self, deadline: Moment) -> Leg? {
 
 fn Path.begins_with(self, leg: Frozen<Leg>) -> Bool { @legs.size > 0 and @legs[0] == leg }
 
-fn targets_for(map: StreetMap, noise: Noise, point: Point) -> List<CostedPlace> {
-  map.places_near(point.position, search_radius(noise)).map(near => {
-    CostedPlace { place: near.place, cost: miss_cost(near.meters, noise) }
-  })
+fn targets_for(noise: Noise, point: Sighting) -> List<CostedPlace> {
+  point.nearby.map(near => CostedPlace { place: near.place, cost: miss_cost(near.meters, noise) })
 }
 
 // Returns paths that start over at the targets after these legs.
@@ -179,7 +185,7 @@ fn Matcher.extended(
   self,
   map: StreetMap,
   noise: Noise,
-  point: Point,
+  point: Sighting,
   targets: List<CostedPlace>,
 ) -> List<Path> {
   claim every path in result { path.runs(@committed, point.time) }

@@ -4,7 +4,7 @@ const noise = 20.0
 
 // Adds a point, and describes each leg that can then be committed.
 fn Matcher.step(edit self, map: StreetMap, next: Point, deadline: Int = -1) -> List<Text> {
-  @add(map, noise, next)
+  @add(map, noise, locate(map, noise, next))
   var legs = List<Text>()
   while @commit(moment(deadline)) is some(leg) {
     legs.push(match leg.course {
@@ -68,7 +68,7 @@ test "whatever the points, the legs cover the trip and obey the map" (
   var matcher = Matcher(map, noise, point(0, 0, 0)), now = 0, legs = List<Leg>()
   for (seconds, east, north) in steps {
     now += seconds
-    matcher.add(map, noise, point(now, east, north))
+    matcher.add(map, noise, locate(map, noise, point(now, east, north)))
     while matcher.commit(moment(now - wait)) is some(leg) { legs.push(leg) }
   }
 

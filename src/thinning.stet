@@ -1,9 +1,9 @@
 // Decides which points can be thinned. A run of points in the middle of a lone street becomes one
 // stretch. The run's last point is kept, so the bus still enters and leaves at the same times.
-import ./geo { Position }
 import ./links { Place }
 import ./matcher
 import ./setup { Setup }
+import ./street_map { Nearby }
 
 pub type Policy = busy | always | off
 
@@ -28,18 +28,12 @@ pub fn Policy.should_thin(self, load: Load) -> Bool {
 }
 
 // Returns where a bus that was at `from` is now, if a search could only find it on the same link.
-pub fn place_further_on(
-  setup: Setup,
-  from: Place,
-  elapsed: Duration,
-  position: Position,
-) -> Place? {
+pub fn place_further_on(setup: Setup, from: Place, elapsed: Duration, nearby: [Nearby]) -> Place? {
   claim if result is some(to) { to.link == from.link and to.offset >= from.offset }
 
   // Merging stretches would hide how long the bus stood there.
   if setup.schedule.has_layover_on(from.link) { return none }
 
-  nearby = setup.map.places_near(position, matcher.search_radius(setup.noise))
   if nearby.any(near => near.place.link.street != from.link.street) { return none }
 
   seen = (try nearby.first_where(near => near.place.link == from.link)).place

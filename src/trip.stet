@@ -1,7 +1,7 @@
 // One bus's run of points, with no long silence between any two.
 import ./events { Break, CloseReason, ClosedTrip, Event }
 import ./links { Place }
-import ./matcher { Leg, Matcher }
+import ./matcher { Leg, Matcher, Sighting }
 import ./points { Point }
 import ./setup { Setup }
 import ./stretches { Stretch }
@@ -32,20 +32,21 @@ pub fn Trip.add(edit self, setup: Setup, point: Point, may_thin: Bool, edit even
   require point.time > @latest()
 
   @points += 1
-  if may_thin and @unambiguous_place(setup, point) is some(place) {
+  sighting = matcher.locate(setup.map, setup.noise, point)
+  if may_thin and @unambiguous_place(setup, sighting) is some(place) {
     if @held is not none { @thinned += 1 }
     @held = Held { time: point.time, place }
   } else {
     @release_held()
-    @matcher.add(setup.map, setup.noise, point)
+    @matcher.add(setup.map, setup.noise, sighting)
   }
 
   @commit_due(setup, point.time, edit events)
 }
 
-fn Trip.unambiguous_place(self, setup: Setup, point: Point) -> Place? {
+fn Trip.unambiguous_place(self, setup: Setup, point: Sighting) -> Place? {
   from = try (@held?.place else @matcher.settled_place())
-  thinning.place_further_on(setup, from, point.time - @latest(), point.position)
+  thinning.place_further_on(setup, from, point.time - @latest(), point.nearby)
 }
 
 fn Trip.release_held(edit self) {
