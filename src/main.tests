@@ -15,8 +15,10 @@ const rests = """
   0,0.015,30,00:00,00:30
   """
 
+const along_birch_road = "7,0,0,0.005\n7,100,0,0.015\n7,200,0,0.025\n"
+
 fn with_tool(scene: fn()) {
-  files = [("map", streets.bytes), ("rests", rests.bytes), ("feed", "7,0,0,0\n".bytes)]
+  files = [("map", streets.bytes), ("rests", rests.bytes), ("feed", along_birch_road.bytes)]
   scenarios.run(main, autostart: false, files: files, scene)
 }
 
@@ -83,8 +85,6 @@ test "a bad option or file is reported" with scenarios {
   })
 }
 
-const along_birch_road = "7,0,0,0.005\n7,100,0,0.015\n7,200,0,0.025\n"
-
 test "a feed that stays open gets its stretches at once, and the rest after silence"
     with scenarios {
   with_tool(() => {
@@ -147,5 +147,17 @@ test "a worker that keeps up only thins points if it's told to" with scenarios {
   with_tool(() => {
     expect run_command("--map map", input: input).stdout.contains(`"thinned":0,`)
     expect run_command("--map map --thin always", input: input).stdout.contains(`"thinned":1,`)
+  })
+}
+
+test "whatever fails, what's printed is right, and a run that lost any of it says so"
+    with scenarios {
+  with_tool(() => {
+    whole = run_command("--map map feed").stdout
+    simulate(() => {
+      result = run_command("--map map feed")
+      expect whole.starts_with(result.stdout)
+      expect result.exit_code != 0 or result.stdout == whole
+    })
   })
 }

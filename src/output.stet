@@ -60,6 +60,8 @@ pub fn line_for(map: StreetMap, event: Event) -> Text {
 }
 
 fn stretch_line(map: StreetMap, vehicle: Str, stretch: Stretch) -> StretchLine {
+  claim result.start == stretch.start and result.end == stretch.end
+
   // The seconds still add up in what's printed.
   claim result.path.sum(item => item.seconds.units + item.layover_seconds.units)
     == result.end.ms() - result.start.ms()

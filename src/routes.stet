@@ -40,6 +40,12 @@ pub fn Piece.length(self) -> Size { @to - @from }
 
 // Returns a piece for each link.
 pub fn Route.pieces(self) -> List<Piece> {
+  claim result.map(piece => piece.link) == @links
+  claim result[0].from == @start_offset and result[result.size - 1].to == @end_offset
+  claim every i in 1..result.size {
+    result[i - 1].to == result[i - 1].link.length() and result[i].from == 0
+  }
+
   List.filled_by(@links.size, i => Piece {
     link: @links[i],
     from: if i == 0 { @start_offset } else { 0 },
