@@ -18,3 +18,23 @@
 5. A scheduled layover never counts as travel time.
 6. No decision waits past the waiting limit, and no trip stays open after silence.
 7. Thinning doesn't change a street's travel time.
+
+## Other rules
+- A path may be no faster than 126 km/h, with an allowance for noise. A bus turns around only at a
+  junction, and one that seems to slip backward is taken to be standing.
+- Between two points, driving time is divided by distance.
+- A bus is at a layover if its path comes within the radius plus 4.5 times `--noise`. It's taken to
+  drive in and out at 25 km/h, and what's left of the time is layover, as far as the window allows.
+- A layover whose `to` isn't after its `from` ends on the next day. One that's near no street is
+  refused.
+- A map is refused if two streets draw their shared junction more than 10 m apart.
+- A street counts toward travel times only if the bus drove all of it, in one trip, with no break.
+  Ordinary stops count as travel time.
+- A bus's point is rejected as `out_of_order` unless it's later than its last, so repeats are too.
+  But a trip's only point doesn't shut out one that's more than `--silence` earlier.
+- A point is rejected if it's dated before 1970, or over 10 minutes after the machine's clock.
+- The feed's time is the median of the last five buses to report, and runs on in real time when they
+  fall silent. The limits are looked at every 5 s of that time, so they can be a few seconds late.
+- The worker is under load when it spent over half of the last second matching, or waiting for its
+  output to be read. Points are never thinned on a street with a layover.
+- Every vehicle's name is remembered until the worker stops, so names should be reused across trips.
