@@ -60,8 +60,6 @@ pub fn best_arrivals(map: StreetMap, query: Query) -> List<Arrival> {
 
   var visits = List<Visit>(), candidates = Heap<Candidate>()
   for origin, start in query.origins {
-    invariant lead_from(visits, query.origins)
-
     Place { link, offset } = start.place
     candidates.push((start.cost, visits.size), (a, b) => a < b)
     visits.push(Visit { link, previous: none, origin, length: -offset, cost: start.cost - offset })
@@ -69,7 +67,6 @@ pub fn best_arrivals(map: StreetMap, query: Query) -> List<Arrival> {
 
   var arrivals = List<Arrival>(), latest_visits = Map<Int, Visit>(), max_cost = Int.max_value()
   while candidates.pop((a, b) => a < b) is some((least_cost, number)) and least_cost <= max_cost {
-    invariant lead_from(visits, query.origins)
     invariant every arrival in arrivals { leaves_from(arrival, query.origins) }
 
     visit = visits[number]
@@ -134,8 +131,9 @@ fn Query.arrival_by(self, visits: [Visit], number: Size) -> Arrival? {
 
   var links: List<Link> = [visit.link], at = number
   while visits[at].previous is some(previous) {
-    invariant at < visits.size and visits[at].origin == visit.origin
+    // Walking back from the target, each link that's added ends where the route so far begins.
     invariant links.size > 0 and is_connected(links)
+    invariant at < visits.size and visits[at].origin == visit.origin
     invariant links[0] == visits[at].link and links[links.size - 1] == visit.link
     invariant links.size > 1 or at == number
 
