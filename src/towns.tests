@@ -16,15 +16,21 @@ pub fn at(east: Int, north: Int) -> Position {
   geo.from_degrees(latitude(north), longitude(east)) else panic("a town is small")
 }
 
-// A straight street. Streets meet where their ends are the same.
-pub data Line { id: Text, from: (Int, Int), to: (Int, Int), is_one_way: Bool = false }
+// A street, which is straight between its bends. Streets meet where their ends are the same.
+pub data Line {
+  id: Text,
+  from: (Int, Int),
+  bends: List<(Int, Int)> = [],
+  to: (Int, Int),
+  is_one_way: Bool = false,
+}
 
 pub fn town(lines: [Line]) -> StreetMap {
   var map = StreetMap.new(), junctions = Map<(Int, Int), Size>()
   for line in lines {
-    shape = [at(line.from.0, line.from.1), at(line.to.0, line.to.1)]
+    shape = ([line.from] + line.bends + [line.to]).map(((east, north)) => at(east, north))
     from = junctions.get_or_insert_by(line.from, () => map.add_junction(shape[0]))
-    to = junctions.get_or_insert_by(line.to, () => map.add_junction(shape[1]))
+    to = junctions.get_or_insert_by(line.to, () => map.add_junction(shape[shape.size - 1]))
     map.add_street(StreetName { id: line.id, name: "" }, from, to, line.is_one_way, shape)
   }
 

@@ -1,0 +1,84 @@
+// These tests follow one bus past a layover, from its points to the published travel times.
+import zone { Zone }
+import ./fleet { Fleet }
+import ./layovers
+import ./street_map { StreetMap }
+import ./towns { Line, latitude, link_name, longitude, point, setup_for, town }
+
+// Five one-way streets of 150 m in a row, a to e. The middle of c is 375 m east.
+fn row() -> List<Line> {
+  List.filled_by(5, i => Line {
+    id: ["a", "b", "c", "d", "e"][i],
+    from: (i * 150, 0),
+    to: (i * 150 + 150, 0),
+    is_one_way: true,
+  })
+}
+
+// A street that leads to a one-way loop, whose two sides are 30 m apart.
+fn terminal_loop() -> StreetMap {
+  bends = [(400, 0), (400, 30), (0, 30)]
+  town([
+    Line { id: "in", from: (-500, 0), to: (0, 0) },
+    Line { id: "loop", from: (0, 0), bends, to: (0, 0), is_one_way: true },
+  ])
+}
+
+// Each layover has its meters east and north, and its window. Its radius is 30 m, so it
+// reaches 120.
+fn with_layovers(map: StreetMap, spots: [(Int, Int, Str)]) -> Setup {
+  var text = "latitude,longitude,radius,from,to\n"
+  for (east, north, window) in spots {
+    text.add("{latitude(north)},{longitude(east)},30,{window}\n")
+  }
+
+  Setup { ..setup_for(map), schedule: layovers.parse(text, Zone.new_utc(), map, 90.0) }
+}
+
+fn layover_on_c() -> Setup { with_layovers(town(row()), [(375, 0, "08:00,10:00")]) }
+
+// Returns points from `(seconds, east)`, on the line that the row's streets follow.
+fn along(spots: [(Int, Int)]) -> List<Point> {
+  spots.map(((seconds, east)) => point(seconds, east, 0))
+}
+
+// Returns a point every 30 s at one spot.
+fn standing(from: Int, until: Int, east: Int, north: Int = 0) -> List<Point> {
+  List.filled_by((until - from) / 30 + 1, i => point(from + i * 30, east, north))
+}
+
+fn run(setup: Setup, points: [Point]) -> List<Event> {
+  var fleet = Fleet(setup)
+  events = fleet.add(setup, points.map(point => :point("7", point)))
+  events + fleet.finish(setup)
+}
+
+fn travel_times(setup: Setup, points: [Point]) -> List<Text> {
+  run(setup, points).filter_map(event => {
+    :travel_time(time) = event else return none
+    "{link_name(setup.map, time.link)} {(F64(time.total.units) / 1000.0).to_fixed(1)}"
+  })
+}
+
+// Returns the seconds that each stretch leaves out, to the nearest one.
+fn left_out(setup: Setup, points: [Point]) -> List<Int> {
+  run(setup, points).filter_map(event => {
+    :stretch(_, stretch) = event else return none
+    (stretch.shares.sum(share => share.layover.units) + 500) / 1000
+  })
+}
+
+test "a bus that's held up 160 m from a layover is out of its reach" {
+  points = along([(0, 35)]) + standing(20, 200, 215) + along([(220, 395), (240, 575), (255, 710)])
+  expect travel_times(layover_on_c(), points) == ["b 196.7", "c 16.7", "d 16.7"]
+  expect left_out(layover_on_c(), points).sum() == 0
+}
+
+test "a rest is left out where a loop passes the layover for the second time" {
+  setup = with_layovers(terminal_loop(), [(200, 10, "08:00,10:00")])
+  way_in = along([(0, -270), (20, -90), (40, 90), (60, 270)]) + [point(80, 380, 30)]
+  way_out = [point(420, 20, 30), point(440, -130, 0), point(460, -310, 0)]
+  points = way_in + standing(100, 400, 200, 30) + way_out
+  expect travel_times(setup, points) == ["loop 95.6"]
+  expect left_out(setup, points) == [0, 0, 0, 0, 0] + List.filled(10, 30) + [0, 0, 0]
+}
