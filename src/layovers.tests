@@ -1,4 +1,4 @@
-import ./towns { fork, moment, place, schedule_at }
+import ./towns { Line, fork, moment, place, schedule_at, town }
 
 // The seconds of rest for bus 7 if it stands 200 m along the stem between these two times.
 fn rest_seconds(rows: [Str], start: Int, end: Int, zone_name: Str = "UTC") -> Int {
@@ -56,4 +56,41 @@ test "a layover that could never apply is refused" {
   }
 
   expect schedule_at(fork(), 0, ["8 am,09:00,,"]) fails csv.RecordError { column: "from", .. }
+}
+
+type Coordinate = Int where -150 <= it <= 150
+type Spot = (Coordinate, Coordinate)
+
+test "a layover reaches all of a street that's within its distance, and no more" (
+  from: Spot,
+  bends: [Spot; 3],
+  to: Spot,
+) {
+  // The second street is there so that the layover is never refused.
+  map = town([
+    Line { id: "a", from, bends: bends.map(((east, north)) => (east, north)), to },
+    Line { id: "beside", from: (0, 0), to: (0, 1) },
+  ])
+  schedule = schedule_at(map, 0, ["08:00,09:00,,"])
+  (forward, backward) = (place(map, "a", 0).link, place(map, "-a", 0).link)
+
+  // Walk the street on flat paper, where the layover is at (0, 0) and reaches 50 m.
+  shape = [from, bends[0], bends[1], bends[2], to].map(((east, north)) => (F64(east), F64(north)))
+  var walked = 0.0
+  for i in 1..shape.size {
+    (east, north) = (shape[i].0 - shape[i - 1].0, shape[i].1 - shape[i - 1].1)
+    for step in 0..=40 {
+      part = F64(step) / 40.0
+      meters = (shape[i - 1].0 + east * part).hypot(shape[i - 1].1 + north * part)
+      if (meters - 50.0).abs() < 0.1 { continue }  // Lengths are rounded to centimeters.
+
+      offset = min(geo.centimeters(walked + east.hypot(north) * part), forward.length())
+      for (link, at) in [(forward, offset), (backward, forward.length() - offset)] {
+        rest = schedule.rest("7", [Piece { link, from: at, to: at }], moment(0), moment(30))
+        expect (rest is not none) == (meters < 50.0)
+      }
+    }
+
+    walked += east.hypot(north)
+  }
 }
