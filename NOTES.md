@@ -23,8 +23,10 @@
 - A path may be no faster than 126 km/h, with an allowance for noise. A bus turns around only at a
   junction, and one that seems to slip backward is taken to be standing.
 - Between two points, driving time is divided by distance.
-- A bus is at a layover if its path comes within the radius plus 4.5 times `--noise`. It's taken to
-  drive in and out at 25 km/h, and what's left of the time is layover, as far as the window allows.
+- A layover reaches its radius plus 4.5 times `--noise`, in a straight line from its position. That
+  takes in every part of every street within it, whatever the street's shape, and nothing else.
+- A bus is at a layover if its path comes within that reach. It's taken to drive in and out at
+  25 km/h, and what's left of the time is layover, as far as the window allows.
 - A layover whose `to` isn't after its `from` ends on the next day. One that's near no street is
   refused.
 - A map is refused if two streets draw their shared junction more than 10 m apart.

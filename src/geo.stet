@@ -35,6 +35,29 @@ pub fn nearest_fraction(start: Position, end: Position, to: Position) -> F64 {
   ((to - start).dot(line) / line.length_squared()).clamp(0.0, 1.0)
 }
 
+// Returns the fractions, from 0 to 1, between which the line from `start` to `end` is within
+// `radius` meters of `center`.
+pub fn fractions_within(
+  start: Position,
+  end: Position,
+  center: Position,
+  radius: F64,
+) -> (F64, F64)? {
+  line = end - start
+  if line.length_squared() == 0.0 {
+    return if meters_between(start, center) <= radius { (0.0, 1.0) } else { none }
+  }
+
+  // The line is nearest at `middle`, which may be past one of its ends.
+  middle = (center - start).dot(line) / line.length_squared()
+  aside = meters_between(part_way(start, end, middle), center)
+  if aside > radius { return none }
+
+  half = (radius.powi(2) - aside.powi(2)).sqrt() / line.length()
+  (from, to) = (max(middle - half, 0.0), min(middle + half, 1.0))
+  if from <= to { (from, to) } else { none }
+}
+
 // Distances along streets are whole centimeters, so that they add up and compare exactly.
 pub fn centimeters(meters: F64) -> Int {
   (meters * 100.0).round().to_int() else panic("a distance on earth fits in an Int")

@@ -18,7 +18,7 @@ type Layover {
   vehicle: Text?,  // none if it's for any bus
 }
 
-// The part of a link, in centimeters, on which a bus counts as being at a layover.
+// A part of a link, in centimeters, on which a bus counts as being at a layover.
 type Stand { layover: Size, from: Int, to: Int }
 
 pub type Schedule {
@@ -123,14 +123,12 @@ pub fn parse(text: Str, zone: Zone, map: StreetMap, allowance: F64) -> Schedule 
     days = parse_days(row.days) else fail BadSchedule { line, problem: :bad_days }
     position = geo.from_degrees(row.latitude, row.longitude)
       else fail BadSchedule { line, problem: :bad_position }
-    places = map.places_near(position, row.radius + allowance)
-    if places.is_empty() { fail BadSchedule { line, problem: :no_street } }
+    pieces = map.pieces_within(position, row.radius + allowance)
+    if pieces.is_empty() { fail BadSchedule { line, problem: :no_street } }
 
-    for near in places {
-      half = geo.centimeters(((row.radius + allowance).powi(2) - near.meters.powi(2)).sqrt())
-      (from, to) = (near.place.offset - half, near.place.offset + half)
-      stand = Stand { layover: schedule.layovers.size, from, to }
-      schedule.stands.get_or_insert(near.place.link.id(), []).push(stand)
+    for piece in pieces {
+      stand = Stand { layover: schedule.layovers.size, from: piece.from, to: piece.to }
+      schedule.stands.get_or_insert(piece.link.id(), []).push(stand)
     }
 
     (opens, closes) = (row.from.ms_since_midnight() * 1ms, row.to.ms_since_midnight() * 1ms)

@@ -1,6 +1,7 @@
 // The street network, with an index that finds the streets near a position.
 import ./geo { Position }
 import ./links { Link, Place, Street }
+import ./routes { Piece }
 
 // The side of one cube of the index, in meters.
 const cell_size = 200.0
@@ -9,6 +10,9 @@ pub data StreetName { id: Text, name: Text }
 
 // A straight part of a street, no longer than a cell. Its offsets are from the street's start.
 type Segment { street: Size, start: Position, end: Position, start_offset: Size, length: Size }
+
+// A part of a street, between two offsets from its start.
+type Span { street: Size, from: Size, to: Size }
 
 type Cell = (Int, Int, Int)
 
@@ -66,15 +70,11 @@ pub fn StreetMap.links_after(self, link: Link) -> [Link] {
 // Returns the nearest place on each link that comes within `radius` meters of the position.
 pub fn StreetMap.places_near(self, position: Position, radius: F64) -> List<Nearby> {
   var nearest = Map<Size, (F64, Size)>()  // meters away and offset, for each street
-  reach = Position { x: radius, y: radius, z: radius }
-  each_cell(position - reach, position + reach, cell => {
-    segments = @cells.get(cell) else return
-    for segment in segments {
-      found = segment.nearest(position)
-      if found.0 > radius { continue }
-      edit best = nearest.get_or_insert(segment.street, found)
-      if found < best { best = found }
-    }
+  @each_segment_around(position, radius, segment => {
+    found = segment.nearest(position)
+    if found.0 > radius { return }
+    edit best = nearest.get_or_insert(segment.street, found)
+    if found < best { best = found }
   })
 
   var places = List<Nearby>()
@@ -88,11 +88,62 @@ pub fn StreetMap.places_near(self, position: Position, radius: F64) -> List<Near
   places
 }
 
+// Returns every part of every link that's within `radius` meters of the position. A link that
+// leaves that circle and comes back has several.
+pub fn StreetMap.pieces_within(self, position: Position, radius: F64) -> List<Piece> {
+  var spans = List<Span>()
+  @each_segment_around(position, radius, segment => {
+    (from, to) = geo.fractions_within(segment.start, segment.end, position, radius) else return
+    spans.push(Span { street: segment.street, from: segment.offset(from), to: segment.offset(to) })
+  })
+
+  var pieces = List<Piece>()
+  for span in merged(spans) {
+    Span { street, from, to } = span
+    for link in @streets[street].links() {
+      pieces.push(match link.direction {
+        :forward => Piece { link, from, to }
+        :backward => Piece { link, from: link.length() - to, to: link.length() - from }
+      })
+    }
+  }
+
+  pieces
+}
+
+// Joins the spans that touch.
+fn merged(spans: [Span]) -> List<Span> {
+  var joined = List<Span>()
+  for span in spans.sorted_by(span => (span.street, span.from)) {
+    if edit joined.last() is some(last) and last.street == span.street and span.from <= last.to {
+      last.to = max(last.to, span.to)
+    } else {
+      joined.push(span)
+    }
+  }
+
+  joined
+}
+
+// Visits each segment that may be within `radius` meters of the position, some more than once.
+fn StreetMap.each_segment_around(self, position: Position, radius: F64, visit: fn(Segment)) {
+  reach = Position { x: radius, y: radius, z: radius }
+  each_cell(position - reach, position + reach, cell => {
+    segments = @cells.get(cell) else return
+    for segment in segments { visit(segment) }
+  })
+}
+
 // Returns how many meters away the segment passes, and the street's offset there.
 fn Segment.nearest(self, to: Position) -> (F64, Size) {
   fraction = geo.nearest_fraction(@start, @end, to)
   meters = geo.meters_between(geo.part_way(@start, @end, fraction), to)
-  (meters, @start_offset + (fraction * F64(@length)).round().to_int_clamped(0, @length))
+  (meters, @offset(fraction))
+}
+
+// Returns the street's offset at `fraction` of the way along the segment.
+fn Segment.offset(self, fraction: F64) -> Size {
+  @start_offset + (fraction * F64(@length)).round().to_int_clamped(0, @length)
 }
 
 fn split_into_segments(street: Size, shape: [Position]) -> List<Segment> {
