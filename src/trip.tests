@@ -82,3 +82,45 @@ test "a rest is left out where a loop passes the layover for the second time" {
   expect travel_times(setup, points) == ["loop 95.6"]
   expect left_out(setup, points) == [0, 0, 0, 0, 0] + List.filled(10, 30) + [0, 0, 0]
 }
+
+test "a bus that crawls past a layover isn't resting" {
+  points = List.filled_by(12, i => point(i * 20, 15 + i * 60, 0))
+  expect travel_times(layover_on_c(), points) == ["b 50.0", "c 50.0", "d 50.0"]
+  expect left_out(layover_on_c(), points).sum() == 0
+}
+
+test "a bus that crawls past a side street with a layover isn't resting" {
+  map = town(row() + [Line { id: "side", from: (300, 0), to: (300, 200) }])
+  setup = with_layovers(map, [(300, 100, "08:00,10:00")])
+  points = List.filled_by(8, i => point(i * 30, 15 + i * 90, 0))
+  expect travel_times(setup, points) == ["b 50.0", "c 50.0", "d 50.0"]
+  expect left_out(setup, points).sum() == 0
+}
+
+fn with_stay_on_c(stay: List<Point>) -> List<Point> {
+  along([(0, 15), (20, 195)]) + stay + along([(300, 555), (320, 735)])
+}
+
+test "a rest is left out from its beginning, though its points are scattered" {
+  spots = [
+    (375, 0),
+    (360, 10),
+    (370, -20),
+    (350, 5),
+    (365, 15),
+    (355, -10),
+    (370, 5),
+    (360, -15),
+    (375, 0),
+  ]
+  points = with_stay_on_c(List.filled_by(9, i => point(40 + i * 30, spots[i].0, spots[i].1)))
+  expect travel_times(layover_on_c(), points) == ["b 16.7", "c 16.7", "d 16.7"]
+  expect left_out(layover_on_c(), points) == [0, 0] + List.filled(8, 30) + [0, 0]
+}
+
+test "a rest is only left out until its window closes" {
+  setup = with_layovers(town(row()), [(375, 0, "08:00,08:04")])
+  points = with_stay_on_c(standing(40, 280, 375))
+  expect travel_times(setup, points) == ["b 16.7", "c 56.7", "d 16.7"]
+  expect left_out(setup, points) == [0, 0, 30, 30, 30, 30, 30, 30, 20, 0, 0, 0]
+}
