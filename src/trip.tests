@@ -1,6 +1,8 @@
 // These tests follow one bus past a layover, from its points to the published travel times.
+import random
 import zone { Zone }
 import ./fleet { Fleet }
+import ./geo
 import ./layovers
 import ./street_map { StreetMap }
 import ./towns { Line, latitude, link_name, longitude, point, setup_for, town }
@@ -123,4 +125,126 @@ test "a rest is only left out until its window closes" {
   points = with_stay_on_c(standing(40, 280, 375))
   expect travel_times(setup, points) == ["b 16.7", "c 56.7", "d 16.7"]
   expect left_out(setup, points) == [0, 0, 30, 30, 30, 30, 30, 30, 20, 0, 0, 0]
+}
+
+type Gap = Int where 10 <= it <= 30
+type Extra = Int where 0 <= it <= 60
+type Course = straight | round_loop | there_and_back
+
+fn Course.map(self) -> StreetMap {
+  match self {
+    :straight => town(row())
+    :round_loop => terminal_loop()
+    :there_and_back => town([Line { id: "dead end", from: (-2000, 0), to: (400, 0) }])
+  }
+}
+
+// Where a bus is after it has driven this far.
+fn Course.spot(self, meters: Int) -> (Int, Int) {
+  match self {
+    :straight => (meters, 0)
+    :round_loop if meters < 400 => (meters, 0)
+    :round_loop if meters < 430 => (400, meters - 400)
+    :round_loop => (830 - meters, 30)
+    :there_and_back => (400 - (meters - 400).abs(), 0)
+  }
+}
+
+type East = Int where 150 <= it <= 500
+
+test "a bus that keeps moving at 10 km/h or more gets the answers that it would with no schedule" (
+  course: Course,
+  layover: East,
+  steps: [(Gap, Extra?); 28],
+) {
+  var points = along([(0, 0)]), now = 0, driven = 0
+  for (gap, extra) in steps {
+    now += gap
+    driven += (gap * 25).ceil_div(9) + (extra else 0)
+    if driven > 750 { break }
+    (east, north) = course.spot(driven)
+    points.push(point(now, east, north))
+  }
+
+  setup = with_layovers(course.map(), [(layover, 0, "08:00,10:00")])
+  expect run(setup, points) == run(setup_for(setup.map), points)
+}
+
+type Stay = Int where 120 <= it <= 400
+type Arrival = Int where 20 <= it <= 90
+type Minute = Int where 0 <= it <= 9
+
+test "the time that's left out is the time that a bus stood within a layover's reach and window" (
+  arrives: Arrival,
+  stay: Stay,
+  gaps: [Gap; 52],
+  opens: Minute,
+  open_for: Minute,
+  is_one_way: Bool,
+) {
+  // The bus drives at 7 m/s, which is just what it's taken to do between points.
+  leaves = arrives + stay
+  var points = along([(0, 0)]), now = 0
+  for gap in gaps {
+    now += gap
+    east = (min(now, arrives) + max(now - leaves, 0)) * 7
+    if east <= 1000 { points.push(point(now, east, 0)) }
+  }
+
+  map = town([
+    Line { id: "a", from: (0, 0), to: (350, 0), is_one_way },
+    Line { id: "b", from: (350, 0), to: (1000, 0), is_one_way },
+  ])
+  closes = opens + open_for + 1
+  setup = with_layovers(map, [(375, 0, "08:0{opens},08:{closes.zero_pad(2)}")])
+  is_in_reach = (arrives * 7 - 375).abs() <= 120
+  rested = if is_in_reach { max(min(leaves, closes * 60) - max(arrives, opens * 60), 0) } else { 0 }
+
+  // If the window opens or closes between the points around a stop or a start, they can't show
+  // which side of it the last 80 m were driven on.
+  is_close_call =
+    [opens, closes].any(minute => [arrives, leaves].any(time => (minute * 60 - time).abs() < 30))
+  expect (left_out(setup, points).sum() - rested).abs()
+    <= if is_in_reach and is_close_call { 12 } else { 0 }
+}
+
+// Returns each street's mean seconds for 60 buses on the row, whose points have 20 m of noise.
+// `east_at` gives a bus's true place, some seconds after it set out.
+fn noisy_means(setup: Setup, gap: Int, east_at: fn(F64) -> F64) -> Map<Text, F64> {
+  var rng = random.new(gap), totals = Map<Text, (F64, F64)>()
+  for _ in 0..60 {
+    var points = List<Point>(), now = rng.below(gap)
+    while east_at(F64(now)) <= 750.0 {
+      (east, north) = (east_at(F64(now)) + rng.normal() * 20.0, rng.normal() * 20.0)
+      points.push(point(now, geo.centimeters(east) / 100, geo.centimeters(north) / 100))
+      now += gap
+    }
+
+    for event in run(setup, points) {
+      :travel_time(time) = event else continue
+      edit total = totals.get_or_insert(link_name(setup.map, time.link), (0.0, 0.0))
+      total = (total.0 + F64(time.total.units) / 1000.0, total.1 + 1.0)
+    }
+  }
+
+  Map.of_pairs(totals.map((name, (seconds, buses)) => (name, seconds / buses)))
+}
+
+test "with noise, a jam at 10 km/h is published within a tenth of what it is with no schedule" {
+  gap = each(10, 20, 30)
+  means = noisy_means(layover_on_c(), gap, seconds => seconds / 0.36)
+  unscheduled = noisy_means(setup_for(town(row())), gap, seconds => seconds / 0.36)
+  for street in ["b", "c", "d"] {
+    expect (means[street] / unscheduled[street] - 1.0).abs() < 0.1
+  }
+}
+
+test "with noise, a rest leaves its street under 25 s, against a true 17 s" {
+  (gap, stay) = (each(10, 20, 30), each(120.0, 600.0))
+  means = noisy_means(
+    layover_on_c(),
+    gap,
+    seconds => max(min(seconds * 9.0, 375.0), (seconds - stay) * 9.0),
+  )
+  expect 14.0 < means["c"] < 25.0
 }
