@@ -1,13 +1,7 @@
 # Notes
 
 ## Open questions about the spec
-- **Is a late bus's rest a layover?** The spec leaves out *scheduled* layovers, so only time inside
-  the scheduled window is left out. A bus that rests outside its window slows its street's figure.
-- **Should one wild point be ignored?** The spec wants a break wherever no path fits, so it gets a
-  break on each side. That loses one street's travel time, and invents none.
-- **Which period has a drive that spans two?** The one in which the bus left the street.
-- **Must a restart resume open trips?** The spec doesn't say so, and nothing is saved. An orderly
-  stop prints all that's pending, and a kill loses it.
+None.
 
 ## Rules that must always hold
 1. A bus never jumps. Each street of its path begins where the one before it ended, unless a break
@@ -15,23 +9,24 @@
 2. A bus is never shown going the wrong way on a one-way street.
 3. A committed stretch never changes, and no moment of a bus's time is reported twice.
 4. The seconds given to streets and layovers add up to the time between the points.
-5. A scheduled layover never counts as travel time.
+5. Time is left out only for a bus that rests within a layover's reach and window, and such a rest
+   never counts as travel time, up to the limits that README.md gives.
 6. No decision waits past the waiting limit, and no trip stays open after silence.
 7. Thinning doesn't change a street's travel time.
 
 ## Other rules
 - A path may be no faster than 126 km/h, with an allowance for noise. A bus turns around only at a
   junction, and one that seems to slip backward is taken to be standing.
+- One wild point gets a break on each side.
 - Between two points, driving time is divided by distance.
-- A layover reaches its radius plus 4.5 times `--noise`, in a straight line from its position. That
-  takes in every part of every street within it, whatever the street's shape, and nothing else.
-- A bus is at a layover if its path comes within that reach. It's taken to drive in and out at
-  25 km/h, and what's left of the time is layover, as far as the window allows.
+- A rest outside its layover's window is travel time.
+- A stretch's layover seconds go to the street on which the bus rested.
 - A layover whose `to` isn't after its `from` ends on the next day. One that's near no street is
   refused.
 - A map is refused if two streets draw their shared junction more than 10 m apart.
 - A street counts toward travel times only if the bus drove all of it, in one trip, with no break.
   Ordinary stops count as travel time.
+- A drive belongs to the period in which the bus left the street.
 - A bus's point is rejected as `out_of_order` unless it's later than its last, so repeats are too.
   But a trip's only point doesn't shut out one that's more than `--silence` earlier.
 - A point is rejected if it's dated before 1970, or over 10 minutes after the machine's clock.
@@ -40,3 +35,4 @@
 - The worker is under load when it spent over half of the last second matching, or waiting for its
   output to be read. Points are never thinned on a street with a layover.
 - Every vehicle's name is remembered until the worker stops, so names should be reused across trips.
+- A restart resumes nothing. An orderly stop prints all that's pending, and a kill loses it.

@@ -3,8 +3,7 @@ import csv
 import time { TimeOfDay }
 import zone { Zone }
 import ./geo
-import ./links { Link }
-import ./routes { Piece }
+import ./links { Link, Place }
 import ./street_map { StreetMap }
 
 // These are in the order of `Date.weekday`.
@@ -31,30 +30,24 @@ pub fn Schedule.empty() -> Schedule { Schedule {} }
 
 pub fn Schedule.has_layover_on(self, link: Link) -> Bool { @stands.has(link.id()) }
 
-// How long a bus was scheduled to rest, and on which of its route's pieces.
-pub data Rest { piece: Size, length: Duration }
-
 type Window = (Moment, Moment)
 
-// Returns the time between `start` and `end` that's in a layover on these pieces, if there's any.
-// Time that's in two layovers counts once.
-pub fn Schedule.rest(self, vehicle: Str, pieces: [Piece], start: Moment, end: Moment) -> Rest? {
-  var windows = List<Window>(), first_piece: Size? = none
-  for number, piece in pieces {
-    stands = @stands.get(piece.link.id()) else continue
-    utc_offset = @zone.offset_at(start).seconds * 1s
-    for stand in stands {
-      layover = @layovers[stand.layover]
-      if piece.to < stand.from or stand.to < piece.from { continue }
-      if layover.vehicle is some(only) and only != vehicle { continue }
+// Returns the time between `start` and `end` that's in a layover which reaches this place. Time
+// that's in two layovers counts once.
+pub fn Schedule.time_at(self, vehicle: Str, place: Place, start: Moment, end: Moment) -> Duration {
+  stands = @stands.get(place.link.id()) else return 0s
+  utc_offset = @zone.offset_at(start).seconds * 1s
+  var windows = List<Window>()
+  for stand in stands {
+    layover = @layovers[stand.layover]
+    if not stand.from <= place.offset <= stand.to { continue }
+    if layover.vehicle is some(only) and only != vehicle { continue }
 
-      // Every window is moved by the same offset, so they can stay in local time.
-      windows.append(layover.windows_between(start + utc_offset, end + utc_offset))
-      if first_piece is none and not windows.is_empty() { first_piece = number }
-    }
+    // Every window is moved by the same offset, so they can stay in local time.
+    windows.append(layover.windows_between(start + utc_offset, end + utc_offset))
   }
 
-  Rest { piece: try first_piece, length: time_covered(windows) }
+  time_covered(windows)
 }
 
 // Returns the parts of the layover's windows that are between two local times.

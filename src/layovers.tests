@@ -3,9 +3,8 @@ import ./towns { Line, fork, moment, place, schedule_at, town }
 // The seconds of rest for bus 7 if it stands 200 m along the stem between these two times.
 fn rest_seconds(rows: [Str], start: Int, end: Int, zone_name: Str = "UTC") -> Int {
   map = fork()
-  piece = Piece { link: place(map, "stem", 0).link, from: 200_00, to: 200_00 }
-  rest = schedule_at(map, 200, rows, zone_name).rest("7", [piece], moment(start), moment(end))
-  (rest?.length else 0s).seconds()
+  schedule = schedule_at(map, 200, rows, zone_name)
+  schedule.time_at("7", place(map, "stem", 200), moment(start), moment(end)).seconds()
 }
 
 test "only the time inside a window counts, and counts once" {
@@ -35,13 +34,11 @@ test "windows follow the local clock into summer time" {
   expect rest_seconds(["04:00,04:10,,"], week, week + 30, "America/New_York") == 30
 }
 
-test "a route has to come near the layover" {
+test "a bus has to be near the layover" {
   map = fork()
   schedule = schedule_at(map, 200, ["08:00,09:00,,"])
-  link = place(map, "stem", 0).link
-  expect schedule.rest("7", [Piece { link, from: 0, to: 149_00 }], moment(0), moment(30)) is none
-  expect schedule.rest("7", [Piece { link, from: 0, to: 500_00 }], moment(0), moment(30))
-    == Rest { piece: 0, length: 30s }
+  expect schedule.time_at("7", place(map, "stem", each(149, 251)), moment(0), moment(30)) == 0s
+  expect schedule.time_at("7", place(map, "stem", each(151, 249)), moment(0), moment(30)) == 30s
 }
 
 test "a layover that could never apply is refused" {
@@ -86,8 +83,8 @@ test "a layover reaches all of a street that's within its distance, and no more"
 
       offset = min(geo.centimeters(walked + east.hypot(north) * part), forward.length())
       for (link, at) in [(forward, offset), (backward, forward.length() - offset)] {
-        rest = schedule.rest("7", [Piece { link, from: at, to: at }], moment(0), moment(30))
-        expect (rest is not none) == (meters < 50.0)
+        time = schedule.time_at("7", Place { link, offset: at }, moment(0), moment(30))
+        expect (time > 0s) == (meters < 50.0)
       }
     }
 

@@ -52,8 +52,9 @@ pub type BreakReason =
 
 pub type Course = drive(Route) | broken(BreakReason)
 
-// What a bus did between two points.
-pub data Leg { start: Moment, end: Moment, course: Course } where start < end
+// What a bus did between two points. If it seemed to slip backward, it's taken to have stood, and
+// `slip` is how far behind it the second point was.
+pub data Leg { start: Moment, end: Moment, course: Course, slip: Size = 0 } where start < end
 
 // Where a bus was at some time. It has no place at a break, or before a trip's first leg.
 pub data Mark { time: Moment, place: Place? }
@@ -125,6 +126,9 @@ pub fn Matcher.add(edit self, map: StreetMap, noise: Noise, point: Sighting) {
 pub fn Matcher.settled_place(self) -> Place? {
   if @paths.size == 1 and @paths[0].legs.is_empty() { @paths[0].end } else { none }
 }
+
+// Returns the legs of the cheapest path that aren't committed yet. The first is the next to be.
+pub fn Matcher.pending(self) -> [Frozen<Leg>] { @paths[0].legs }
 
 // Moves a settled bus along its link, with no search.
 pub fn Matcher.coast(edit self, time: Moment, to: Place) {
@@ -209,7 +213,7 @@ fn Matcher.extended(
 
   arrivals = search.best_arrivals(map, query)
   arrivals.map(arrival => {
-    leg = Leg { start: @latest, end: point.time, course: :drive(arrival.route) }
+    leg = Leg { start: @latest, end: point.time, course: :drive(arrival.route), slip: arrival.slip }
     legs = @paths[arrival.origin].legs + [Frozen.of(leg)]
     Path { legs, end: arrival.route.end(), cost: arrival.cost - arrivals[0].cost }
   })

@@ -33,6 +33,10 @@ pub fn Route.start(self) -> Place { Place { link: @links[0], offset: @start_offs
 
 pub fn Route.end(self) -> Place { Place { link: @links[@links.size - 1], offset: @end_offset } }
 
+pub fn Route.length(self) -> Size {
+  @links[..@links.size - 1].sum(link => link.length()) + @end_offset - @start_offset
+}
+
 // The part of one link that a route covers.
 pub data Piece { link: Link, from: Size, to: Size } where from <= to
 

@@ -27,7 +27,8 @@ pub data Query {
   margin: Size,
 }
 
-pub data Arrival { origin: Size, route: Route, cost: Int }
+// `slip` is how far behind the route's end its target is.
+pub data Arrival { origin: Size, route: Route, slip: Size, cost: Int }
 
 // A link that the search has reached. The length and the cost are those at the link's start, which
 // for an origin's own link is behind the bus.
@@ -142,7 +143,8 @@ fn Query.arrival_by(self, visits: [Visit], number: Size) -> Arrival? {
   }
 
   route = Route(links, start_offset, end_offset)
-  Arrival { origin: visit.origin, route, cost: visit.cost + end_offset + target.cost }
+  slip = end_offset - target.place.offset
+  Arrival { origin: visit.origin, route, slip, cost: visit.cost + end_offset + target.cost }
 }
 
 fn Query.least_distance_left(self, from: Position) -> Int {

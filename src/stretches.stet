@@ -1,5 +1,4 @@
 // Shares the time between two points among the streets that a bus drove, and any layover.
-import ./layovers { Rest }
 import ./routes { Piece, Route }
 
 pub type Seconds = Decimal(3)
@@ -7,6 +6,9 @@ pub type Seconds = Decimal(3)
 // On the way into or out of a layover, nothing shows when the bus stopped or started. It's taken to
 // have driven at this speed, in centimeters a second, which is 25 km/h.
 const layover_approach_speed = 700
+
+// How long a bus rested within a layover's window, and on which of its route's pieces.
+pub data Rest { piece: Size, length: Duration }
 
 // The time that a bus spent on one piece of its route.
 pub data Share { piece: Piece, driving: Seconds, layover: Seconds }
@@ -57,8 +59,17 @@ pub fn Stretch.new(route: Route, start: Moment, end: Moment, rest: Rest?) -> Str
 }
 
 fn layover_ms(scheduled: Duration, elapsed_ms: Size, length: Size) -> Int {
+  min(scheduled.ms(), spare_ms(elapsed_ms, length))
+}
+
+// Returns how much of the time between two points a bus could have spent at rest.
+pub fn spare_time(route: Route, start: Moment, end: Moment) -> Duration {
+  spare_ms(end.ms() - start.ms(), route.length()) * 1ms
+}
+
+fn spare_ms(elapsed_ms: Size, length: Size) -> Int {
   needed_for_driving = length * 1000 / layover_approach_speed
-  min(scheduled.ms(), max(elapsed_ms - needed_for_driving, 0))
+  max(elapsed_ms - needed_for_driving, 0)
 }
 
 // Divides `total` in proportion to the lengths. If the bus didn't move, the first piece has it all.

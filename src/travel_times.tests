@@ -1,6 +1,6 @@
 import ./events { Break, ClosedTrip }
-import ./layovers { Rest }
 import ./routes { Route }
+import ./stretches { Rest }
 import ./towns { grid, moment, outline, place }
 
 // A drive from the middle of the first link to the middle of the last. Each is 200 m long.

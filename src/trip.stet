@@ -3,8 +3,9 @@ import ./events { Break, CloseReason, ClosedTrip, Event }
 import ./links { Place }
 import ./matcher { Leg, Matcher, Sighting }
 import ./points { Point }
+import ./rests { Trail }
 import ./setup { Setup }
-import ./stretches { Stretch }
+import ./stretches { Rest, Stretch }
 import ./thinning
 
 // The last of a run of points on an unambiguous road, which stands in for them all.
@@ -14,6 +15,7 @@ pub type Trip {
   vehicle: Text,
   start: Moment,
   matcher: Matcher,
+  trail: Trail = Trail.new(),
   held: Held? = none,
   points: Size = 1,
   thinned: Size = 0,
@@ -53,12 +55,22 @@ fn Trip.release_held(edit self) {
   if @held.take() is some(held) { @matcher.coast(held.time, held.place) }
 }
 
-// Commits the legs that are agreed, or have waited for as long as they may. `now` is by this bus's
-// own clock.
+// Commits the legs whose path and rest are both decided, or that have waited for as long as they
+// may. `now` is by this bus's own clock.
 pub fn Trip.commit_due(edit self, setup: Setup, now: Moment, edit events: List<Event>) {
+  // Whatever it waits for, the next leg is only kept waiting if it ended within the limit.
+  claim @matcher.pending().is_empty() or @matcher.pending()[0].end > now - setup.wait
+
   deadline = now - setup.wait
   if @matcher.latest <= deadline { @release_held() }
-  while @matcher.commit(deadline) is some(leg) { events.push(@event_for(setup, leg)) }
+  while not @matcher.pending().is_empty() {
+    finding = @trail.find_rest(setup, @vehicle, @matcher.pending())
+    if not finding.is_final and @matcher.pending()[0].end > deadline { return }
+
+    leg = @matcher.commit(deadline) else return
+    @trail.add(leg)
+    events.push(@event_for(leg, finding.rest))
+  }
 }
 
 pub fn Trip.close(take self, setup: Setup, reason: CloseReason, edit events: List<Event>) {
@@ -76,7 +88,7 @@ pub fn Trip.close(take self, setup: Setup, reason: CloseReason, edit events: Lis
   events.push(:trip_closed(closed))
 }
 
-fn Trip.event_for(self, setup: Setup, leg: Leg) -> Event {
+fn Trip.event_for(self, leg: Leg, rest: Rest?) -> Event {
   // A leg is reported with its own times and its own route.
   claim match leg.course {
     :drive(route) => result is :stretch(_, stretch)
@@ -87,10 +99,7 @@ fn Trip.event_for(self, setup: Setup, leg: Leg) -> Event {
   }
 
   match leg.course {
-    :drive(route) => {
-      rest = setup.schedule.rest(@vehicle, route.pieces(), leg.start, leg.end)
-      :stretch(@vehicle, Stretch(route, leg.start, leg.end, rest))
-    }
+    :drive(route) => :stretch(@vehicle, Stretch(route, leg.start, leg.end, rest))
     :broken(reason) => :gap(Break { vehicle: @vehicle, start: leg.start, end: leg.end, reason })
   }
 }

@@ -5,7 +5,7 @@ import ./fleet { Fleet }
 import ./geo
 import ./layovers
 import ./street_map { StreetMap }
-import ./towns { Line, latitude, link_name, longitude, point, setup_for, town }
+import ./towns { Line, latitude, link_name, longitude, moment, point, setup_for, town }
 
 // Five one-way streets of 150 m in a row, a to e. The middle of c is 375 m east.
 fn row() -> List<Line> {
@@ -247,4 +247,74 @@ test "with noise, a rest leaves its street under 25 s, against a true 17 s" {
     seconds => max(min(seconds * 9.0, 375.0), (seconds - stay) * 9.0),
   )
   expect 14.0 < means["c"] < 25.0
+}
+
+test "a rest takes a minute, in which the bus moves at most 1 m a second and 80 m in all" {
+  cases = [(59, 0, 0), (60, 0, 60), (60, 59, 52), (60, 61, 0), (200, 79, 189), (200, 81, 0)]
+  for (seconds, meters, expected) in cases {
+    expect left_out(layover_on_c(), along([(0, 330), (seconds, 330 + meters)])) == [expected]
+  }
+}
+
+test "a bus that stands just out of reach gets no layover as it pulls away" {
+  points = standing(0, 180, 245) + along([(210, 275), (240, 500)])
+  expect left_out(layover_on_c(), points).sum() == 0
+}
+
+test "a rest at a closed layover takes no time from an open one that the bus drives past" {
+  setup = with_layovers(town(row()), [(100, 0, "08:00,10:00"), (345, 0, "11:00,12:00")])
+  expect left_out(setup, along([(0, 50), (30, 200)]) + standing(60, 300, 240)).sum() == 0
+}
+
+test "the minute starts again after a break" {
+  points = standing(0, 30, 375) + [point(60, 375, 900)] + standing(90, 150, 375)
+  expect left_out(layover_on_c(), points) == [0, 30, 30]
+}
+
+test "with a short waiting limit, the start of a rest is committed as travel time" {
+  points = standing(0, 120, 375)
+  expect left_out(Setup { ..layover_on_c(), wait: 0s }, points) == [0, 30, 30, 30]
+  expect left_out(Setup { ..layover_on_c(), wait: 30s }, points) == [30, 30, 30, 30]
+}
+
+// Returns how many stretches have been committed once the bus has sent these points. There's only
+// one street, so none of them waits for its path.
+fn committed_after(points: [Point]) -> Size {
+  map = town([Line { id: "a", from: (0, 0), to: (750, 0), is_one_way: true }])
+  setup = with_layovers(map, [(375, 0, "08:00,10:00")])
+  var trip = Trip(setup, "7", points[0]), events = List<Event>()
+  for next in points[1..] { trip.add(setup, next, false, edit events) }
+  events.size
+}
+
+test "a stretch only waits until it's known whether the bus is resting" {
+  arrival = along([(0, 30), (30, 100), (60, 270)])
+  expect committed_after(arrival) == 1
+  expect committed_after(arrival + along([(90, 270)])) == 1
+  expect committed_after(arrival + along([(90, 270), (120, 270)])) == 4
+  expect committed_after(arrival + along([(90, 500)])) == 3
+}
+
+type Wait = Int where 0 <= it <= 150
+type Creep = Int where -40 <= it <= 80
+
+test "no stretch waits past the limit to learn of a rest, with or without more points" (
+  wait: Wait,
+  steps: [(Gap, Creep?); 20],
+) {
+  setup = Setup { ..layover_on_c(), wait: wait * 1s }
+  var trip = Trip(setup, "7", point(0, 200, 0)), events = List<Event>()
+  var now = 0, east = 200, times = List<Int>()
+  for (gap, creep) in steps {
+    now += gap
+    if creep is some(meters) {
+      east += meters
+      times.push(now)
+      trip.add(setup, point(now, east, 0), false, edit events)
+    } else {
+      trip.commit_due(setup, moment(now), edit events)
+    }
+
+    expect events.size >= times.count(time => time <= now - wait)
+  }
 }
