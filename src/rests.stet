@@ -1,6 +1,7 @@
 // Tells a rest at a layover from a slow drive past it. A bus rests between two of its points if
 // they're a minute or more apart, both are within the layover's reach, and it hardly moved.
 import ./geo
+import ./layovers { Schedule }
 import ./links { Place }
 import ./matcher { Leg, Noise }
 import ./routes { Route }
@@ -28,21 +29,28 @@ fn has_stayed(from: Fix, to: Fix, drift: Int) -> Bool {
 
 // Returns whether `fixes[at]` is in a rest, which may begin or end with it.
 fn is_resting(fixes: [Fix], at: Size, drift: Int, is_in_reach: fn(Place) -> Bool) -> Bool {
-  fixes[..at + 1].any(from => {
-    is_in_reach(from.place)
-      and fixes[at..].any(to => has_stayed(from, to, drift) and is_in_reach(to.place))
-  })
+  // Looking up the schedule costs the most, so it comes last.
+  fixes[..at + 1].any(from => fixes[at..].any(to => {
+    has_stayed(from, to, drift) and is_in_reach(from.place) and is_in_reach(to.place)
+  }))
 }
 
-// A bus's latest committed points, back to one that's `min_rest` old or to a break.
+// A bus's latest committed points, back to one that's `min_rest` old or to a break. It's empty
+// while the bus is away from the streets with layovers.
 pub type Trail { fixes: List<Fix> = [] }
 
 pub fn Trail.new() -> Trail { Trail {} }
 
-pub fn Trail.add(edit self, leg: Leg) {
+pub fn Trail.add(edit self, schedule: Schedule, leg: Leg) {
   :drive(route) = leg.course else return @fixes.clear()
+  if not passes_layover(schedule, route) { return @fixes.clear() }
+
   extend(edit @fixes, leg, route)
   while @fixes[1].time <= leg.end - min_rest { _ = @fixes.remove(0) }
+}
+
+fn passes_layover(schedule: Schedule, route: Route) -> Bool {
+  route.links.any(link => schedule.has_layover_on(link))
 }
 
 fn extend(edit fixes: List<Fix>, leg: Leg, route: Route) {
@@ -65,7 +73,7 @@ pub fn Trail.find_rest(self, setup: Setup, vehicle: Str, legs: [Frozen<Leg>]) ->
   leg = legs[0]
   schedule = setup.schedule
   :drive(route) = leg.course else return Finding {}
-  if not route.links.any(link => schedule.has_layover_on(link)) { return Finding {} }
+  if not passes_layover(schedule, route) { return Finding {} }
 
   first = max(@fixes.size - 1, 0)
   var fixes = copy @fixes

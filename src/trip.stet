@@ -68,7 +68,7 @@ pub fn Trip.commit_due(edit self, setup: Setup, now: Moment, edit events: List<E
     if not finding.is_final and @matcher.pending()[0].end > deadline { return }
 
     leg = @matcher.commit(deadline) else return
-    @trail.add(leg)
+    @trail.add(setup.schedule, leg)
     events.push(@event_for(leg, finding.rest))
   }
 }
