@@ -35,6 +35,17 @@ test "thinning doesn't hold a decision past the waiting limit, or hide a jump" {
   expect thinned(setup_for(fork()), [point(0, 1700, 0), point(1, 2200, 0)])[0] == "7 0-1 no_route"
 }
 
+test "a rest is left out whether or not the points around it are thinned" {
+  map = town([
+    Line { id: "a", from: (0, 0), to: (700, 0) },
+    Line { id: "b", from: (700, 0), to: (1400, 0) },
+    Line { id: "c", from: (1400, 0), to: (2800, 0) },
+  ])
+  setup = Setup { ..setup_for(map), schedule: schedule_at(map, 1050, ["08:00,09:00,,"]) }
+  points = List.filled_by(50, i => point(i * 10, max(min(i, 15), i - 12) * 70, 0))
+  expect outline(map, run(setup, points, each(true, false))).last() == "b 0-900 1 in 100s"
+}
+
 test "thinning starts after a busy second, and stops after a quiet one" {
   var load = Load.new()
   load.record(waited: 0s, worked: 900ms)

@@ -59,7 +59,7 @@ fn Trip.release_held(edit self) {
 // may. `now` is by this bus's own clock.
 pub fn Trip.commit_due(edit self, setup: Setup, now: Moment, edit events: List<Event>) {
   // Whatever it waits for, the next leg is only kept waiting if it ended within the limit.
-  claim @matcher.pending().is_empty() or @matcher.pending()[0].end > now - setup.wait
+  claim @matcher.committed.time == @matcher.latest or @matcher.pending()[0].end > now - setup.wait
 
   deadline = now - setup.wait
   if @matcher.latest <= deadline { @release_held() }

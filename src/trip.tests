@@ -266,6 +266,15 @@ test "a rest at a closed layover takes no time from an open one that the bus dri
   expect left_out(setup, along([(0, 50), (30, 200)]) + standing(60, 300, 240)).sum() == 0
 }
 
+test "a rest's seconds go to the street on which the bus stood" {
+  events = run(layover_on_c(), along([(0, 260)]) + standing(30, 150, 375) + along([(180, 490)]))
+  for event in events {
+    :stretch(_, stretch) = event else continue
+    rested_on = stretch.shares.filter(share => share.layover > 0).map(share => share.piece.link)
+    expect rested_on.map(link => link_name(town(row()), link)) == ["c"]
+  }
+}
+
 test "the minute starts again after a break" {
   points = standing(0, 30, 375) + [point(60, 375, 900)] + standing(90, 150, 375)
   expect left_out(layover_on_c(), points) == [0, 30, 30]
