@@ -174,21 +174,28 @@ type Stay = Int where 120 <= it <= 400
 type Arrival = Int where 20 <= it <= 90
 type Minute = Int where 0 <= it <= 9
 
-test "the time that's left out is the time that a bus stood within a layover's reach and window" (
-  arrives: Arrival,
-  stay: Stay,
-  gaps: [Gap; 52],
-  opens: Minute,
-  open_for: Minute,
-  is_one_way: Bool,
-) {
+// Returns the most meters by which the matched path was ahead of the bus or behind it.
+fn worst_miss(events: [Event], true_meters: [Int]) -> Int {
+  var driven = 0, matched = List<Int>()
+  for event in events {
+    :stretch(_, stretch) = event else continue
+    driven += stretch.shares.sum(share => share.piece.length())
+    matched.push((driven + 50) / 100)
+  }
+
+  List.filled_by(matched.size, i => (matched[i] - true_meters[i]).abs()).max() else 0
+}
+
+fn check_stay(arrives: Int, stay: Int, gaps: [Gap], opens: Int, open_for: Int, is_one_way: Bool) {
   // The bus drives at 7 m/s, which is just what it's taken to do between points.
   leaves = arrives + stay
-  var points = along([(0, 0)]), now = 0
+  var points = along([(0, 0)]), true_meters = List<Int>(), now = 0
   for gap in gaps {
     now += gap
     east = (min(now, arrives) + max(now - leaves, 0)) * 7
-    if east <= 1000 { points.push(point(now, east, 0)) }
+    if east > 1000 { break }
+    points.push(point(now, east, 0))
+    true_meters.push(east)
   }
 
   map = town([
@@ -204,8 +211,27 @@ test "the time that's left out is the time that a bus stood within a layover's r
   // which side of it the last 80 m were driven on.
   is_close_call =
     [opens, closes].any(minute => [arrives, leaves].any(time => (minute * 60 - time).abs() < 30))
+  for_window = if is_close_call { 12 } else { 0 }
+
+  // A path may stay at a junction for a point that's just past it, and those meters aren't driven.
+  for_path = worst_miss(run(setup, points), true_meters).ceil_div(7)
   expect (left_out(setup, points).sum() - rested).abs()
-    <= if is_in_reach and is_close_call { 12 } else { 0 }
+    <= if is_in_reach { for_window + for_path } else { 0 }
+}
+
+test "the time that's left out is the time that a bus stood within a layover's reach and window" (
+  arrives: Arrival,
+  stay: Stay,
+  gaps: [Gap; 52],
+  opens: Minute,
+  open_for: Minute,
+  is_one_way: Bool,
+) {
+  check_stay(arrives, stay, gaps, opens, open_for, is_one_way)
+}
+
+test "a rest right on a junction is left out" {
+  check_stay(50, 120, [20, 18, 12, 13, 12, 18, 12, 14, 13, 25, 14, 10, 10, 10], 2, 1, false)
 }
 
 // Returns each street's mean seconds for 60 buses on the row, whose points have 20 m of noise.
