@@ -130,6 +130,18 @@ pub fn Matcher.settled_place(self) -> Place? {
 // Returns the legs of the cheapest path that aren't committed yet. The first is the next to be.
 pub fn Matcher.pending(self) -> [Frozen<Leg>] { @paths[0].legs }
 
+// Returns whether the uncommitted legs of every path but the cheapest pass the test.
+pub fn Matcher.all_rivals(self, passes: pure fn([Frozen<Leg>]) -> Bool) -> Bool {
+  @paths[1..].all(path => passes(path.legs))
+}
+
+// Drops every path but the cheapest, unless its uncommitted legs pass the test.
+pub fn Matcher.retain_rivals(edit self, passes: pure fn([Frozen<Leg>]) -> Bool) {
+  var rivals = @paths.split_off(1)
+  rivals.retain(path => passes(path.legs))
+  @paths.append(rivals)
+}
+
 // Moves a settled bus along its link, with no search.
 pub fn Matcher.coast(edit self, time: Moment, to: Place) {
   require time > @latest
@@ -142,7 +154,13 @@ pub fn Matcher.coast(edit self, time: Moment, to: Place) {
   @latest = time
 }
 
-// Commits and returns the next leg, if every path agrees on it or it ended by `deadline`.
+// Returns whether there's a next leg, which every path agrees on or which ended by `deadline`.
+pub fn Matcher.is_ready(self, deadline: Moment) -> Bool {
+  leg = @paths[0].legs.first() else return false
+  leg.end <= deadline or @paths.all(path => path.begins_with(leg))
+}
+
+// Commits and returns the next leg, if it's ready.
 pub fn Matcher.commit(edit self, deadline: Moment) -> Leg? {
   claim @latest == old @latest
 
@@ -158,10 +176,9 @@ pub fn Matcher.commit(edit self, deadline: Moment) -> Leg? {
     @committed.time == @latest or @paths[0].legs[0].end > deadline
   }
 
-  leg = copy try @paths[0].legs.first()
-  is_agreed = @paths.all(path => path.begins_with(leg))
-  if not is_agreed and leg.end > deadline { return none }
+  if not @is_ready(deadline) { return none }
 
+  leg = copy @paths[0].legs[0]
   @paths.retain(path => path.begins_with(leg))
   for edit path in @paths { _ = path.legs.remove(0) }
   @committed = leg.last()

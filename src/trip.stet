@@ -63,14 +63,26 @@ pub fn Trip.commit_due(edit self, setup: Setup, now: Moment, edit events: List<E
 
   deadline = now - setup.wait
   if @matcher.latest <= deadline { @release_held() }
-  while not @matcher.pending().is_empty() {
-    finding = @trail.find_rest(setup, @vehicle, @matcher.pending())
-    if not finding.is_final and @matcher.pending()[0].end > deadline { return }
+  while @commit_next(setup, deadline) is some(event) { events.push(event) }
+}
 
-    leg = @matcher.commit(deadline) else return
-    @trail.add(setup.schedule, leg)
-    events.push(@event_for(leg, finding.rest))
+// Commits the next leg, if its path and rest are both decided or it ended by `deadline`.
+fn Trip.commit_next(edit self, setup: Setup, deadline: Moment) -> Event? {
+  if not @matcher.is_ready(deadline) { return none }
+
+  // A rest is seen in later legs too, so whichever path wins in the end has to show the same one.
+  finding = @trail.find_rest(setup, @vehicle, @matcher.pending())
+  if @matcher.pending()[0].end <= deadline {
+    @matcher.retain_rivals(legs => @trail.find_rest(setup, @vehicle, legs).rest == finding.rest)
+  } else {
+    is_decided = finding.is_final
+      and @matcher.all_rivals(legs => @trail.find_rest(setup, @vehicle, legs) == finding)
+    if not is_decided { return none }
   }
+
+  leg = @matcher.commit(deadline) else panic("the leg is ready")
+  @trail.add(setup.schedule, leg)
+  @event_for(leg, finding.rest)
 }
 
 pub fn Trip.close(take self, setup: Setup, reason: CloseReason, edit events: List<Event>) {

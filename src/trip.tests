@@ -353,3 +353,47 @@ test "no stretch waits past the limit to learn of a rest, with or without more p
     expect events.size >= times.count(time => time <= now - wait)
   }
 }
+
+// A one-way hairpin with a layover where a ends. A bus that's seen at (20, 35) may have halted 20 m
+// along b, or be 220 m further on, along c.
+fn hairpin() -> Setup {
+  map = town([
+    Line { id: "a", from: (-600, 0), to: (0, 0), is_one_way: true },
+    Line { id: "b", from: (0, 0), to: (100, 0), is_one_way: true },
+    Line { id: "c", from: (100, 0), bends: [(100, 60)], to: (-600, 60), is_one_way: true },
+  ])
+  with_layovers(map, [(0, 0, "08:00,10:00")])
+}
+
+// Returns a point each minute, for a bus that drives to the end of a and is then seen at the spots.
+fn into_hairpin(spots: List<(Int, Int)>) -> List<Point> {
+  all = [(-360, 0), (-180, 0), (-1, 0)] + spots
+  List.filled_by(all.size, i => point(i * 60, all[i].0, all[i].1))
+}
+
+// Returns the meters that each stretch covers, to the nearest one.
+fn covered(setup: Setup, points: [Point]) -> List<Int> {
+  run(setup, points).filter_map(event => {
+    :stretch(_, stretch) = event else return none
+    (stretch.shares.sum(share => share.piece.length()) + 50) / 100
+  })
+}
+
+test "a rest on a path that proves wrong isn't left out" {
+  points = into_hairpin([(20, 35), (-200, 60), (-400, 60)])
+  expect covered(hairpin(), points) == [180, 179, 241, 220, 200]
+  expect left_out(hairpin(), points) == [0, 0, 0, 0, 0]
+}
+
+test "a rest on a path that seemed less likely is left out from its beginning" {
+  points = into_hairpin([(55, 75), (55, -50), (55, -50)])
+  expect covered(hairpin(), points) == [180, 179, 56, 0, 0]
+  expect left_out(hairpin(), points) == [0, 34, 52, 60, 60]
+}
+
+test "the path goes on from what the waiting limit decided about a rest" {
+  setup = Setup { ..hairpin(), wait: 1m }
+  points = into_hairpin([(20, 35), (-200, 60), (-400, 60)])
+  expect covered(setup, points) == [180, 179, 21, 440, 200]
+  expect left_out(setup, points) == [0, 34, 57, 0, 0]
+}
