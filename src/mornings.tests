@@ -4,6 +4,7 @@ import random { Rng }
 import zone { Zone }
 import ./events { Event }
 import ./feed { Entry }
+import ./feed_clock { FeedClock }
 import ./fleet { Fleet }
 import ./geo { Position }
 import ./layovers
@@ -142,11 +143,27 @@ fn draw_points(edit rng: Rng, map: StreetMap, stands: [Layover]) -> List<Point> 
 
 pub fn Morning.entries(self) -> List<Entry> { @feed.map(((bus, point)) => :point(bus, point)) }
 
-// Returns all that the worker prints. It may thin the lines for which `may_thin` is true.
+// Returns what's printed after each line of the feed, and last what's printed when it ends. The
+// worker may thin the lines for which `may_thin` is true.
+pub fn Morning.run_by_line(self, may_thin: fn(Int) -> Bool) -> List<List<Event>> {
+  var fleet = Fleet(@setup), printed = List<List<Event>>()
+  for line, entry in @entries() { printed.push(fleet.add(@setup, [entry], may_thin(line))) }
+  printed + [fleet.finish(@setup)]
+}
+
 pub fn Morning.run(self, may_thin: fn(Int) -> Bool) -> List<Event> {
-  var fleet = Fleet(@setup), events = List<Event>()
-  for line, entry in @entries() { events.append(fleet.add(@setup, [entry], may_thin(line))) }
-  events + fleet.finish(@setup)
+  @run_by_line(may_thin).flat_map(events => events)
+}
+
+// Returns the feed's time after each line.
+pub fn Morning.feed_times(self) -> List<Moment> {
+  var clock = FeedClock.new(), times = List<Moment>()
+  for (bus, point) in @feed {
+    clock.hear(bus, point.time)
+    times.push(clock.now() else panic("a bus has been heard"))
+  }
+
+  times
 }
 
 // Returns a bus's stretches, in runs that have no break and no end of a trip.

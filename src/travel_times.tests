@@ -1,4 +1,5 @@
 import ./events { Break, ClosedTrip }
+import ./mornings
 import ./routes { Route }
 import ./stretches { Rest }
 import ./towns { grid, moment, outline, place }
@@ -68,4 +69,86 @@ test "a period is published once, and a bus that's heard of later is marked late
   expect times.after([], 900) == ["e10 0-900 1 in 20s"]
   expect times.after([], 901) == []
   expect times.after([drive("8", "e00 e10 e20", 0, 60)], 902) == ["e10 0-900 1 in 30s late"]
+}
+
+// One bus's drive along the whole of a link.
+data Drive { bus: Text, link: Link, seconds: Seconds, left_at: Moment }
+
+// Works out the drives from the stretches and breaks that were printed.
+fn drives_in(events: [Event]) -> List<Drive> {
+  var drives = List<Drive>()
+  for bus in mornings.buses {
+    for run in mornings.unbroken_runs(events, bus) {
+      var visits = List<Drive>(), clock = run[0].start
+      for stretch in run {
+        for number, share in stretch.shares {
+          // A stretch's first street is the one on which the last stretch ended.
+          if visits.is_empty() or number > 0 {
+            visits.push(Drive { bus, link: share.piece.link, seconds: 0, left_at: clock })
+          }
+
+          clock += (share.driving.units + share.layover.units) * 1ms
+          visits[visits.size - 1].seconds += share.driving
+          visits[visits.size - 1].left_at = clock
+        }
+      }
+
+      // The bus wasn't seen to enter its first street, or to leave its last.
+      if visits.size > 2 { drives.extend(visits[1..visits.size - 1]) }
+    }
+  }
+
+  drives
+}
+
+fn rows_in(events: [Event]) -> List<TravelTime> {
+  events.filter_map(event => if event is :travel_time(row) { row } else { none })
+}
+
+fn TravelTime.covers(self, drive: Drive) -> Bool {
+  drive.link == @link and @start <= drive.left_at < @end
+}
+
+test "the travel times add up the stretches that were printed" (seed: u32, may_thin: Bool) {
+  morning = mornings.draw(seed)
+  period = morning.setup.period
+  events = morning.run(_ => may_thin)
+  for at, event in events {
+    :travel_time(row) = event else continue
+    expect row.start.ms() % period.ms() == 0 and row.end == row.start + period
+
+    // With the earlier rows for its street and period, it has just the drives printed so far.
+    drives = drives_in(events[..at]).filter(drive => row.covers(drive))
+    rows = rows_in(events[..at + 1]).filter(it => it.link == row.link and it.start == row.start)
+    expect rows.sum(it => it.buses) == drives.size
+    expect rows.sum(it => it.total.units) == drives.sum(drive => drive.seconds.units)
+  }
+
+  expect rows_in(events).sum(row => row.buses) == drives_in(events).size
+}
+
+test "a period is published when its time comes, and only what's heard of later is late" (
+  seed: u32,
+) {
+  morning = mornings.draw(seed)
+  delay = morning.setup.silence + morning.setup.wait
+  (printed, feed_times) = (morning.run_by_line(_ => false), morning.feed_times())
+  drives = drives_in(printed.flat_map(events => events))
+  var published = Set<Moment>()
+  for line, events in printed {
+    so_far = feed_times.first_items(line + 1)
+    for row in rows_in(events) {
+      is_due = so_far.any(now => now >= row.end + delay)
+      expect is_due or line == feed_times.size
+      if row.is_late {
+        expect is_due and drives.any(drive => row.covers(drive) and drive.bus == mornings.late_bus)
+      } else {
+        // The limits are looked at every 5 s.
+        expect feed_times[..line].all(now => now < row.end + delay + 5s)
+        expect not published.has(row.start)
+      }
+    }
+
+    published.extend(rows_in(events).map(row => row.start))
+  }
 }
