@@ -1,6 +1,9 @@
 import ./events { Event }
 import ./fleet { Fleet }
+import ./mornings
 import ./points { Point }
+import ./routes { Piece }
+import ./stretches { Share }
 import ./towns { Line, fork, outline, point, schedule_at, setup_for, town }
 
 fn run(setup: Setup, points: [Point], may_thin: Bool) -> List<Event> {
@@ -86,4 +89,39 @@ test "thinning changes no travel time" (
 
   expect run(setup, points, true).filter(event => event is :travel_time(_) | :gap(_))
     == run(setup, points, false).filter(event => event is :travel_time(_) | :gap(_))
+}
+
+// Returns a share for each time that a bus drove on a street, however many stretches that took.
+fn streets_driven(events: [Event], bus: Str) -> List<List<Share>> {
+  mornings.unbroken_runs(events, bus).map(run => {
+    var visits = List<Share>()
+    for stretch in run {
+      for number, share in stretch.shares {
+        if number == 0 and edit visits.last() is some(visit) {
+          visit.piece = Piece { ..visit.piece, to: share.piece.to }
+          visit.driving += share.driving
+          visit.layover += share.layover
+        } else {
+          visits.push(share)
+        }
+      }
+    }
+
+    visits
+  })
+}
+
+test "on any town, thinning that comes and goes changes no path, break or travel time" (
+  seed: u32,
+  is_busy: [Bool; 8]?,
+) {
+  morning = mornings.draw(seed)
+  with_thinning =
+    morning.run(line => if is_busy is some(spells) { spells[line / 5 % 8] } else { true })
+  without = morning.run(_ => false)
+  expect with_thinning.filter(event => event is :travel_time(_) | :gap(_) | :rejected(_, _))
+    == without.filter(event => event is :travel_time(_) | :gap(_) | :rejected(_, _))
+  for bus in mornings.buses {
+    expect streets_driven(with_thinning, bus) == streets_driven(without, bus)
+  }
 }
