@@ -32,6 +32,17 @@ test "points are kept beside another street, and on a street with a layover" {
   expect thinned(setup, List.filled_by(4, i => point(i * 10, i * 90, 0))).size == 4
 }
 
+test "thinning doesn't hide a turn onto a street that runs back beside this one" {
+  map = town([
+    Line { id: "out", from: (-900, 0), to: (0, 0), is_one_way: true },
+    Line { id: "back", from: (0, 0), bends: [(0, 85)], to: (-200, 85), is_one_way: true },
+    Line { id: "away", from: (-200, 85), to: (-200, 900), is_one_way: true },
+  ])
+  points = [point(0, -800, 0), point(30, -600, 0), point(90, -130, 85), point(120, -200, 300)]
+  expect thinned(setup_for(map), points).first_items(3)
+    == ["7 0-30 out", "7 30-90 out back", "7 90-120 back away"]
+}
+
 test "thinning doesn't hold a decision past the waiting limit, or hide a jump" {
   standing = List.filled_by(6, i => point(i * 60, 100, 0))
   expect thinned(setup_for(fork()), standing).first_items(2) == ["7 0-120 stem", "7 120-240 stem"]
