@@ -16,6 +16,7 @@ pub type Tracker {
   // Where each bus's closed trips end. It stops a feed that repeats itself from being counted
   // twice.
   reported_until: Map<Text, Moment> = Map(),
+  only_points: Map<Text, Moment> = Map(),  // for each bus whose last closed trip had one point
 }
 
 pub fn Tracker.new() -> Tracker { Tracker {} }
@@ -58,11 +59,12 @@ fn is_same_trip(setup: Setup, a: Moment, b: Moment) -> Bool { (a - b).abs() <= s
 
 fn Tracker.is_out_of_order(self, setup: Setup, vehicle: Str, time: Moment) -> Bool {
   if @reported_until.get(vehicle) is some(until) and time <= until { return true }
-  open = @open.get(vehicle) else return false
+  open = @open.get(vehicle)
+  if open is some(it) and not it.trip.has_one_point() { return time <= it.trip.latest() }
 
   // One point that's dated far too late has reported nothing, and mustn't shut out those after it.
-  is_stray = open.trip.has_one_point() and not is_same_trip(setup, open.trip.latest(), time)
-  time <= open.trip.latest() and not is_stray
+  only_point = (open?.trip.latest() else @only_points.get(vehicle)) else return false
+  time <= only_point and is_same_trip(setup, only_point, time)
 }
 
 fn Tracker.close(
@@ -73,6 +75,12 @@ fn Tracker.close(
   edit events: List<Event>,
 ) {
   OpenTrip { trip, .. } = @open.swap_remove(vehicle) else panic("only an open trip is closed")
-  if not trip.has_one_point() { @reported_until[vehicle] = trip.latest() }
+  if trip.has_one_point() {
+    @only_points[vehicle] = trip.latest()
+  } else {
+    _ = @only_points.swap_remove(vehicle)
+    @reported_until[vehicle] = trip.latest()
+  }
+
   trip.close(setup, reason, edit events)
 }

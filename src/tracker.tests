@@ -68,6 +68,17 @@ test "a point is refused unless it's later than the last, even after its trip ha
   expect after(trip + [:sweep(400), repeat]).last() == "out_of_order"
 }
 
+test "a trip's only point shuts out the same points before and after the trip has closed" {
+  trip: List<Step> = [:at(1000, 100, 0), :sweep(each(1001, 1400))]
+  expect after(trip + [:at(each(1000, 999, 700), 100, 0)]).last() == "out_of_order"
+  expect after(trip + [:at(699, 100, 0), :at(729, 200, 0)]).last() == "7 699-729 stem"
+}
+
+test "a point that was dated far ahead shuts out nothing when its time comes" {
+  events = after([:at(1000, 0, 0), :at(600, 0, 0), :at(630, 100, 0), :sweep(950), :at(990, 200, 0)])
+  expect not events.has("out_of_order")
+}
+
 test "one point that's dated a day ahead doesn't silence its bus for a day" {
   events =
     after([:at(0, 0, 0), :at(30, 100, 0), :at(86_460, 200, 0), :at(90, 300, 0), :at(120, 400, 0)])
