@@ -1,3 +1,5 @@
+import ./links { Place }
+import ./mornings { Morning }
 import ./towns { grid, outline, point, setup_for }
 
 fn at(vehicle: Str, seconds: Int, east: Int, north: Int = 0) -> Entry {
@@ -71,4 +73,118 @@ test "buses that drive at the same time get the paths that each would get alone"
   }
 
   expect together.count(line => line.contains(" 25 in ")) == 4
+}
+
+// Returns the bus that an event is about, and the time that it covers.
+fn span_of(event: Event) -> (Text, Moment, Moment)? {
+  match event {
+    :stretch(vehicle, stretch) => (vehicle, stretch.start, stretch.end)
+    :gap(gap) => (gap.vehicle, gap.start, gap.end)
+    :trip_closed(_) | :travel_time(_) | :rejected(_, _) => none
+  }
+}
+
+// Returns the times of the points that a bus's trips have to be made of.
+fn accepted_times(morning: Morning, events: [Event], bus: Str) -> List<Moment> {
+  var times = List<Moment>()
+  for index, (vehicle, point) in morning.feed {
+    if vehicle != bus { continue }
+
+    is_rejected = events.has(:rejected(index + 1, :out_of_order))
+    if times.last() is some(last) and point.time <= last {
+      // Only a trip's only point lets in an earlier one, and that has to be much earlier.
+      was_alone = events.any(event => {
+        event is :trip_closed(trip) and trip.vehicle == bus and trip.start == trip.end == last
+      })
+
+      expect is_rejected or (was_alone and point.time < last - morning.setup.silence)
+    } else {
+      expect not is_rejected
+    }
+
+    if not is_rejected { times.push(point.time) }
+  }
+
+  times
+}
+
+fn check_trips(morning: Morning, may_thin: Bool) {
+  var fleet = Fleet(morning.setup)
+  events = fleet.add(morning.setup, morning.entries(), may_thin) + fleet.finish(morning.setup)
+  for bus in mornings.buses {
+    times = accepted_times(morning, events, bus)
+    var next = 0, ends = List<Moment>(), reported_until = Moment.epoch(), place: Place? = none
+    for event in events {
+      if span_of(event) is some((vehicle, start, end)) and vehicle == bus {
+        expect start == (ends.last() else times[next]) and times.has(end)
+        expect reported_until <= start < end
+        ends.push(end)
+        reported_until = end
+      }
+
+      match event {
+        :stretch(vehicle, stretch) if vehicle == bus => {
+          (first, last) = (stretch.shares[0].piece, stretch.shares[stretch.shares.size - 1].piece)
+          expect place is none or place == Place { link: first.link, offset: first.from }
+          place = Place { link: last.link, offset: last.to }
+        }
+        :gap(gap) if gap.vehicle == bus => place = none
+        :trip_closed(trip) if trip.vehicle == bus => {
+          expect trip.start == times[next] and trip.end == times[next + trip.points - 1]
+          expect trip.end == (ends.last() else trip.start)
+          expect ends.size + trip.thinned == trip.points - 1
+          next += trip.points
+          ends = []
+          place = none
+        }
+        else => {}
+      }
+    }
+
+    expect next == times.size
+  }
+}
+
+test "each bus's trips are printed whole, once and in order, and it never jumps" (
+  seed: u32,
+  may_thin: Bool,
+) {
+  check_trips(mornings.draw(seed), may_thin)
+}
+
+test "a repeat that comes between two lone points leaves the trips in order" {
+  check_trips(mornings.draw(2_734_686_211), false)
+}
+
+test "by the feed's clock, no point waits past the limit and no trip outlasts silence" (
+  seed: u32,
+  may_thin: Bool,
+) {
+  morning = mornings.draw(seed)
+  Setup { wait, silence, .. } = morning.setup
+  printed = morning.run_by_line(_ => may_thin)
+
+  // For each punctual bus, its last point and the points that nothing printed has reached yet.
+  var heard = Map<Text, Moment>(), waiting = Map<Text, List<Moment>>(), open = Set<Text>()
+  for line, now in morning.feed_times() {
+    (bus, point) = morning.feed[line]
+    is_new = heard.get(bus).map(last => point.time > last) else true
+    for event in printed[line] {
+      if event is :trip_closed(trip) { _ = open.swap_remove(trip.vehicle) }
+    }
+
+    if is_new and bus != mornings.late_bus {
+      heard[bus] = point.time
+      if not open.add(bus) { waiting.get_or_insert(bus, []).push(point.time) }
+    }
+
+    for event in printed[line] {
+      (vehicle, _, end) = span_of(event) else continue
+      waiting.get_or_insert(vehicle, []).retain(time => time > end)
+    }
+
+    // The limits are looked at every 5 s.
+    expect waiting.all((_, times) => times.all(time => now < time + wait + 5s))
+    expect open.all(vehicle => now < heard[vehicle] + silence + 5s)
+  }
 }
