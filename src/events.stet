@@ -35,3 +35,28 @@ pub data TravelTime {
 
 // Why a line of input wasn't used.
 pub type Rejection = bad_line | bad_time | future_time | bad_position | out_of_order
+
+// Returns the times of the two points, if the event is one of this bus's stretches or breaks.
+pub spec fn Event.span(self, bus: Str) -> (Moment, Moment)? {
+  match self {
+    :stretch(vehicle, stretch) if vehicle == bus => (stretch.start, stretch.end)
+    :gap(gap) if gap.vehicle == bus => (gap.start, gap.end)
+    else => none
+  }
+}
+
+// The events are the trip's stretches and breaks, in order, with no moment left out or repeated.
+pub spec fn covers(events: [Event], trip: ClosedTrip) -> Bool {
+  if events.size == 0 { return trip.start == trip.end }
+
+  every i, event in events {
+    event.span(trip.vehicle) is some((start, end))
+      and start < end
+      and (i > 0 or start == trip.start)
+      and if i + 1 < events.size {
+        events[i + 1].span(trip.vehicle) is some((next_start, _)) and next_start == end
+      } else {
+        end == trip.end
+      }
+  }
+}

@@ -72,6 +72,11 @@ pub spec fn joins(a: Mark, b: Mark) -> Bool {
   a.time == b.time and (a.place is none or b.place is none or a.place == b.place)
 }
 
+// Each leg begins when and where the one before it ends.
+pub spec fn is_chain(legs: [Frozen<Leg>]) -> Bool {
+  every i in 1..legs.size { joins(legs[i - 1].last(), legs[i].first()) }
+}
+
 // One way that the bus may have gone since the last commit. It has no end if it's off the map.
 type Path { legs: List<Frozen<Leg>>, end: Place?, cost: Size }
 
@@ -79,23 +84,26 @@ spec fn Path.runs(self, from: Mark, until: Moment) -> Bool {
   tip = Mark { time: until, place: @end }
   if @legs.size == 0 { return joins(from, tip) }
 
-  joins(from, @legs[0].first())
-    and joins(@legs[@legs.size - 1].last(), tip)
-    and every i in 1..@legs.size { joins(@legs[i - 1].last(), @legs[i].first()) }
+  joins(from, @legs[0].first()) and is_chain(@legs) and joins(@legs[@legs.size - 1].last(), tip)
 }
 
 pub type Matcher {
   pub readonly committed: Mark,  // the end of the last committed leg
-  pub readonly latest: Moment,   // the time of the last point
-  paths: List<Path>,             // cheapest first
+  pub readonly latest: Moment,  // the time of the last point
+  paths: List<Path>,  // cheapest first
+  pub readonly history: ProofOnly<List<Frozen<Leg>>> = proof_only([]),  // every committed leg
 }
   claim @paths.size > 0 and every path in @paths { path.runs(@committed, @latest) }
 
+  claim is_chain(@history)
+    and (@history.size == 0 or @history[@history.size - 1].last() == @committed)
+
   // What's committed is never taken back.
-  claim every method except [commit] { @committed == old @committed }
+  claim every method except [commit] { @committed == old @committed and @history == old @history }
 
 pub fn Matcher.new(map: StreetMap, noise: Noise, first: Point) -> Matcher {
   claim result.committed.time == first.time and result.latest == first.time
+  claim result.history == []
 
   Matcher {
     committed: Mark { time: first.time, place: none },
@@ -129,6 +137,19 @@ pub fn Matcher.settled_place(self) -> Place? {
 
 // Returns the legs of the cheapest path that aren't committed yet. The first is the next to be.
 pub fn Matcher.pending(self) -> [Frozen<Leg>] { @paths[0].legs }
+
+pub proof fn Matcher.pending_ends_by_latest(self) {
+  claim every leg in @pending() { leg.end <= @latest }
+
+  ends_in_order(@pending())
+}
+
+proof fn ends_in_order(legs: [Frozen<Leg>]) {
+  require is_chain(legs)
+  claim every leg in legs { leg.end <= legs[legs.size - 1].end }
+
+  if legs.size > 1 { ends_in_order(legs[..legs.size - 1]) }
+}
 
 // Returns whether the uncommitted legs of every path but the cheapest pass the test.
 pub fn Matcher.all_rivals(self, passes: pure fn([Frozen<Leg>]) -> Bool) -> Bool {
@@ -166,9 +187,11 @@ pub fn Matcher.commit(edit self, deadline: Moment) -> Leg? {
 
   // Each leg begins when and where the one before it ended.
   claim if result is some(leg) {
-    joins(old @committed, leg.first()) and @committed == leg.last()
+    joins(old @committed, leg.first())
+      and @committed == leg.last()
+      and @history == old @history + [Frozen.of(leg)]
   } else {
-    @committed == old @committed
+    @committed == old @committed and @history == old @history
   }
 
   // A leg is only kept waiting if it ended after the deadline.
@@ -182,6 +205,7 @@ pub fn Matcher.commit(edit self, deadline: Moment) -> Leg? {
   @paths.retain(path => path.begins_with(leg))
   for edit path in @paths { _ = path.legs.remove(0) }
   @committed = leg.last()
+  @history = proof_only(@history + [leg])
   leg.into_owned()
 }
 

@@ -11,6 +11,11 @@ pub data Report { line: Size, vehicle: Text, point: Point, arrived: Moment, may_
 // slow doesn't seem to be silent.
 type OpenTrip { trip: Trip, heard: Moment }
 
+// The time, by the bus's own clock, up to which its points have waited for as long as they may.
+fn OpenTrip.deadline(self, setup: Setup, now: Moment) -> Moment {
+  @trip.latest() + (now - @heard) - setup.wait
+}
+
 pub type Tracker {
   open: Map<Text, OpenTrip> = Map(),
   // Where each bus's closed trips end. It stops a feed that repeats itself from being counted
@@ -43,9 +48,8 @@ pub fn Tracker.add(edit self, setup: Setup, report: Report, edit events: List<Ev
 pub fn Tracker.sweep(edit self, setup: Setup, now: Moment, edit events: List<Event>) {
   var silent = List<Text>()
   for vehicle, edit open in @open {
-    quiet_for = now - open.heard
-    open.trip.commit_due(setup, open.trip.latest() + quiet_for, edit events)
-    if quiet_for > setup.silence { silent.push(vehicle) }
+    open.trip.commit_until(setup, open.deadline(setup, now), edit events)
+    if now - open.heard > setup.silence { silent.push(vehicle) }
   }
 
   for vehicle in silent { @close(setup, vehicle, :silence, edit events) }

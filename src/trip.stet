@@ -1,5 +1,5 @@
 // One bus's run of points, with no long silence between any two.
-import ./events { Break, CloseReason, ClosedTrip, Event }
+import ./events { Break, CloseReason, ClosedTrip, Event, covers }
 import ./links { Place }
 import ./matcher { Leg, Matcher, Sighting }
 import ./points { Point }
@@ -19,6 +19,37 @@ pub type Trip {
   held: Held? = none,
   points: Size = 1,
   thinned: Size = 0,
+  reported: ProofOnly<List<Event>> = proof_only([]),  // every stretch and break so far
+}
+  // Each committed leg is reported once, in order, and the first begins with the trip.
+  claim @reported.size == @matcher.history.size
+  claim every i, event in @reported { reports(event, @vehicle, @matcher.history[i]) }
+  claim @start
+    == if @reported.size == 0 { @matcher.committed.time } else { @matcher.history[0].start }
+
+  claim if @held is some(held) { held.time > @matcher.latest }
+
+// The event has the leg's own times and its own route.
+spec fn reports(event: Event, vehicle: Str, leg: Leg) -> Bool {
+  match leg.course {
+    :drive(route) => event is :stretch(name, stretch)
+      and name == vehicle
+      and stretch.start == leg.start
+      and stretch.end == leg.end
+      and stretch.shares.map(share => share.piece) == route.pieces()
+    :broken(reason) => event is :gap(gap)
+      and gap.vehicle == vehicle
+      and gap.start == leg.start
+      and gap.end == leg.end
+      and gap.reason == reason
+  }
+}
+
+// No point from `deadline` or before is waiting, for its path, for a rest or to be thinned.
+pub spec fn Trip.is_up_to(self, deadline: Moment) -> Bool {
+  // Every thinned point is later than the last matched one.
+  (@held is none or @matcher.latest > deadline)
+    and (@matcher.committed.time == @matcher.latest or @matcher.pending()[0].end > deadline)
 }
 
 pub fn Trip.new(setup: Setup, vehicle: Str, first: Point) -> Trip {
@@ -32,6 +63,9 @@ pub fn Trip.has_one_point(self) -> Bool { @points == 1 }
 
 pub fn Trip.add(edit self, setup: Setup, point: Point, may_thin: Bool, edit events: List<Event>) {
   require point.time > @latest()
+  claim @latest() == point.time and @is_up_to(point.time - setup.wait)
+  claim (old @reported).is_prefix_of(@reported)
+  claim events == old events + @reported[(old @reported).size..]
 
   @points += 1
   sighting = matcher.locate(setup.map, setup.noise, point)
@@ -43,7 +77,7 @@ pub fn Trip.add(edit self, setup: Setup, point: Point, may_thin: Bool, edit even
     @matcher.add(setup.map, setup.noise, sighting)
   }
 
-  @commit_due(setup, point.time, edit events)
+  @commit_until(setup, point.time - setup.wait, edit events)
 }
 
 fn Trip.unambiguous_place(self, setup: Setup, point: Sighting) -> Place? {
@@ -55,19 +89,25 @@ fn Trip.release_held(edit self) {
   if @held.take() is some(held) { @matcher.coast(held.time, held.place) }
 }
 
-// Commits the legs whose path and rest are both decided, or that have waited for as long as they
-// may. `now` is by this bus's own clock.
-pub fn Trip.commit_due(edit self, setup: Setup, now: Moment, edit events: List<Event>) {
-  // Whatever it waits for, the next leg is only kept waiting if it ended within the limit.
-  claim @matcher.committed.time == @matcher.latest or @matcher.pending()[0].end > now - setup.wait
+// Commits the legs whose path and rest are both decided, or that ended by `deadline`, which is by
+// this bus's own clock.
+pub fn Trip.commit_until(edit self, setup: Setup, deadline: Moment, edit events: List<Event>) {
+  claim @latest() == old @latest() and @is_up_to(deadline)
+  claim (old @reported).is_prefix_of(@reported)
+  claim events == old events + @reported[(old @reported).size..]
 
-  deadline = now - setup.wait
   if @matcher.latest <= deadline { @release_held() }
   while @commit_next(setup, deadline) is some(event) { events.push(event) }
 }
 
 // Commits the next leg, if its path and rest are both decided or it ended by `deadline`.
 fn Trip.commit_next(edit self, setup: Setup, deadline: Moment) -> Event? {
+  claim @reported == if result is some(event) { old @reported + [event] } else { old @reported }
+  claim @held == old @held and @matcher.latest == old @matcher.latest
+  claim if result is none {
+    @matcher.committed.time == @matcher.latest or @matcher.pending()[0].end > deadline
+  }
+
   if not @matcher.is_ready(deadline) { return none }
 
   // A rest is seen in later legs too, so whichever path wins in the end has to show the same one.
@@ -82,12 +122,23 @@ fn Trip.commit_next(edit self, setup: Setup, deadline: Moment) -> Event? {
 
   leg = @matcher.commit(deadline) else panic("the leg is ready")
   @trail.add(setup.schedule, leg)
-  @event_for(leg, finding.rest)
+  event = event_for(@vehicle, leg, finding.rest)
+  @reported = proof_only(@reported + [event])
+  event
 }
 
 pub fn Trip.close(take self, setup: Setup, reason: CloseReason, edit events: List<Event>) {
+  // With what was reported before, all of the trip's time is reported, and then its end.
+  claim events.size > (old events).size and (old events).is_prefix_of(events)
+  claim events[events.size - 1] is :trip_closed(trip)
+    and trip.vehicle == old @vehicle
+    and trip.start == old @start
+    and trip.end == old @latest()
+    and covers(old @reported + events[(old events).size..events.size - 1], trip)
+
   end = @latest()
-  @commit_due(setup, end + setup.wait, edit events)
+  @commit_until(setup, end, edit events)
+  proof @matcher.pending_ends_by_latest()
   closed = ClosedTrip {
     vehicle: @vehicle,
     start: @start,
@@ -100,18 +151,11 @@ pub fn Trip.close(take self, setup: Setup, reason: CloseReason, edit events: Lis
   events.push(:trip_closed(closed))
 }
 
-fn Trip.event_for(self, leg: Leg, rest: Rest?) -> Event {
-  // A leg is reported with its own times and its own route.
-  claim match leg.course {
-    :drive(route) => result is :stretch(_, stretch)
-      and stretch.start == leg.start
-      and stretch.end == leg.end
-      and stretch.shares.map(share => share.piece) == route.pieces()
-    :broken(_) => result is :gap(gap) and gap.start == leg.start and gap.end == leg.end
-  }
+fn event_for(vehicle: Str, leg: Leg, rest: Rest?) -> Event {
+  claim reports(result, vehicle, leg)
 
   match leg.course {
-    :drive(route) => :stretch(@vehicle, Stretch(route, leg.start, leg.end, rest))
-    :broken(reason) => :gap(Break { vehicle: @vehicle, start: leg.start, end: leg.end, reason })
+    :drive(route) => :stretch(vehicle, Stretch(route, leg.start, leg.end, rest))
+    :broken(reason) => :gap(Break { vehicle, start: leg.start, end: leg.end, reason })
   }
 }

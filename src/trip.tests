@@ -347,7 +347,7 @@ test "no stretch waits past the limit to learn of a rest, with or without more p
       times.push(now)
       trip.add(setup, point(now, east, 0), false, edit events)
     } else {
-      trip.commit_due(setup, moment(now), edit events)
+      trip.commit_until(setup, moment(now - wait), edit events)
     }
 
     expect events.size >= times.count(time => time <= now - wait)
