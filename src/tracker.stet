@@ -16,6 +16,10 @@ fn OpenTrip.deadline(self, setup: Setup, now: Moment) -> Moment {
   @trip.latest() + (now - @heard) - setup.wait
 }
 
+spec fn OpenTrip.has_nothing_due(self, setup: Setup, now: Moment) -> Bool {
+  @trip.is_up_to(@trip.latest() + (now - @heard) - setup.wait)
+}
+
 pub type Tracker {
   open: Map<Text, OpenTrip> = Map(),
   // Where each bus's closed trips end. It stops a feed that repeats itself from being counted
@@ -46,13 +50,34 @@ pub fn Tracker.add(edit self, setup: Setup, report: Report, edit events: List<Ev
 
 // Applies the waiting limit and the limit on silence, given the feed's time.
 pub fn Tracker.sweep(edit self, setup: Setup, now: Moment, edit events: List<Event>) {
+  // Afterward nothing has waited past the limit, and just the silent trips have been closed.
+  claim every _, open in @open { open.has_nothing_due(setup, now) }
+  claim every vehicle: Text {
+    @open.has(vehicle)
+      == ((old @open).get(vehicle) is some(open) and now - open.heard <= setup.silence)
+  }
+
   var silent = List<Text>()
   for vehicle, edit open in @open {
+    invariant every name, it in @open { _rest.has(name) or it.has_nothing_due(setup, now) }
+    invariant every name: Text { @open.get(name)?.heard == (old @open).get(name)?.heard }
+    invariant every name: Text {
+      silent.has(name)
+        == (not _rest.has(name) and @open.get(name) is some(it) and now - it.heard > setup.silence)
+    }
+
     open.trip.commit_until(setup, open.deadline(setup, now), edit events)
     if now - open.heard > setup.silence { silent.push(vehicle) }
   }
 
-  for vehicle in silent { @close(setup, vehicle, :silence, edit events) }
+  spec swept = @open
+  for at, vehicle in silent {
+    invariant every name: Text {
+      identical(@open.get(name), if silent[..at].has(name) { none } else { swept.get(name) })
+    }
+
+    @close(setup, vehicle, :silence, edit events)
+  }
 }
 
 pub fn Tracker.close_all(edit self, setup: Setup, edit events: List<Event>) {
