@@ -27,6 +27,16 @@ pub type Tracker {
   reported_until: Map<Text, Moment> = Map(),
   only_points: Map<Text, Moment> = Map(),  // for each bus whose last closed trip had one point
 }
+  // A bus's open trip begins after all the time that its closed trips have reported.
+  claim every vehicle, open in @open {
+    open.trip.vehicle == vehicle
+      and if @reported_until.get(vehicle) is some(until) { until < open.trip.start }
+  }
+  claim every method {
+    every vehicle, until in old @reported_until {
+      @reported_until.get(vehicle) is some(later) and later >= until
+    }
+  }
 
 pub fn Tracker.new() -> Tracker { Tracker {} }
 
@@ -103,6 +113,10 @@ fn Tracker.close(
   reason: CloseReason,
   edit events: List<Event>,
 ) {
+  claim if (old @open).get(vehicle) is some(open) and open.trip.start != open.trip.latest() {
+    @reported_until.get(vehicle) == open.trip.latest()
+  }
+
   OpenTrip { trip, .. } = @open.swap_remove(vehicle) else panic("only an open trip is closed")
   if trip.has_one_point() {
     @only_points[vehicle] = trip.latest()

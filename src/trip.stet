@@ -12,8 +12,8 @@ import ./thinning
 type Held { time: Moment, place: Place }
 
 pub type Trip {
-  vehicle: Text,
-  start: Moment,
+  pub readonly vehicle: Text,
+  pub readonly start: Moment,
   matcher: Matcher,
   trail: Trail = Trail.new(),
   held: Held? = none,
@@ -28,6 +28,8 @@ pub type Trip {
     == if @reported.size == 0 { @matcher.committed.time } else { @matcher.history[0].start }
 
   claim if @held is some(held) { held.time > @matcher.latest }
+  claim @start <= @matcher.latest and @points > 0
+  claim if @points == 1 { @held is none and @start == @matcher.latest }
 
 // The event has the leg's own times and its own route.
 spec fn reports(event: Event, vehicle: Str, leg: Leg) -> Bool {
