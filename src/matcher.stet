@@ -78,7 +78,7 @@ pub spec fn is_chain(legs: [Frozen<Leg>]) -> Bool {
 }
 
 // One way that the bus may have gone since the last commit. It has no end if it's off the map.
-type Path { legs: List<Frozen<Leg>>, end: Place?, cost: Size }
+pub type Path { pub readonly legs: List<Frozen<Leg>>, end: Place?, cost: Size }
 
 spec fn Path.runs(self, from: Mark, until: Moment) -> Bool {
   tip = Mark { time: until, place: @end }
@@ -87,10 +87,14 @@ spec fn Path.runs(self, from: Mark, until: Moment) -> Bool {
   joins(from, @legs[0].first()) and is_chain(@legs) and joins(@legs[@legs.size - 1].last(), tip)
 }
 
+pub spec fn Path.extends_one_of(self, paths: [Path]) -> Bool {
+  any path in paths { path.legs.is_prefix_of(@legs) }
+}
+
 pub type Matcher {
   pub readonly committed: Mark,  // the end of the last committed leg
   pub readonly latest: Moment,  // the time of the last point
-  paths: List<Path>,  // cheapest first
+  pub readonly paths: List<Path>,  // cheapest first
   pub readonly history: ProofOnly<List<Frozen<Leg>>> = proof_only([]),  // every committed leg
 }
   claim @paths.size > 0 and every path in @paths { path.runs(@committed, @latest) }
@@ -116,6 +120,7 @@ pub fn Matcher.new(map: StreetMap, noise: Noise, first: Point) -> Matcher {
 pub fn Matcher.add(edit self, map: StreetMap, noise: Noise, point: Sighting) {
   require point.time > @latest
   claim @latest == point.time
+  claim every path in @paths { path.extends_one_of(old @paths) }
 
   targets = targets_for(noise, point)
   var paths = @extended(map, noise, point, targets)
@@ -194,6 +199,11 @@ pub fn Matcher.commit(edit self, deadline: Moment) -> Leg? {
     @committed == old @committed and @history == old @history
   }
 
+  // Each path that's left is one that was possible before.
+  claim every path in @paths {
+    any earlier in old @paths { old @history + earlier.legs == @history + path.legs }
+  }
+
   // A leg is only kept waiting if it ended after the deadline.
   claim if result is none {
     @committed.time == @latest or @paths[0].legs[0].end > deadline
@@ -234,6 +244,7 @@ fn Matcher.extended(
   targets: List<CostedPlace>,
 ) -> List<Path> {
   claim every path in result { path.runs(@committed, point.time) }
+  claim every path in result { path.extends_one_of(@paths) }
 
   if targets.is_empty() { return [] }
   var origins = List<CostedPlace>()

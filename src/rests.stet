@@ -1,9 +1,12 @@
 // Tells a rest at a layover from a slow drive past it. A bus rests between two of its points if
 // they're a minute or more apart, both are within the layover's reach, and it hardly moved.
+part proofs/rests
+
 import ./geo
+import ./halts { distance, halt_stands, is_halt, touches_halt }
 import ./layovers { Schedule }
 import ./links { Place }
-import ./matcher { Leg, Noise }
+import ./matcher { Leg, Noise, is_chain }
 import ./routes { Route }
 import ./setup { Setup }
 import ./stretches { Rest }
@@ -29,6 +32,8 @@ fn has_stayed(from: Fix, to: Fix, drift: Int) -> Bool {
 
 // Returns whether `fixes[at]` is in a rest, which may begin or end with it.
 fn is_resting(fixes: [Fix], at: Size, drift: Int, is_in_reach: fn(Place) -> Bool) -> Bool {
+  claim if result { is_slow_around(fixes, at) }
+
   // Looking up the schedule costs the most, so it comes last.
   fixes[..at + 1].any(from => fixes[at..].any(to => {
     has_stayed(from, to, drift) and is_in_reach(from.place) and is_in_reach(to.place)
@@ -37,16 +42,28 @@ fn is_resting(fixes: [Fix], at: Size, drift: Int, is_in_reach: fn(Place) -> Bool
 
 // A bus's latest committed points, back to one that's `min_rest` old or to a break. It's empty
 // while the bus is away from the streets with layovers.
-pub type Trail { fixes: List<Fix> = [] }
+pub type Trail {
+  fixes: List<Fix> = [],
+  pub readonly history: ProofOnly<List<Frozen<Leg>>> = proof_only([]),  // every committed leg
+}
+  claim traces(@fixes, @history)
 
 pub fn Trail.new() -> Trail { Trail {} }
 
 pub fn Trail.add(edit self, schedule: Schedule, leg: Leg) {
+  proved require is_chain(@history + [Frozen.of(leg)])
+  claim @history == old @history + [Frozen.of(leg)]
+
+  @history = proof_only(@history + [Frozen.of(leg)])
   :drive(route) = leg.course else return @fixes.clear()
   if not passes_layover(schedule, route) { return @fixes.clear() }
 
   extend(edit @fixes, leg, route)
-  while @fixes[1].time <= leg.end - min_rest { _ = @fixes.remove(0) }
+  while @fixes[1].time <= leg.end - min_rest {
+    invariant traces(@fixes, @history) and @fixes.size > 0
+
+    _ = @fixes.remove(0)
+  }
 }
 
 fn passes_layover(schedule: Schedule, route: Route) -> Bool {
@@ -69,6 +86,9 @@ pub data Finding { rest: Rest? = none, is_final: Bool = true }
 // Looks for a rest in the first of `legs`, which carry on from the trail.
 pub fn Trail.find_rest(self, setup: Setup, vehicle: Str, legs: [Frozen<Leg>]) -> Finding {
   require not legs.is_empty()
+  claim if result.rest is not none and is_chain(@history + legs) {
+    touches_halt(@history + legs, @history.size)
+  }
 
   leg = legs[0]
   schedule = setup.schedule
@@ -77,9 +97,16 @@ pub fn Trail.find_rest(self, setup: Setup, vehicle: Str, legs: [Frozen<Leg>]) ->
 
   first = max(@fixes.size - 1, 0)
   var fixes = copy @fixes
-  for next in legs {
+  spec var traced = 0
+  spec is_joined = is_chain(@history + legs)
+  for count, next in legs {
+    invariant traced == count
+      and fixes.size == if count == 0 { @fixes.size } else { first + 1 + count }
+    invariant if is_joined { traces(fixes, @history + legs[..count]) }
+
     :drive(next_route) = next.course else break
     extend(edit fixes, next, next_route)
+    spec traced += 1
   }
 
   // The bus may have stood at the leg's first point and then driven, or driven and then stood.
@@ -93,6 +120,10 @@ pub fn Trail.find_rest(self, setup: Setup, vehicle: Str, legs: [Frozen<Leg>]) ->
   has_break = legs.any(next => next.course is :broken(_))
   var finding = Finding {}
   for (at, piece, from, to) in ends {
+    invariant if finding.rest is not none {
+      is_slow_around(fixes, first) or is_slow_around(fixes, first + 1)
+    }
+
     length = schedule.time_at(vehicle, fixes[at].place, from, to)
     if length <= (finding.rest?.length else 0s) { continue }
 
@@ -101,6 +132,19 @@ pub fn Trail.find_rest(self, setup: Setup, vehicle: Str, legs: [Frozen<Leg>]) ->
     } else if not has_break and fixes[fixes.size - 1].driven - fixes[at].driven <= drift {
       finding.is_final = false
     }
+  }
+
+  prove if is_joined and finding.rest is not none {
+    touches_halt(@history + legs, @history.size)
+  } by {
+    path = @history + legs[..traced]
+    halt_is_on_path(
+      fixes,
+      path,
+      if is_slow_around(fixes, first) { first } else { first + 1 },
+      @history.size,
+    )
+    halt_stands(path, @history + legs, @history.size)
   }
 
   finding

@@ -33,7 +33,13 @@ pub fn Route.start(self) -> Place { Place { link: @links[0], offset: @start_offs
 
 pub fn Route.end(self) -> Place { Place { link: @links[@links.size - 1], offset: @end_offset } }
 
+pub spec fn Route.exact_length(self) -> Int {
+  @links[..@links.size - 1].sum(link => link.street.length) + @end_offset - @start_offset
+}
+
 pub fn Route.length(self) -> Size {
+  claim result == @exact_length()
+
   @links[..@links.size - 1].sum(link => link.length()) + @end_offset - @start_offset
 }
 
@@ -45,6 +51,7 @@ pub fn Piece.length(self) -> Size { @to - @from }
 // Returns a piece for each link.
 pub fn Route.pieces(self) -> List<Piece> {
   claim result.map(piece => piece.link) == @links
+  claim result.sum(piece => piece.to - piece.from) == @exact_length()
   claim result[0].from == @start_offset and result[result.size - 1].to == @end_offset
   claim every i in 1..result.size {
     result[i - 1].to == result[i - 1].link.length() and result[i].from == 0

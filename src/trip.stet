@@ -1,7 +1,10 @@
 // One bus's run of points, with no long silence between any two.
+part proofs/trip
+
 import ./events { Break, CloseReason, ClosedTrip, Event, covers }
+import ./halts { touches_halt }
 import ./links { Place }
-import ./matcher { Leg, Matcher, Sighting }
+import ./matcher { Leg, Matcher, Sighting, is_chain }
 import ./points { Point }
 import ./rests { Trail }
 import ./setup { Setup }
@@ -27,6 +30,10 @@ pub type Trip {
   claim @start
     == if @reported.size == 0 { @matcher.committed.time } else { @matcher.history[0].start }
 
+  // Whichever path is printed in the end, a stretch only has a layover if it touches a halt on it.
+  claim every path in @matcher.paths { bears_out(@matcher.history + path.legs, @reported) }
+  claim @trail.history == @matcher.history
+
   claim if @held is some(held) { held.time > @matcher.latest }
   claim @start <= @matcher.latest and @points > 0
   claim if @points == 1 { @held is none and @start == @matcher.latest }
@@ -44,6 +51,17 @@ spec fn reports(event: Event, vehicle: Str, leg: Leg) -> Bool {
       and gap.start == leg.start
       and gap.end == leg.end
       and gap.reason == reason
+  }
+}
+
+spec fn has_layover(event: Event) -> Bool {
+  event is :stretch(_, stretch) and stretch.shares.sum(share => share.layover.units) > 0
+}
+
+// Each layover that was reported touches a halt on this path, which starts with the trip.
+spec fn bears_out(path: [Frozen<Leg>], reported: [Event]) -> Bool {
+  every i, event in reported {
+    if has_layover(event) { touches_halt(path, i) }
   }
 }
 
@@ -76,7 +94,9 @@ pub fn Trip.add(edit self, setup: Setup, point: Point, may_thin: Bool, edit even
     @held = Held { time: point.time, place }
   } else {
     @release_held()
+    spec before = @matcher
     @matcher.add(setup.map, setup.noise, sighting)
+    proof longer_paths_bear_out(before, @matcher, @reported)
   }
 
   @commit_until(setup, point.time - setup.wait, edit events)
@@ -88,7 +108,9 @@ fn Trip.unambiguous_place(self, setup: Setup, point: Sighting) -> Place? {
 }
 
 fn Trip.release_held(edit self) {
-  if @held.take() is some(held) { @matcher.coast(held.time, held.place) }
+  held = @held.take() else return
+  @matcher.coast(held.time, held.place)
+  proof longer_paths_bear_out(old @matcher, @matcher, @reported)
 }
 
 // Commits the legs whose path and rest are both decided, or that ended by `deadline`, which is by
@@ -120,6 +142,12 @@ fn Trip.commit_next(edit self, setup: Setup, deadline: Moment) -> Event? {
     is_decided = finding.is_final
       and @matcher.all_rivals(legs => @trail.find_rest(setup, @vehicle, legs) == finding)
     if not is_decided { return none }
+  }
+
+  prove every path in @matcher.paths { is_chain(@matcher.history + path.legs) }
+  prove every path in @matcher.paths { bears_out(@matcher.history + path.legs, @reported) }
+  prove every path in @matcher.paths {
+    finding.rest is none or touches_halt(@matcher.history + path.legs, @reported.size)
   }
 
   leg = @matcher.commit(deadline) else panic("the leg is ready")
@@ -155,6 +183,7 @@ pub fn Trip.close(take self, setup: Setup, reason: CloseReason, edit events: Lis
 
 fn event_for(vehicle: Str, leg: Leg, rest: Rest?) -> Event {
   claim reports(result, vehicle, leg)
+  claim rest is not none or not has_layover(result)
 
   match leg.course {
     :drive(route) => :stretch(vehicle, Stretch(route, leg.start, leg.end, rest))
