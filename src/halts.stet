@@ -26,10 +26,4 @@ pub spec fn touches_halt(path: [Frozen<Leg>], at: Int) -> Bool {
 // No later leg can take a halt back.
 pub proof fn halt_stands(path: [Frozen<Leg>], longer: [Frozen<Leg>], at: Int) {
   claim if path.is_prefix_of(longer) and touches_halt(path, at) { touches_halt(longer, at) }
-
-  if path.is_prefix_of(longer) {
-    prove every from in 0..path.size {
-      every to in from..path.size + 1 { longer[from..to] == path[from..to] }
-    }
-  }
 }

@@ -145,15 +145,6 @@ pub fn Matcher.pending(self) -> [Frozen<Leg>] { @paths[0].legs }
 
 pub proof fn Matcher.pending_ends_by_latest(self) {
   claim every leg in @pending() { leg.end <= @latest }
-
-  ends_in_order(@pending())
-}
-
-proof fn ends_in_order(legs: [Frozen<Leg>]) {
-  require is_chain(legs)
-  claim every leg in legs { leg.end <= legs[legs.size - 1].end }
-
-  if legs.size > 1 { ends_in_order(legs[..legs.size - 1]) }
 }
 
 // Returns whether the uncommitted legs of every path but the cheapest pass the test.

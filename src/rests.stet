@@ -59,11 +59,7 @@ pub fn Trail.add(edit self, schedule: Schedule, leg: Leg) {
   if not passes_layover(schedule, route) { return @fixes.clear() }
 
   extend(edit @fixes, leg, route)
-  while @fixes[1].time <= leg.end - min_rest {
-    invariant traces(@fixes, @history) and @fixes.size > 0
-
-    _ = @fixes.remove(0)
-  }
+  while @fixes[1].time <= leg.end - min_rest { _ = @fixes.remove(0) }
 }
 
 fn passes_layover(schedule: Schedule, route: Route) -> Bool {

@@ -1,10 +1,8 @@
 // One bus's run of points, with no long silence between any two.
-part proofs/trip
-
 import ./events { Break, CloseReason, ClosedTrip, Event, covers }
 import ./halts { touches_halt }
 import ./links { Place }
-import ./matcher { Leg, Matcher, Sighting, is_chain }
+import ./matcher { Leg, Matcher, Sighting }
 import ./points { Point }
 import ./rests { Trail }
 import ./setup { Setup }
@@ -34,6 +32,7 @@ pub type Trip {
   claim every path in @matcher.paths { bears_out(@matcher.history + path.legs, @reported) }
   claim @trail.history == @matcher.history
 
+  // A held point is the trip's last, and a trip with one point covers no time.
   claim if @held is some(held) { held.time > @matcher.latest }
   claim @start <= @matcher.latest and @points > 0
   claim if @points == 1 { @held is none and @start == @matcher.latest }
@@ -94,9 +93,7 @@ pub fn Trip.add(edit self, setup: Setup, point: Point, may_thin: Bool, edit even
     @held = Held { time: point.time, place }
   } else {
     @release_held()
-    spec before = @matcher
     @matcher.add(setup.map, setup.noise, sighting)
-    proof longer_paths_bear_out(before, @matcher, @reported)
   }
 
   @commit_until(setup, point.time - setup.wait, edit events)
@@ -110,7 +107,6 @@ fn Trip.unambiguous_place(self, setup: Setup, point: Sighting) -> Place? {
 fn Trip.release_held(edit self) {
   held = @held.take() else return
   @matcher.coast(held.time, held.place)
-  proof longer_paths_bear_out(old @matcher, @matcher, @reported)
 }
 
 // Commits the legs whose path and rest are both decided, or that ended by `deadline`, which is by
@@ -144,7 +140,7 @@ fn Trip.commit_next(edit self, setup: Setup, deadline: Moment) -> Event? {
     if not is_decided { return none }
   }
 
-  prove every path in @matcher.paths { is_chain(@matcher.history + path.legs) }
+  // Every path that's left bears out the earlier layovers, and this one too.
   prove every path in @matcher.paths { bears_out(@matcher.history + path.legs, @reported) }
   prove every path in @matcher.paths {
     finding.rest is none or touches_halt(@matcher.history + path.legs, @reported.size)

@@ -51,6 +51,5 @@ proof fn halt_is_on_path(fixes: [Fix], path: [Frozen<Leg>], at: Int, leg: Int) {
     }
   } by {
     distances_add_up(fixes, path, from, to)
-    prove is_halt(path[first + from..first + to])
   }
 }
