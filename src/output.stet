@@ -60,7 +60,19 @@ pub fn line_for(map: StreetMap, event: Event) -> Text {
 }
 
 fn stretch_line(map: StreetMap, vehicle: Str, stretch: Stretch) -> StretchLine {
-  claim result.start == stretch.start and result.end == stretch.end
+  claim result.vehicle == vehicle and result.start == stretch.start and result.end == stretch.end
+
+  // The path that's printed is the one that was committed, and no second changes its kind.
+  claim result.path.size == stretch.shares.size
+  claim every i, item in result.path {
+    Share { piece, driving, layover } = stretch.shares[i]
+    item.street == map.names[piece.link.street.number].id
+      and item.direction == piece.link.direction
+      and item.from_meters.units == piece.from
+      and item.to_meters.units == piece.to
+      and item.seconds == driving
+      and item.layover_seconds == layover
+  }
 
   // The seconds still add up in what's printed.
   claim result.path.sum(item => item.seconds.units + item.layover_seconds.units)
