@@ -1,6 +1,7 @@
 """Makes up a city and its buses, and keeps the truth about where they drove. It isn't a test."""
 import math
 import random
+from collections import Counter, defaultdict
 from datetime import datetime
 
 START = 1_583_136_000  # 08:00 UTC on 2 March 2020
@@ -15,7 +16,8 @@ def degrees(east, north):
 class City:
     """A grid whose blocks have the given lengths, and in which every third street is one-way."""
 
-    def __init__(self, size, block_lengths):
+    def __init__(self, size, block_lengths, longest_stop=45):
+        self.longest_stop = longest_stop
         self.random = random.Random(1)
         edges = [0]
         for _ in range(size - 1):
@@ -56,7 +58,7 @@ class City:
         while now <= seconds:
             start, end = (self.spots[junction] for junction in self.links[link])
             driving = math.dist(start, end) / self.random.uniform(6, 13)
-            dwell = self.random.uniform(10, 45) if self.random.random() < 0.3 else 0
+            dwell = self.random.uniform(10, self.longest_stop) if self.random.random() < 0.3 else 0
             part = self.random.uniform(0.1, 0.9)
             stop = [a + (b - a) * part for a, b in zip(start, end)]
             stopped = now + driving * part
@@ -110,3 +112,44 @@ def check_rules(city, events):
             assert abs(shared - (seconds_of(event["end"]) - seconds_of(time))) < 1e-5, event
         ends[event["vehicle"]] = event["end"], (links[-1], path[-1]["to_meters"]) if path else None
     assert not ends, "every trip is closed"
+
+
+def unbroken_runs(events):
+    """Returns each run of one bus's stretches that has no break and no end of a trip."""
+    runs, current = [], defaultdict(list)
+    for event in events:
+        if event["type"] == "stretch":
+            current[event["vehicle"]].append(event)
+        elif event["type"] in ("break", "trip_closed") and event["vehicle"] in current:
+            runs.append(current.pop(event["vehicle"]))
+    return runs
+
+
+def check_travel_times(events, period=900):
+    """Checks that the printed travel times add up the printed stretches, to the millisecond."""
+    buses, totals = Counter(), Counter()
+    for run in unbroken_runs(events):
+        clock, driven = round(seconds_of(run[0]["start"]) * 1000), None
+        for stretch in run:
+            for item in stretch["path"]:
+                clock += round((item["seconds"] + item["layover_seconds"]) * 1000)
+                if driven is not None:
+                    driven += round(item["seconds"] * 1000)
+                if item is stretch["path"][-1]:
+                    break
+                if driven is not None:
+                    key = item["street"], item["direction"], clock // 1000 // period * period
+                    buses[key] += 1
+                    totals[key] += driven
+                driven = 0
+
+    for row in (event for event in events if event["type"] == "travel_time"):
+        key = row["street"], row["direction"], seconds_of(row["start"])
+        assert seconds_of(row["end"]) == key[2] + period, row
+        buses[key] -= row["buses"]
+        totals[key] -= round(row["total_seconds"] * 1000)
+        assert abs(row["mean_seconds"] - row["total_seconds"] / row["buses"]) < 0.00051, row
+        if row["total_seconds"]:
+            speed = 3.6 * row["meters"] * row["buses"] / row["total_seconds"]
+            assert abs(row["km_per_hour"] - speed) < 0.051, row
+    assert not any(buses.values()) and not any(totals.values()), "every drive is counted once"
