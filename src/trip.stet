@@ -4,7 +4,7 @@ import ./halts { touches_halt }
 import ./links { Place }
 import ./matcher { Leg, Matcher, Sighting }
 import ./points { Point }
-import ./rests { Trail }
+import ./rests { Finding, Trail }
 import ./setup { Setup }
 import ./stretches { Rest, Stretch }
 import ./thinning
@@ -130,27 +130,54 @@ fn Trip.commit_next(edit self, setup: Setup, deadline: Moment) -> Event? {
 
   if not @matcher.is_ready(deadline) { return none }
 
-  // A rest is seen in later legs too, so whichever path wins in the end has to show the same one.
-  finding = @trail.find_rest(setup, @vehicle, @matcher.pending())
-  if @matcher.pending()[0].end <= deadline {
-    @matcher.retain_rivals(legs => @trail.find_rest(setup, @vehicle, legs).rest == finding.rest)
-  } else {
-    is_decided = finding.is_final
-      and @matcher.all_rivals(legs => @trail.find_rest(setup, @vehicle, legs) == finding)
-    if not is_decided { return none }
-  }
+  finding = try @decide_rest(setup, deadline)
+  spec before = @matcher
+  leg = @matcher.commit(deadline) else panic("the leg is ready")
 
   // Every path that's left bears out the earlier layovers, and this one too.
   prove every path in @matcher.paths { bears_out(@matcher.history + path.legs, @reported) }
   prove every path in @matcher.paths {
+    any earlier in before.paths {
+      earlier.legs.first() == before.pending()[0]
+        and before.history + earlier.legs == @matcher.history + path.legs
+    }
+  }
+
+  prove every path in @matcher.paths {
     finding.rest is none or touches_halt(@matcher.history + path.legs, @reported.size)
   }
 
-  leg = @matcher.commit(deadline) else panic("the leg is ready")
   @trail.add(setup.schedule, leg)
   event = event_for(@vehicle, leg, finding.rest)
   @reported = proof_only(@reported + [event])
   event
+}
+
+// Returns the next leg's rest, once every path agrees on it. If the leg ended by `deadline`, the
+// cheapest path decides, and those that disagree are dropped.
+fn Trip.decide_rest(edit self, setup: Setup, deadline: Moment) -> Finding? {
+  require not @matcher.pending().is_empty()
+  claim @matcher.pending() == old @matcher.pending()
+  claim result is not none or @matcher.pending()[0].end > deadline
+  claim every path in @matcher.paths {
+    if result?.rest is not none and path.legs.first() == @matcher.pending()[0] {
+      touches_halt(@matcher.history + path.legs, @reported.size)
+    }
+  }
+
+  // Most legs are decided without those after them, and so are the same on every path.
+  alone = @trail.find_rest(setup, @vehicle, @matcher.pending()[..1])
+  if alone.is_final { return alone }
+
+  finding = @trail.find_rest(setup, @vehicle, @matcher.pending())
+  if @matcher.pending()[0].end <= deadline {
+    @matcher.retain_rivals(legs => @trail.find_rest(setup, @vehicle, legs).rest == finding.rest)
+    return finding
+  }
+
+  is_agreed = finding.is_final
+    and @matcher.all_rivals(legs => @trail.find_rest(setup, @vehicle, legs) == finding)
+  if is_agreed { finding } else { none }
 }
 
 pub fn Trip.close(take self, setup: Setup, reason: CloseReason, edit events: List<Event>) {
