@@ -51,24 +51,21 @@ fn Model.has_stayed(self, from: Stop, to: Stop) -> Bool {
   seconds >= 60.0 and moved <= min(seconds, 80.0) + @leeway
 }
 
-// Returns the layover of the stretch from `stops[at]` to the next, if these are all that's known.
-fn Model.layover(self, stops: [Stop], at: Size) -> Duration {
+// Returns the layover that the stretch from `stops[at]` to the next would have at its first point,
+// and at its last, if these stops are all that's known.
+fn Model.rests(self, stops: [Stop], at: Size) -> (Duration, Duration) {
   (start, end) = (stops[at].time, stops[at + 1].time)
   centimeters = geo.centimeters(stops[at + 1].driven - stops[at].driven)
   spare = max(end - start - centimeters * 10 / 7 * 1ms, 0s)  // 7 m/s is 25 km/h.
+  (@rest_at(stops, at, start, start + spare), @rest_at(stops, at + 1, end - spare, end))
+}
 
-  var longest = 0s
-  for (stood_at, from, to) in [(at, start, start + spare), (at + 1, end - spare, end)] {
-    is_resting = stops[..stood_at + 1].any(a => stops[stood_at..].any(b => {
-      @has_stayed(a, b) and @open_time(a, from, to) > 0s and @open_time(b, from, to) > 0s
-    }))
+fn Model.rest_at(self, stops: [Stop], at: Size, from: Moment, to: Moment) -> Duration {
+  is_resting = stops[..at + 1].any(a => stops[at..].any(b => {
+    @has_stayed(a, b) and @open_time(a, from, to) > 0s and @open_time(b, from, to) > 0s
+  }))
 
-    if is_resting {
-      longest = max(longest, @open_time(stops[stood_at], from, to))
-    }
-  }
-
-  longest
+  if is_resting { @open_time(stops[at], from, to) } else { 0s }
 }
 
 fn check_rests(morning: Morning) {
@@ -85,13 +82,21 @@ fn check_rests(morning: Morning) {
       for at, stretch in run {
         left_out = stretch.shares.sum(share => share.layover.units) * 1ms
 
-        // Nothing is left out but a rest on the printed path.
-        expect left_out <= lenient.layover(stops, at)
+        // Nothing is left out but one rest on the printed path, from the street on which it was.
+        (at_start, at_end) = lenient.rests(stops, at)
+        expect left_out <= max(at_start, at_end)
+        for number, share in stretch.shares {
+          layover = share.layover.units * 1ms
+          expect layover == 0s
+            or (number == 0 and layover <= at_start)
+            or (number == stretch.shares.size - 1 and layover <= at_end)
+        }
 
         // All of a rest is, if it shows from a minute before the stretch to its waiting limit.
         first = stops.find_last_where(stop => stop.time <= stretch.start - 1m) else 0
         known = max(stops.count(stop => stop.time < stretch.end + wait), at + 2)
-        expect left_out >= strict.layover(stops[first..known], at - first)
+        sure = strict.rests(stops[first..known], at - first)
+        expect left_out >= max(sure.0, sure.1)
       }
     }
   }
