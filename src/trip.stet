@@ -117,7 +117,14 @@ pub fn Trip.commit_until(edit self, setup: Setup, deadline: Moment, edit events:
   claim events == old events + @reported[(old @reported).size..]
 
   if @matcher.latest <= deadline { @release_held() }
-  while @commit_next(setup, deadline) is some(event) { events.push(event) }
+  spec earlier = @reported
+  spec var added = @reported[..0]
+  while @commit_next(setup, deadline) is some(event) {
+    invariant @reported == earlier + added and events == old events + added
+
+    spec added += [event]
+    events.push(event)
+  }
 }
 
 // Commits the next leg, if its path and rest are both decided or it ended by `deadline`.
