@@ -1,7 +1,11 @@
 # Notes
 
 ## Open questions about the spec
-None.
+- May a layover change a path? When the waiting limit forces a decision about a rest, the paths that
+  disagree are dropped, so that rule 5 holds of what's printed. The other choice is to keep every
+  path and count a doubtful rest as travel time, which would add a limit to rule 5.
+- Should the limits run from when a point arrives, if its bus's clock is ahead of the feed's? Today
+  they run from the point's own time, so such a bus waits longer by as much as its clock is ahead.
 
 ## Rules that must always hold
 1. A bus never jumps. Each street of its path begins where the one before it ended, unless a break
@@ -10,7 +14,8 @@ None.
 3. A committed stretch never changes, and no moment of a bus's time is reported twice.
 4. The seconds given to streets and layovers add up to the time between the points.
 5. Time is left out only for a bus that rests within a layover's reach and window, and such a rest
-   never counts as travel time, up to the limits that README.md gives.
+   never counts as travel time, up to the limits that README.md gives. Both are judged by the path
+   that's finally printed.
 6. No decision waits past the waiting limit, and no trip stays open after silence.
 7. Thinning doesn't change a street's travel time.
 
