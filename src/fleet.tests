@@ -188,3 +188,13 @@ test "by the feed's clock, no point waits past the limit and no trip outlasts si
     expect open.all(vehicle => now < heard[vehicle] + silence + 5s)
   }
 }
+
+test "buses whose points come late keep their trips, though three of them report in a row" {
+  rounds = List.filled_by(3, step => {
+    ["a", "b", "c"].map(bus => at(bus, 600 + step * 30, 100 + step * 200))
+      + ["x", "y", "z"].map(bus => at(bus, step * 30, 100 + step * 200))
+  })
+
+  expect run(rounds).filter(line => line.starts_with("z ") or line.starts_with("e10 "))
+    == ["z 0-30 e00 e10", "z 30-60 e10 e20", "z 0-60 closed by shutdown", "e10 0-900 6 in 180s"]
+}
