@@ -37,6 +37,9 @@
 - A point is rejected if it's dated before 1970, or over 10 minutes after the machine's clock.
 - The feed's time is the median of the last five buses to report, and runs on in real time when they
   fall silent. The limits are looked at every 5 s of that time, so they can be a few seconds late.
+- Those five buses measure a wait by their own clocks, so late buses and wrong clocks cut it short by
+  no more than the time between two of their points. But three that are newly heard, and are ahead,
+  look like a gap in a recording, which can close trips once.
 - The worker is under load when it spent over half of the last second matching, or waiting for its
   output to be read. Points are never thinned on a street with a layover.
 - Every vehicle's name is remembered until the worker stops, so names should be reused across trips.

@@ -1,7 +1,7 @@
 import ./towns { moment }
 
 fn clock_after(reports: [(Str, Int)]) -> FeedClock {
-  var clock = FeedClock.new()
+  var clock = FeedClock(5m)
   for (vehicle, seconds) in reports { clock.hear(vehicle, moment(seconds)) }
   clock
 }

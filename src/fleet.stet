@@ -30,7 +30,7 @@ pub type Fleet {
 pub fn Fleet.new(setup: Setup) -> Fleet {
   Fleet {
     lanes: List.filled_by(lane_count, _ => Lane { tracker: Tracker.new() }),
-    clock: FeedClock.new(),
+    clock: FeedClock(setup.silence),
     travel_times: TravelTimes(setup.period),
   }
 }
@@ -48,11 +48,11 @@ pub fn Fleet.add(
     match take entry {
       :point(vehicle, point) => {
         @clock.hear(vehicle, point.time)
-        now = @clock.now() else panic("a bus has been heard")
+        arrived = @clock.stamp(point.time)
         lane = Int(fnv.hash_32(vehicle)) % lane_count
-        report = Report { line: @lines_read, vehicle, point, arrived: now, may_thin }
+        report = Report { line: @lines_read, vehicle, point, arrived, may_thin }
         @lanes[lane].waiting.push(report)
-        @sweep_if_due(setup, now, edit events)
+        @sweep_if_due(setup, edit events)
       }
       :rejected(reason) => @rejections.push((@lines_read, :rejected(@lines_read, reason)))
       :nothing => {}
@@ -67,7 +67,7 @@ pub fn Fleet.add(
 pub fn Fleet.tick(edit self, setup: Setup) -> List<Event> {
   var events = List<Event>()
   @clock.tick()
-  if @clock.now() is some(now) { @sweep_if_due(setup, now, edit events) }
+  @sweep_if_due(setup, edit events)
   events
 }
 
@@ -79,14 +79,17 @@ pub fn Fleet.finish(take self, setup: Setup) -> List<Event> {
   events
 }
 
-fn Fleet.sweep_if_due(edit self, setup: Setup, now: Moment, edit events: List<Event>) {
+fn Fleet.sweep_if_due(edit self, setup: Setup, edit events: List<Event>) {
+  now = @clock.now() else return
+
   // The feed's time wavers, but if it has gone back a long way the sweeps have to follow it.
   if @last_sweep - setup.silence <= now < @last_sweep + sweep_interval { return }
   @last_sweep = now
+  reading = @clock.read()
   @run_lanes(
     setup,
     edit events,
-    (edit tracker, edit found) => tracker.sweep(setup, now, edit found),
+    (edit tracker, edit found) => tracker.sweep(setup, reading, edit found),
   )
 
   // The point that shows a bus to have left a street can follow a silence, and then has its wait.

@@ -157,7 +157,7 @@ pub fn Morning.run(self, may_thin: fn(Int) -> Bool) -> List<Event> {
 
 // Returns the feed's time after each line.
 pub fn Morning.feed_times(self) -> List<Moment> {
-  var clock = FeedClock.new(), times = List<Moment>()
+  var clock = FeedClock(@setup.silence), times = List<Moment>()
   for (bus, point) in @feed {
     clock.hear(bus, point.time)
     times.push(clock.now() else panic("a bus has been heard"))

@@ -1,23 +1,19 @@
 // Opens and closes the trips of a set of buses.
 import ./events { CloseReason, Event }
+import ./feed_clock { Reading, Stamp }
 import ./points { Point }
 import ./setup { Setup }
 import ./trip { Trip }
 
-// A point, with the number of its line and the feed's time when it arrived.
-pub data Report { line: Size, vehicle: Text, point: Point, arrived: Moment, may_thin: Bool = false }
+// A point, with the number of its line and when it arrived.
+pub data Report { line: Size, vehicle: Text, point: Point, arrived: Stamp, may_thin: Bool = false }
 
 // Silence is measured from `heard`, which is by the feed's clock, so that a bus whose own clock is
 // slow doesn't seem to be silent.
-type OpenTrip { trip: Trip, heard: Moment }
+type OpenTrip { trip: Trip, heard: Stamp }
 
-// The time, by the bus's own clock, up to which its points have waited for as long as they may.
-fn OpenTrip.deadline(self, setup: Setup, now: Moment) -> Moment {
-  @trip.latest() + (now - @heard) - setup.wait
-}
-
-spec fn OpenTrip.has_nothing_due(self, setup: Setup, now: Moment) -> Bool {
-  @trip.is_up_to(@trip.latest() + (now - @heard) - setup.wait)
+spec fn OpenTrip.has_nothing_due(self, setup: Setup, now: Reading) -> Bool {
+  @trip.is_up_to(@trip.latest() + now.since(@heard) - setup.wait)
 }
 
 pub type Tracker {
@@ -47,24 +43,23 @@ pub fn Tracker.add(edit self, setup: Setup, report: Report, edit events: List<Ev
     return
   }
 
-  heard = max(arrived, point.time)
   if edit @open.get(vehicle) is some(open) and is_same_trip(setup, open.trip.latest(), point.time) {
-    open.heard = heard
+    open.heard = arrived
     open.trip.add(setup, point, may_thin, edit events)
     return
   }
 
   if @open.has(vehicle) { @close(setup, vehicle, :silence, edit events) }
-  @open[vehicle] = OpenTrip { trip: Trip(setup, vehicle, point), heard }
+  @open[vehicle] = OpenTrip { trip: Trip(setup, vehicle, point), heard: arrived }
 }
 
 // Applies the waiting limit and the limit on silence, given the feed's time.
-pub fn Tracker.sweep(edit self, setup: Setup, now: Moment, edit events: List<Event>) {
+pub fn Tracker.sweep(edit self, setup: Setup, now: Reading, edit events: List<Event>) {
   // Afterward nothing has waited past the limit, and just the silent trips have been closed.
   claim every _, open in @open { open.has_nothing_due(setup, now) }
   claim every vehicle: Text {
     @open.has(vehicle)
-      == ((old @open).get(vehicle) is some(open) and now - open.heard <= setup.silence)
+      == ((old @open).get(vehicle) is some(open) and now.since(open.heard) <= setup.silence)
   }
 
   var silent = List<Text>()
@@ -73,11 +68,15 @@ pub fn Tracker.sweep(edit self, setup: Setup, now: Moment, edit events: List<Eve
     invariant every name: Text { @open.get(name)?.heard == (old @open).get(name)?.heard }
     invariant every name: Text {
       silent.has(name)
-        == (not _rest.has(name) and @open.get(name) is some(it) and now - it.heard > setup.silence)
+        == (not _rest.has(name)
+          and @open.get(name) is some(it)
+          and now.since(it.heard) > setup.silence)
     }
 
-    open.trip.commit_until(setup, open.deadline(setup, now), edit events)
-    if now - open.heard > setup.silence { silent.push(vehicle) }
+    // The deadline is by the bus's own clock.
+    silent_for = now.since(open.heard)
+    open.trip.commit_until(setup, open.trip.latest() + silent_for - setup.wait, edit events)
+    if silent_for > setup.silence { silent.push(vehicle) }
   }
 
   spec swept = @open

@@ -1,3 +1,4 @@
+import ./feed_clock { FeedClock }
 import ./towns { fork, moment, outline, point, setup_for }
 
 type Step =
@@ -6,30 +7,29 @@ type Step =
   | sweep(seconds: Int)
   | stop
 
+// Another bus sets the feed's time.
+fn report(edit clock: FeedClock, line: Size, point: Point, feed_time: Int) -> Report {
+  clock.hear("8", moment(feed_time))
+  Report { line, vehicle: "7", point, arrived: clock.stamp(point.time) }
+}
+
 fn events_after(steps: [Step]) -> List<Event> {
   setup = setup_for(fork())
-  var tracker = Tracker.new(), events = List<Event>()
+  var tracker = Tracker.new(), clock = FeedClock(setup.silence), events = List<Event>()
   for line, step in steps {
     match step {
       :at(seconds, east, north) => {
-        report = Report {
-          line,
-          vehicle: "7",
-          point: point(seconds, east, north),
-          arrived: moment(0),
-        }
-
-        tracker.add(setup, report, edit events)
+        punctual = report(edit clock, line, point(seconds, east, north), 0)
+        tracker.add(setup, punctual, edit events)
       }
       :delayed(seconds, east, by) => {
-        arrived = moment(seconds + by)
-        tracker.add(
-          setup,
-          Report { line, vehicle: "7", point: point(seconds, east, 0), arrived },
-          edit events,
-        )
+        late = report(edit clock, line, point(seconds, east, 0), seconds + by)
+        tracker.add(setup, late, edit events)
       }
-      :sweep(seconds) => tracker.sweep(setup, moment(seconds), edit events)
+      :sweep(seconds) => {
+        clock.hear("8", moment(seconds))
+        tracker.sweep(setup, clock.read(), edit events)
+      }
       :stop => tracker.close_all(setup, edit events)
     }
   }
