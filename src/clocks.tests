@@ -88,3 +88,10 @@ test "other buses' clocks don't cut a bus's wait or its trip short" (
     expect decision.waited() >= decision.limit() - longest_gap
   }
 }
+
+test "a live bus whose clock is ten minutes ahead is closed after five minutes of silence" {
+  punctual = Bus { group: 0, gap: 30, phase: 30, stops: 500 }
+  ahead = Bus { group: 1, gap: 30, phase: 30, stops: 0 }
+  found = decisions([punctual, punctual, ahead], [0, 600, 0], is_live: true)
+  expect found.filter(it => it.bus == ahead).map(it => it.waited() / 10) == [12, 30]
+}
