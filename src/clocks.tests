@@ -95,3 +95,18 @@ test "a live bus whose clock is ten minutes ahead is closed after five minutes o
   found = decisions([punctual, punctual, ahead], [0, 600, 0], is_live: true)
   expect found.filter(it => it.bus == ahead).map(it => it.waited() / 10) == [12, 30]
 }
+
+test "on a live feed, the limits hold in real time whatever the clocks say" (
+  buses: [Bus; 9],
+  count: u8,
+  skews: [Skew; 3],
+) {
+  fleet = buses[..1 + Int(count) % 9]
+  found = decisions(fleet, skews, is_live: true)
+  for bus in fleet {
+    expect found.last_where(it => it.bus == bus)?.is_close == true
+  }
+
+  // The limits are looked at every 5 s, and each of two counts of whole seconds may lose one.
+  for decision in found { expect decision.waited() <= decision.limit() + 7 }
+}
