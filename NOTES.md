@@ -4,8 +4,6 @@
 - May a layover change a path? When the waiting limit forces a decision about a rest, the paths that
   disagree are dropped, so that rule 5 holds of what's printed. The other choice is to keep every
   path and count a doubtful rest as travel time, which would add a limit to rule 5.
-- Should the limits run from when a point arrives, if its bus's clock is ahead of the feed's? Today
-  they run from the point's own time, so such a bus waits longer by as much as its clock is ahead.
 
 ## Rules that must always hold
 1. A bus never jumps. Each street of its path begins where the one before it ended, unless a break
@@ -40,6 +38,8 @@
 - Those five buses measure a wait by their own clocks, so late buses and wrong clocks cut it short by
   no more than the time between two of their points. But three that are newly heard, and are ahead,
   look like a gap in a recording, which can close trips once.
+- The limits also run in real time, from when a point arrives. A recording has no real time to speak
+  of, so there a silent bus whose clock is ahead of the others' is closed that much later.
 - The worker is under load when it spent over half of the last second matching, or waiting for its
   output to be read. Points are never thinned on a street with a layover.
 - Every vehicle's name is remembered until the worker stops, so names should be reused across trips.

@@ -48,8 +48,10 @@ pub fn FeedClock.now(self) -> Moment? {
   median(@witnesses.map(witness => witness.time_at(@ticks)))
 }
 
+fn Witness.time_at(self, tick: Size) -> Moment { @time + real_time(@heard_at_tick, tick) }
+
 // The first tick may come just after a point, so it doesn't count.
-fn Witness.time_at(self, ticks: Size) -> Moment { @time + max(ticks - @heard_at_tick - 1, 0) * 1s }
+fn real_time(from_tick: Size, to_tick: Size) -> Duration { max(to_tick - from_tick - 1, 0) * 1s }
 
 fn median<T: Ordered + Copy>(take values: List<T>) -> T {
   values.sort()
@@ -57,32 +59,33 @@ fn median<T: Ordered + Copy>(take values: List<T>) -> T {
 }
 
 // When a point arrived.
-pub type Stamp { turn: Size, time: Moment }
+pub type Stamp { turn: Size, tick: Size, time: Moment }
 
 // Stamps the point that was just heard. The feed's time may lag, but the point can't have arrived
 // before it was made.
 pub fn FeedClock.stamp(self, made: Moment) -> Stamp {
   now = @now() else panic("a bus has been heard")
-  Stamp { turn: @turns, time: max(now, made) }
+  Stamp { turn: @turns, tick: @ticks, time: max(now, made) }
 }
 
 // What one witness's clock says, and what it said before.
 type Testimony { now: Moment, recent: List<Heard> }
 
 // The clock at one instant.
-pub type Reading { testimonies: List<Testimony> }
+pub type Reading { testimonies: List<Testimony>, tick: Size }
 
 pub fn FeedClock.read(self) -> Reading {
   testimonies = @witnesses.map(witness => {
     Testimony { now: witness.time_at(@ticks), recent: @recent[witness.vehicle].into_list() }
   })
 
-  Reading { testimonies }
+  Reading { testimonies, tick: @ticks }
 }
 
-// Returns how much time has passed since a point arrived.
+// Returns how much time has passed since a point arrived. That's at least the real time, whatever
+// any bus's clock says.
 pub fn Reading.since(self, stamp: Stamp) -> Duration {
-  median(@testimonies.map(testimony => testimony.since(stamp)))
+  max(median(@testimonies.map(testimony => testimony.since(stamp))), real_time(stamp.tick, @tick))
 }
 
 // However far ahead a witness's clock is, no more time has passed than it shows since its last

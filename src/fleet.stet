@@ -10,7 +10,7 @@ import ./travel_times { TravelTimes }
 
 const lane_count = 32
 
-// How often, by the feed's clock, it looks for what has waited too long.
+// How often, by the feed's clock and in real time, it looks for what has waited too long.
 const sweep_interval = 5s
 
 // An event, after the number of the line that caused it.
@@ -24,6 +24,7 @@ pub type Fleet {
   travel_times: TravelTimes,
   lines_read: Size = 0,
   last_sweep: Moment = Moment.epoch(),
+  since_sweep: Duration = 0s,  // in real time
   rejections: List<NumberedEvent> = [],
 }
 
@@ -67,6 +68,7 @@ pub fn Fleet.add(
 pub fn Fleet.tick(edit self, setup: Setup) -> List<Event> {
   var events = List<Event>()
   @clock.tick()
+  @since_sweep += 1s
   @sweep_if_due(setup, edit events)
   events
 }
@@ -83,8 +85,11 @@ fn Fleet.sweep_if_due(edit self, setup: Setup, edit events: List<Event>) {
   now = @clock.now() else return
 
   // The feed's time wavers, but if it has gone back a long way the sweeps have to follow it.
-  if @last_sweep - setup.silence <= now < @last_sweep + sweep_interval { return }
+  is_recent = @last_sweep - setup.silence <= now < @last_sweep + sweep_interval
+  if is_recent and @since_sweep <= sweep_interval { return }
+
   @last_sweep = now
+  @since_sweep = 0s
   reading = @clock.read()
   @run_lanes(
     setup,
