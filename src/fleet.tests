@@ -198,3 +198,7 @@ test "buses whose points come late keep their trips, though three of them report
   expect run(rounds).filter(line => line.starts_with("z ") or line.starts_with("e10 "))
     == ["z 0-30 e00 e10", "z 30-60 e10 e20", "z 0-60 closed by shutdown", "e10 0-900 6 in 180s"]
 }
+
+test "a wrong date on the feed's first line doesn't make the travel times late" {
+  expect run([[at("8", 86_400, 100)] + along_e10]).last() == "e10 0-900 1 in 30s"
+}
