@@ -202,3 +202,25 @@ test "buses whose points come late keep their trips, though three of them report
 test "a wrong date on the feed's first line doesn't make the travel times late" {
   expect run([[at("8", 86_400, 100)] + along_e10]).last() == "e10 0-900 1 in 30s"
 }
+
+type Gap = Int where 20 <= it <= 200
+type Days = Int where -400 <= it <= 400
+
+test "a stray point with a wrong date changes no travel time, wherever it comes" (
+  gaps: [Gap; 12],
+  line: u8,
+  days: Days,
+) {
+  // Two buses drive to and fro along the southern edge of the town.
+  var entries = List<Entry>(), now = 0
+  for step, gap in gaps {
+    now += gap
+    for bus in ["7", "8"] {
+      entries.push(at(bus, now, 600 - (step % 4 * 300 - 600).abs()))
+    }
+  }
+
+  rows = run([entries]).filter(text => text.contains(" in "))
+  entries.insert(Int(line) % entries.size, at("9", days * 86_400, 100))
+  expect not rows.is_empty() and run([entries]).filter(text => text.contains(" in ")) == rows
+}
