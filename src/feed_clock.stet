@@ -48,6 +48,9 @@ pub fn FeedClock.now(self) -> Moment? {
   median(@witnesses.map(witness => witness.time_at(@ticks)))
 }
 
+// Until a second bus has been heard, one wrong date can put the time anywhere.
+pub fn FeedClock.has_second_witness(self) -> Bool { @witnesses.size > 1 }
+
 fn Witness.time_at(self, tick: Size) -> Moment { @time + real_time(@heard_at_tick, tick) }
 
 // The first tick may come just after a point, so it doesn't count.

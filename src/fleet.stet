@@ -98,7 +98,9 @@ fn Fleet.sweep_if_due(edit self, setup: Setup, edit events: List<Event>) {
   )
 
   // The point that shows a bus to have left a street can follow a silence, and then has its wait.
-  @travel_times.publish(now - setup.silence - setup.wait, edit events)
+  due = now - setup.silence - setup.wait
+  @travel_times.publish(due, edit events)
+  if @clock.has_second_witness() { @travel_times.mark_due(due) }
 }
 
 // Matches the points that are waiting, and then calls `after` on each lane's tracker.

@@ -11,8 +11,8 @@ pub type TravelTimes {
   period: Duration where it > 0s,
   // How long each bus has driven on its current link, if it was seen to enter at the link's start.
   on_link: Map<Text, Seconds> = Map(),
-  periods: Map<Moment, Period> = Map(),  // by when they begin
-  published_until: Moment = Moment.epoch(),
+  periods: Map<Moment, Period> = Map(),    // by when they begin
+  on_time_after: Moment = Moment.epoch(),  // A period that ended by then is late.
 }
 
 pub fn TravelTimes.new(period: Duration) -> TravelTimes {
@@ -49,19 +49,24 @@ fn TravelTimes.follow(edit self, vehicle: Str, stretch: Stretch) {
 
 fn TravelTimes.count(edit self, link: Link, seconds: Seconds, left_at: Moment) {
   start = left_at.round_down(@period)
-  is_late = start + @period <= @published_until
+  is_late = start + @period <= @on_time_after
   edit tally =
     @periods.get_or_insert(start, Period { is_late }).tallies.get_or_insert(link, Tally {})
   tally.buses += 1
   tally.total += seconds
 }
 
+// From now on, a drive is late if its period ended by `until`.
+pub fn TravelTimes.mark_due(edit self, until: Moment) {
+  @on_time_after = max(@on_time_after, until)
+}
+
 // Reports the periods that ended by `until`, and forgets them.
 pub fn TravelTimes.publish(edit self, until: Moment, edit events: List<Event>) {
-  @published_until = max(@published_until, until)
   for start in @periods.keys().filter(start => start + @period <= until).sorted() {
     Period { is_late, tallies } = @periods.swap_remove(start) else panic("it was just listed")
     end = start + @period
+    @mark_due(end)
     for entry in tallies.entry_list().sorted_by(entry => entry.key.id()) {
       (link, buses, total) = (entry.key, entry.value.buses, entry.value.total)
       events.push(:travel_time(TravelTime { link, start, end, buses, total, is_late }))
