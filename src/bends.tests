@@ -34,3 +34,37 @@ test "a bus that stands on a narrow loop doesn't seem to drive round it" {
   points = [point(0, -100, 0)] + standing + [point(213, 300, 30), point(266, -1, 200)]
   expect findings(bent_street(400, 30, is_loop: true), points) == ["bent 0-900 1 in 236s"]
 }
+
+type Length = Int where 300 <= it <= 600
+type Width = Int where 10 <= it <= 100
+type Gap = Int where 5 <= it <= 20
+type Error = Int where -25 <= it <= 25
+type Halt = Int where 0 <= it <= 200
+
+// Where a bus is when it has driven this far from the start of the bent street.
+fn spot(length: Int, width: Int, is_loop: Bool, meters: Int) -> (Int, Int) {
+  beyond = meters - length * 2 - width
+  if meters < length { return (meters, 0) }
+  if meters < length + width { return (length, meters - length) }
+  if beyond < 0 { return (-beyond, width) }
+  (0, if is_loop { (beyond - width).abs() } else { width + beyond })
+}
+
+test "a bus that drives a bent street once is counted once, with no break" (
+  length: Length,
+  width: Width,
+  is_loop: Bool,
+  gap: Gap,
+  halt: Halt,
+  errors: [(Error, Error); 88],
+) {
+  // The bus goes at 10 m/s, and halts 150 m into the street.
+  points = List.filled_by((halt + 240) / gap, i => {
+    meters = (min(i * gap, 35) + max(i * gap - 35 - halt, 0)) * 10 - 200
+    (east, north) = spot(length, width, is_loop, meters)
+    point(i * gap, east + errors[i].0, north + errors[i].1)
+  })
+
+  found = findings(bent_street(length, width, is_loop), points)
+  expect found.map(line => line.cut_text(" in ").0) == ["bent 0-900 1"]
+}
