@@ -16,10 +16,10 @@ fn bent_street(length: Int, width: Int, is_loop: Bool) -> List<Line> {
 }
 
 // Returns the breaks and the travel times.
-fn findings(lines: [Line], points: [Point]) -> List<Text> {
+fn findings(lines: [Line], points: [Point], may_thin: Bool = false) -> List<Text> {
   setup = setup_for(town(lines))
   var fleet = Fleet(setup)
-  events = fleet.add(setup, points.map(point => :point("7", point))) + fleet.finish(setup)
+  events = fleet.add(setup, points.map(point => :point("7", point)), may_thin) + fleet.finish(setup)
   outline(setup.map, events.filter(event => event is :gap(_) | :travel_time(_)))
 }
 
@@ -67,4 +67,5 @@ test "a bus that drives a bent street once is counted once, with no break" (
 
   found = findings(bent_street(length, width, is_loop), points)
   expect found.map(line => line.cut_text(" in ").0) == ["bent 0-900 1"]
+  expect findings(bent_street(length, width, is_loop), points, may_thin: true) == found
 }

@@ -17,8 +17,8 @@ pub data CostedPlace { place: Place, cost: Size }
 
 pub data Query {
   origins: List<CostedPlace>,
-  targets: List<CostedPlace>,  // on different links
-  center: Position,            // Every target is within `radius` meters of this.
+  targets: List<CostedPlace>,
+  center: Position,  // Every target is within `radius` meters of this.
   radius: F64,
   max_length: Size,
   // A bus can't reverse. If a target is up to this far behind an origin, the bus stays where it is.
@@ -29,6 +29,9 @@ pub data Query {
 
 // `slip` is how far behind the route's end its target is.
 pub data Arrival { origin: Size, route: Route, slip: Size, cost: Int }
+
+// Returns the id of the target's link, and its offset.
+fn Arrival.target(self) -> (Int, Int) { (@route.end().link.id(), @route.end_offset - @slip) }
 
 // A link that the search has reached. The length and the cost are those at the link's start, which
 // for an origin's own link is behind the bus.
@@ -77,7 +80,11 @@ pub fn best_arrivals(map: StreetMap, query: Query) -> List<Arrival> {
       latest_visits[id] = visit
     }
 
-    if query.arrival_by(visits, number) is some(arrival) {
+    for target in query.targets {
+      invariant every arrival in arrivals { leaves_from(arrival, query.origins) }
+
+      if target.place.link != visit.link { continue }
+      arrival = query.arrival_by(visits, number, target) else continue
       max_cost = min(max_cost, arrival.cost + query.margin)
       arrivals.push(arrival)
     }
@@ -94,11 +101,9 @@ pub fn best_arrivals(map: StreetMap, query: Query) -> List<Arrival> {
     }
   }
 
-  var reached = Set<Int>()
+  var reached = Set<(Int, Int)>()
   arrivals.sort_by(arrival => arrival.cost)
-  arrivals.retain(
-    arrival => arrival.cost <= max_cost and reached.add(arrival.route.end().link.id())
-  )
+  arrivals.retain(arrival => arrival.cost <= max_cost and reached.add(arrival.target()))
   arrivals
 }
 
@@ -117,13 +122,12 @@ fn Visit.followed_by(self, link: Link, own_number: Size) -> Visit {
   }
 }
 
-// Returns the arrival at the target that's on a visit's link, if there is one and it's in reach.
-fn Query.arrival_by(self, visits: [Visit], number: Size) -> Arrival? {
-  proved require lead_from(visits, @origins)
+// Returns the arrival at a target that's on a visit's link, if it's in reach.
+fn Query.arrival_by(self, visits: [Visit], number: Size, target: CostedPlace) -> Arrival? {
+  proved require lead_from(visits, @origins) and target.place.link == visits[number].link
   claim if result is some(arrival) { leaves_from(arrival, @origins) }
 
   visit = visits[number]
-  target = try @targets.first_where(target => target.place.link == visit.link)
   start_offset = @origins[visit.origin].place.offset
   entry_offset = if visit.previous is none { start_offset } else { 0 }
   end_offset = max(target.place.offset, entry_offset)

@@ -41,9 +41,9 @@ test "a bus that seems to slip back a little stays where it is" {
   expect best_route(map, from, at(70, 0), 100) is none
 }
 
-// Tries every route that's short enough, and notes the least cost for each target's link.
+// Tries every route that's short enough, and notes the least cost for each target.
 fn try_every_route(
-  edit costs: Map<Int, Int>,
+  edit costs: Map<(Int, Int), Int>,
   query: Query,
   all_links: [Link],
   from: Place,
@@ -56,7 +56,8 @@ fn try_every_route(
     if target.place.link != from.link or ahead < -query.max_slip { continue }
     if length + max(ahead, 0) > query.max_length { continue }
     total = cost + max(ahead, 0) + target.cost
-    costs[from.link.id()] = min(costs.get(from.link.id()) else total, total)
+    key = (from.link.id(), target.place.offset)
+    costs[key] = min(costs.get(key) else total, total)
   }
 
   rest = from.link.length() - from.offset
@@ -74,6 +75,7 @@ test "it finds what trying every route finds" (
   starts: [(u8, Meters, Meters); 3],
   goal: (Meters, Meters),
   reach: Meters,
+  passes_twice: Bool,
 ) {
   map = grid(traffic)
   all_links = map.streets.flat_map(street => street.links())
@@ -83,9 +85,16 @@ test "it finds what trying every route finds" (
     CostedPlace { place: Place { link, offset: link.length() * along / 600 }, cost: cost * 100 }
   })
 
-  query = query_for(map, origins, at(goal.0, goal.1), 300 + reach)
+  var query = query_for(map, origins, at(goal.0, goal.1), 300 + reach)
+  if passes_twice {
+    query.radius += 71.0
+    query.targets += query.targets.map(target => {
+      offset = max(target.place.offset - 70_00, 0)
+      CostedPlace { place: Place { ..target.place, offset }, cost: target.cost + 90_00 }
+    })
+  }
 
-  var expected = Map<Int, Int>()
+  var expected = Map<(Int, Int), Int>()
   for origin in origins {
     try_every_route(edit expected, query, all_links, origin.place, 0, origin.cost)
   }
@@ -95,7 +104,7 @@ test "it finds what trying every route finds" (
   }
 
   arrivals = best_arrivals(map, query)
-  expect Map.of(arrivals, arrival => (arrival.route.end().link.id(), arrival.cost)) == expected
+  expect Map.of(arrivals, arrival => (arrival.target(), arrival.cost)) == expected
   expect arrivals.map(arrival => arrival.cost).is_sorted()
   for arrival in arrivals {
     expect arrival.route.pieces().sum(piece => piece.length()) <= query.max_length

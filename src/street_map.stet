@@ -27,7 +27,7 @@ pub type StreetMap {
     every link in links { link.start() == junction }
   }
 
-// The place on a link that's nearest to some position, and how many meters away it is.
+// A place where a link passes some position, and how many meters away it is.
 pub data Nearby { place: Place, meters: F64 }
 
 pub fn StreetMap.new() -> StreetMap { StreetMap {} }
@@ -67,25 +67,43 @@ pub fn StreetMap.links_after(self, link: Link) -> [Link] {
   @exits[link.end()]
 }
 
-// Returns the nearest place on each link that comes within `radius` meters of the position.
+// Returns the nearest place on each link that comes within `radius` meters of the position. A link
+// that bends back, as a hairpin or a loop does, has one for each time that it passes.
 pub fn StreetMap.places_near(self, position: Position, radius: F64) -> List<Nearby> {
-  var nearest = Map<Size, (F64, Size)>()  // meters away and offset, for each street
+  var found = Map<Size, List<(F64, Size)>>()  // meters away and offset, for each street
   @each_segment_around(position, radius, segment => {
-    found = segment.nearest(position)
-    if found.0 > radius { return }
-    edit best = nearest.get_or_insert(segment.street, found)
-    if found < best { best = found }
+    nearest = segment.nearest(position)
+    if nearest.0 <= radius { found.get_or_insert(segment.street, []).push(nearest) }
   })
 
   var places = List<Nearby>()
-  for number, (meters, from_start) in nearest {
-    for link in @streets[number].links() {
-      offset = if link.direction is :forward { from_start } else { link.length() - from_start }
-      places.push(Nearby { place: Place { link, offset }, meters })
+  for number, edit spots in found {
+    // A straight street is out of range at `radius` from its nearest spot, and this allows a curve.
+    keep_nearest_of_each_pass(edit spots, pass_length: geo.centimeters(radius * 1.5))
+    for (meters, from_start) in spots {
+      for link in @streets[number].links() {
+        offset = if link.direction is :forward { from_start } else { link.length() - from_start }
+        places.push(Nearby { place: Place { link, offset }, meters })
+      }
     }
   }
 
   places
+}
+
+// Drops each spot that's within `pass_length` along the street of a nearer one that's kept.
+fn keep_nearest_of_each_pass(edit spots: List<(F64, Size)>, pass_length: Int) {
+  spots.sort_by(spot => spot)
+  var kept = 0
+  for i in 0..spots.size {
+    offset = spots[i].1
+    if spots[..kept].all(nearer => (nearer.1 - offset).abs() > pass_length) {
+      spots.swap(kept, i)
+      kept += 1
+    }
+  }
+
+  spots.truncate(kept)
 }
 
 // Returns every part of every link that's within `radius` meters of the position. A link that

@@ -36,7 +36,9 @@ pub fn place_further_on(setup: Setup, from: Place, elapsed: Duration, nearby: [N
 
   if nearby.any(near => near.place.link.street != from.link.street) { return none }
 
-  seen = (try nearby.first_where(near => near.place.link == from.link)).place
+  // A street that bends back may pass the point twice.
+  [only] = nearby.filter(near => near.place.link == from.link) else return none
+  seen = only.place
   ahead = seen.offset - from.offset
   if not -matcher.max_slip(setup.noise) <= ahead <= matcher.reach(elapsed, setup.noise) {
     return none
