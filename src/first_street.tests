@@ -1,0 +1,34 @@
+// These tests follow a bus that's first heard in the middle of a two-way street.
+import ./events { Event }
+import ./fleet { Fleet }
+import ./towns { Line, link_name, point, setup_for, town }
+
+// The streets a to e are 400 m each. The bus is heard every `gap` seconds, at first `start` meters
+// along c. It stands there for a while, and then covers `step` meters east between points.
+fn streets_timed(start: Int, stands: Int, gap: Int, step: Int) -> List<Text> {
+  setup = setup_for(town(List.filled_by(5, i => Line {
+    id: ["a", "b", "c", "d", "e"][i],
+    from: (i * 400, 0),
+    to: (i * 400 + 400, 0),
+  })))
+
+  var fleet = Fleet(setup), events = List<Event>(), now = 0, east = 800 + start
+  while 0 <= east <= 2000 {
+    events.append(fleet.add(setup, [:point("7", point(now, east, 0))]))
+    now += gap
+    if now > stands { east += step }
+  }
+
+  (events + fleet.finish(setup)).filter_map(event => {
+    if event is :travel_time(row) { link_name(setup.map, row.link) } else { none }
+  })
+}
+
+test "a bus that waits before it sets out isn't timed on the street where it waited" {
+  expect streets_timed(start: 200, stands: 300, gap: 30, step: 240) == ["d"]
+  expect streets_timed(start: 200, stands: 300, gap: 30, step: -240) == ["-b"]
+}
+
+test "a bus that's first heard in a jam isn't timed on that street" {
+  expect streets_timed(start: 200, stands: 0, gap: 30, step: 36) == ["d"]
+}
