@@ -32,3 +32,20 @@ test "a bus that waits before it sets out isn't timed on the street where it wai
 test "a bus that's first heard in a jam isn't timed on that street" {
   expect streets_timed(start: 200, stands: 0, gap: 30, step: 36) == ["d"]
 }
+
+type Start = Int where 100 <= it <= 300
+type Stand = Int where 0 <= it <= 400
+type Gap = Int where 10 <= it <= 30
+type Speed = Int where 1 <= it <= 10
+
+test "only the streets that a bus drove from end to end are timed, however it set out" (
+  start: Start,
+  stands: Stand,
+  gap: Gap,
+  speed: Speed,
+  goes_east: Bool,
+) {
+  step = if goes_east { speed * gap } else { -speed * gap }
+  driven = if goes_east { "d" } else { "-b" }
+  expect streets_timed(start, stands, gap, step).all(street => street == driven)
+}
