@@ -28,7 +28,8 @@
   refused.
 - A map is refused if two streets draw their shared junction more than 10 m apart.
 - A street counts toward travel times only if the bus drove all of it, in one trip, with no break.
-  Ordinary stops count as travel time.
+  Ordinary stops count as travel time. A turn back along the first street after a trip's start or a
+  break doesn't count, since the way that the bus faced there may have been a guess.
 - A drive belongs to the period in which the bus left the street.
 - A bus's point is rejected as `out_of_order` unless it's later than its last, so repeats are too.
   But a trip's only point doesn't shut out one that's more than `--silence` earlier.

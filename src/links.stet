@@ -37,6 +37,10 @@ pub fn Link.end(self) -> Size {
 
 pub fn Link.length(self) -> Size { @street.length }
 
+pub fn Link.is_reverse_of(self, other: Link) -> Bool {
+  @street == other.street and @direction != other.direction
+}
+
 // A number that no other link of the same map has.
 pub fn Link.id(self) -> Int { @street.number * 2 + Int(@direction) }
 

@@ -112,13 +112,12 @@ fn Visit.is_as_good_as(self, other: Visit) -> Bool {
 }
 
 fn Visit.followed_by(self, link: Link, own_number: Size) -> Visit {
-  is_u_turn = link.street == @link.street and link.direction != @link.direction
   Visit {
     link,
     previous: own_number,
     origin: @origin,
     length: @length + @link.length(),
-    cost: @cost + @link.length() + if is_u_turn { u_turn_cost } else { 0 },
+    cost: @cost + @link.length() + if link.is_reverse_of(@link) { u_turn_cost } else { 0 },
   }
 }
 

@@ -40,7 +40,11 @@ fn TravelTimes.follow(edit self, vehicle: Str, stretch: Stretch) {
     has_left_link = number < stretch.shares.size - 1
     if has_left_link {
       if driven is some(seconds) { @count(share.piece.link, seconds, left_at: clock) }
-      driven = 0
+
+      // Which way a bus faced on its first street may have been a guess, which a turn puts right.
+      may_be_put_right =
+        driven is none and stretch.shares[number + 1].piece.link.is_reverse_of(share.piece.link)
+      driven = if may_be_put_right { none } else { 0 }
     }
   }
 

@@ -30,6 +30,11 @@ test "a link counts once a bus has driven all of it, however many stretches that
     == ["e10 0-900 1 in 50s", "e20 0-900 1 in 20s"]
 }
 
+test "a turn back along a bus's first street doesn't count, but one along a later street does" {
+  expect published([drive("7", "e10 -e10 -e00 e00 e10", 0, 80)])
+    == ["e00 0-900 1 in 20s", "-e00 0-900 1 in 20s"]
+}
+
 test "buses, directions and periods are kept apart" {
   expect published([
     drive("7", "e00 e10", 0, 20),
@@ -93,8 +98,11 @@ fn drives_in(events: [Event]) -> List<Drive> {
         }
       }
 
-      // The bus wasn't seen to enter its first street, or to leave its last.
-      if visits.size > 2 { drives.extend(visits[1..visits.size - 1]) }
+      // The bus wasn't seen to enter its first street, even if it turned back along it, or to leave
+      // its last.
+      first = visits[0].link.street
+      entered = visits.find_where(visit => visit.link.street != first) else continue
+      drives.extend(visits[entered..visits.size - 1])
     }
   }
 

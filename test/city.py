@@ -130,18 +130,20 @@ def check_travel_times(events, period=900):
     buses, totals = Counter(), Counter()
     for run in unbroken_runs(events):
         clock, driven = round(seconds_of(run[0]["start"]) * 1000), None
+        first_street = run[0]["path"][0]["street"]
         for stretch in run:
-            for item in stretch["path"]:
+            for item, following in zip(stretch["path"], stretch["path"][1:] + [None]):
                 clock += round((item["seconds"] + item["layover_seconds"]) * 1000)
                 if driven is not None:
                     driven += round(item["seconds"] * 1000)
-                if item is stretch["path"][-1]:
+                if following is None:
                     break
                 if driven is not None:
                     key = item["street"], item["direction"], clock // 1000 // period * period
                     buses[key] += 1
                     totals[key] += driven
-                driven = 0
+                if driven is not None or following["street"] != first_street:
+                    driven = 0
 
     for row in (event for event in events if event["type"] == "travel_time"):
         key = row["street"], row["direction"], seconds_of(row["start"])
