@@ -127,6 +127,17 @@ test "the worker stops when its output is closed, though the feed stays open" wi
   })
 }
 
+test "output that's lost after a request to stop isn't taken for an orderly stop" with scenarios {
+  with_tool(() => {
+    process = start_command("--map map")
+    process.type_text(along_birch_road)
+    _ = tasks.sleep(2s)
+    process.close_output()
+    process.signal(:term)
+    expect process.wait_for_exit(5s) == 1
+  })
+}
+
 test "the output is the same wherever the feed pauses" (cut: u8) with scenarios {
   feed = "\u{feff}vehicle,time,latitude,longitude\r\n8,0,0,0.001\r\n{along_birch_road}8,210,0,0.021"
   with_tool(() => {
