@@ -1,5 +1,6 @@
 // These tests run the real main on a simulated machine.
 import tasks
+import unix
 import server/scenarios { CommandResult, becomes_true, run_command, start_command }
 
 // Three one-way streets in a row, of 1,113 m each. A thousandth of a degree is a tenth of one.
@@ -135,6 +136,21 @@ test "output that's lost after a request to stop isn't taken for an orderly stop
     process.close_output()
     process.signal(:term)
     expect process.wait_for_exit(5s) == 1
+  })
+}
+
+test "however the worker is stopped, it exits with 1 just when output was lost" with scenarios {
+  stop: unix.SignalKind? = each(none, :int, :term, :hup)
+  closes_after: Int? = each(none, 0, 1)  // how many times it has been fed
+  with_tool(() => {
+    whole = run_command("--map map feed").stdout
+    process = start_command("--map map")
+    if closes_after == 0 { process.close_output() }
+    process.type_text(along_birch_road)
+    _ = tasks.sleep(2s)
+    if closes_after == 1 { process.close_output() }
+    if stop is some(signal) { process.signal(signal) } else { process.close_input() }
+    expect (process.wait_for_exit(5s) == 1) == (process.stdout() != whole)
   })
 }
 
