@@ -80,6 +80,7 @@ fn main() -> u8 {
     0
   })
 
-  if received is some(signal) { Signals.exit_with_signal(signal) }
+  // Ending by the signal says that all went well.
+  if exit_code == 0 and received is some(signal) { Signals.exit_with_signal(signal) }
   exit_code
 }
