@@ -91,3 +91,8 @@ test "a layover reaches all of a street that's within its distance, and no more"
     walked += east.hypot(north)
   }
 }
+
+test "spaces around a layover's vehicle are ignored, as they are in the feed" {
+  expect rest_seconds(["08:00,09:00,,{each(" 7", "7 ", " ", `" 7"`)}"], 0, 30) == 30
+  expect rest_seconds(["08:00,09:00,, 8"], 0, 30) == 0
+}
