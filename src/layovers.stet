@@ -111,7 +111,8 @@ pub BadSchedule is Shown {
 pub fn parse(text: Str, zone: Zone, map: StreetMap, allowance: F64) -> Schedule {
   var schedule = Schedule { zone }, reader = csv.named_reader(text, ',')
   while reader.next() {
-    row = reader.decode<Row>(csv.RecordOptions { allow_missing: ["days", "vehicle"] })
+    options = csv.RecordOptions { allow_missing: ["days", "vehicle"], trim_cells: true }
+    row = reader.decode<Row>(options)
     line = reader.line
     days = parse_days(row.days) else fail BadSchedule { line, problem: :bad_days }
     position = geo.from_degrees(row.latitude, row.longitude)
