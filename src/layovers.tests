@@ -96,3 +96,13 @@ test "spaces around a layover's vehicle are ignored, as they are in the feed" {
   expect rest_seconds(["08:00,09:00,,{each(" 7", "7 ", " ", `" 7"`)}"], 0, 30) == 30
   expect rest_seconds(["08:00,09:00,, 8"], 0, 30) == 0
 }
+
+// When New York's clocks went from 02:00 to 03:00 in 2020, and from 02:00 back to 01:00.
+const spring_change = 6 * 86_400 - 3600
+const autumn_change = 244 * 86_400 - 7200
+
+test "a window follows the clocks when they change between two points" {
+  (spring, autumn) = (spring_change, autumn_change)
+  expect rest_seconds(["03:00,04:00,,"], spring - 120, spring + 120, "America/New_York") == 120
+  expect rest_seconds(["02:00,03:00,,"], autumn - 120, autumn + 120, "America/New_York") == 0
+}
