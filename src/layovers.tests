@@ -1,3 +1,4 @@
+import tzdata
 import ./towns { Line, fork, moment, place, schedule_at, town }
 
 // The seconds of rest for bus 7 if it stands 200 m along the stem between these two times.
@@ -105,4 +106,27 @@ test "a window follows the clocks when they change between two points" {
   (spring, autumn) = (spring_change, autumn_change)
   expect rest_seconds(["03:00,04:00,,"], spring - 120, spring + 120, "America/New_York") == 120
   expect rest_seconds(["02:00,03:00,,"], autumn - 120, autumn + 120, "America/New_York") == 0
+}
+
+type MinuteOfNight = Int where 0 <= it < 300
+type Minutes = Int where 1 <= it <= 150
+
+test "a window has just the minutes at which the local clock is in it" (
+  opens: MinuteOfNight,
+  length: Minutes,
+  before: Minutes,
+  after: Minutes,
+  is_spring: Bool,
+) {
+  change = if is_spring { spring_change } else { autumn_change }
+  new_york = tzdata.load("America/New_York") else panic("it's a zone")
+  var expected = 0
+  for minute in -before..after {
+    shown = new_york.to_local(moment(change + minute * 60)).time.ms_since_midnight() / 60_000
+    if opens <= shown < opens + length { expected += 60 }
+  }
+
+  window = [opens, opens + length].map(it => "0{it / 60}:{(it % 60).zero_pad(2)}").join(",")
+  (start, end) = (change - before * 60, change + after * 60)
+  expect rest_seconds(["{window},,"], start, end, "America/New_York") == expected
 }
