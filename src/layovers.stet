@@ -36,6 +36,10 @@ type Window = (Moment, Moment)
 // that's in two layovers counts once.
 pub fn Schedule.time_at(self, vehicle: Str, place: Place, start: Moment, end: Moment) -> Duration {
   stands = @stands.get(place.link.id()) else return 0s
+  if @zone.next_change(start) is some(change) and change < end {
+    return @time_at(vehicle, place, start, change) + @time_at(vehicle, place, change, end)
+  }
+
   utc_offset = @zone.offset_at(start).seconds * 1s
   var windows = List<Window>()
   for stand in stands {
