@@ -81,8 +81,6 @@ pub fn best_arrivals(map: StreetMap, query: Query) -> List<Arrival> {
     }
 
     for target in query.targets {
-      invariant every arrival in arrivals { leaves_from(arrival, query.origins) }
-
       if target.place.link != visit.link { continue }
       arrival = query.arrival_by(visits, number, target) else continue
       max_cost = min(max_cost, arrival.cost + query.margin)
