@@ -6,7 +6,7 @@
   path and count a doubtful rest as travel time, which would add a limit to rule 5.
 - Should a slow jam near a layover be kept out of the travel times altogether? With 20 m of noise,
   a jam at 5 km/h is published at about half of its true time, and one at 4 km/h at a quarter, since
-  the remainder is taken for a layover. The other choice is to time no drive that has a layover in it.
+  the remainder is taken for a layover. The other choice is to time no drive that has a layover.
 - Should an unlikely detour be a break? Today any route under 126 km/h fits. So one point that's
   400 m out in a dense town is published as a fast drive round the block, and so is the trip to the
   next junction and back of a bus that turns in mid-street, or whose direction was guessed wrong at
@@ -14,8 +14,8 @@
 - Should a very long stop count as travel time? A bus that's parked on a street for hours, outside
   any layover, and keeps reporting adds all those hours to one drive. A limit would also drop the
   worst jams.
-- Should a schedule with an unknown column be refused? Today the column is ignored, so that notes can
-  be kept there, but a misspelled `days` or `vehicle` makes a layover apply to all.
+- Should a schedule with an unknown column be refused? Today the column is ignored, so that notes
+  can be kept there, but a misspelled `days` or `vehicle` makes a layover apply to all.
 
 ## Rules that must always hold
 1. A bus never jumps. Each street of its path begins where the one before it ended, unless a break
@@ -51,9 +51,9 @@
 - The feed's time is the median of the last five buses to report, and runs on in real time when they
   fall silent. The limits are looked at every 5 s of that time, so they can be a few seconds late.
 - If three of those five are ahead, periods are published early, and other buses' rows are `late`.
-- Those five buses measure a wait by their own clocks, so late buses and wrong clocks cut it short by
-  no more than the time between two of their points. But three that are newly heard, and are ahead,
-  look like a gap in a recording, which can close trips once.
+- Those five buses measure a wait by their own clocks, so late buses and wrong clocks cut it short
+  by no more than the time between two of their points. But three that are newly heard, and are
+  ahead, look like a gap in a recording, which can close trips once.
 - The limits also run in real time, from when a point arrives. A recording has no real time to speak
   of, so there a silent bus whose clock is ahead of the others' is closed that much later.
 - The worker is under load when it spent over half of the last second matching, or waiting for its
