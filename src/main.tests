@@ -188,3 +188,15 @@ test "whatever fails, what's printed is right, and a run that lost any of it say
     })
   })
 }
+
+test "a schedule with a misspelled column is refused, and the column is named" with scenarios {
+  with_tool(() => {
+    column = each("day", "vehical")
+    scenarios.write_file(
+      "rests",
+      "latitude,longitude,radius,from,to,{column}\n0,0.015,30,00:00,00:30,sun\n",
+    )
+    expect run_command("--map map --layovers rests feed")
+      == failure(2, "rests: line 1: a schedule can't have a column called {column}")
+  })
+}
