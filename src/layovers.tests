@@ -130,3 +130,58 @@ test "a window has just the minutes at which the local clock is in it" (
   (start, end) = (change - before * 60, change + after * 60)
   expect rest_seconds(["{window},,"], start, end, "America/New_York") == expected
 }
+
+// Each column that a schedule may have, with its cell in a layover for bus 8 on Sunday mornings.
+const sunday_cells: List<(Text, Text)> = [
+  ("latitude", "0"),
+  ("longitude", "0"),
+  ("radius", "20"),
+  ("from", "08:00"),
+  ("to", "09:00"),
+  ("days", "sun"),
+  ("vehicle", "8"),
+  ("note", `"mon, 7"`),
+]
+
+type Typo = cut_short | plural | capitals | blank
+
+fn Typo.applied_to(self, name: Str) -> Text {
+  match self {
+    :cut_short => copy name[..name.size - 1]
+    :plural => "{name}s"
+    :capitals => name.upper_ascii()
+    :blank => ""
+  }
+}
+
+type Column = Int where 0 <= it < 8
+type Spaces = Int where 0 <= it <= 2
+
+test "each column of a schedule is obeyed, or else the first unknown one is named" (
+  order: [u8; 8],
+  spaces: [(Spaces, Spaces); 8],
+  typos: [(Column, Typo)?; 2],
+  has_row: Bool,
+) {
+  cells = List.filled_by(8, i => i).sorted_by(i => order[i]).map(i => sunday_cells[i])
+  var names = cells.map(cell => cell.0)
+  for typo in typos {
+    if typo is some((at, kind)) { names[at] = kind.applied_to(cells[at].0) }
+  }
+
+  header = List.filled_by(8, i => " ".repeat(spaces[i].0) + names[i] + " ".repeat(spaces[i].1))
+  text = header.join(",") + "\n" + if has_row { cells.map(cell => cell.1).join(",") } else { "" }
+  unknown = names.first_where(name => not cells.any(cell => cell.0 == name))
+  schedule = parse(text, Zone.new_utc(), fork(), 30.0) catch e {
+    name = unknown else panic("a good schedule was refused: {e}")
+    message: LogLine = "line 1: a schedule can't have a column called {name}"
+    expect "{e}" == "{message}"
+    return
+  }
+
+  expect unknown is none
+  (bus, day) = (each("7", "8"), each(0, 6))
+  start = moment(day * 86_400)
+  expect schedule.time_at(bus, place(fork(), "stem", 0), start, start + 2h)
+    == if has_row and bus == "8" and day == 6 { 1h } else { 0s }
+}
