@@ -14,8 +14,6 @@
 - Should a very long stop count as travel time? A bus that's parked on a street for hours, outside
   any layover, and keeps reporting adds all those hours to one drive. A limit would also drop the
   worst jams.
-- Should a schedule with an unknown column be refused? Today the column is ignored, so that notes
-  can be kept there, but a misspelled `days` or `vehicle` makes a layover apply to all.
 
 ## Rules that must always hold
 1. A bus never jumps. Each street of its path begins where the one before it ended, unless a break
@@ -28,6 +26,7 @@
    that's finally printed.
 6. No decision waits past the waiting limit, and no trip stays open after silence.
 7. Thinning doesn't change a street's travel time.
+8. No column of a schedule but `note` is silently ignored.
 
 ## Other rules
 - A path may be no faster than 126 km/h, with an allowance for noise. A bus turns around only at a
@@ -40,6 +39,7 @@
 - A stretch's layover seconds go to the street on which the bus rested.
 - A layover whose `to` isn't after its `from` ends on the next day. One that's near no street is
   refused.
+- A schedule's column with no name, as after a comma at the end of the header, is refused too.
 - A map is refused if two streets draw their shared junction more than 10 m apart.
 - A street counts toward travel times only if the bus drove all of it, in one trip, with no break.
   Ordinary stops count as travel time. A turn back along the first street after a trip's start or a

@@ -185,3 +185,9 @@ test "each column of a schedule is obeyed, or else the first unknown one is name
   expect schedule.time_at(bus, place(fork(), "stem", 0), start, start + 2h)
     == if has_row and bus == "8" and day == 6 { 1h } else { 0s }
 }
+
+test "a column isn't let in by padding that would keep it from being read" {
+  name = "days{each("\n", "\r", "\u{c}", "\u{a0}")}"
+  text = "latitude,longitude,radius,from,to,\"{name}\"\n"
+  expect parse(text, Zone.new_utc(), fork(), 30.0) fails UnknownColumn { line: 1, .. }
+}
