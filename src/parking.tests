@@ -1,0 +1,57 @@
+// These tests follow buses that stand or crawl for a long time, on a one-way road.
+import ./feed { Entry }
+import ./fleet { Fleet }
+import ./setup { Setup }
+import ./towns { Line, outline, point, schedule_at, setup_for, town }
+
+// The streets a to e are 150 m each, but for c, which begins 300 m along the road.
+fn road(c_meters: Int) -> Setup {
+  ends = [0, 150, 300, 300 + c_meters, 450 + c_meters, 600 + c_meters]
+  map = town(List.filled_by(5, i => Line {
+    id: ["a", "b", "c", "d", "e"][i],
+    from: (ends[i], 0),
+    to: (ends[i + 1], 0),
+    is_one_way: true,
+  }))
+
+  Setup { ..setup_for(map), period: 24h }
+}
+
+// Returns each street that's timed, with its buses and their seconds.
+fn timed(setup: Setup, entries: List<Entry>, may_thin: Bool = false) -> List<Text> {
+  var fleet = Fleet(setup)
+  events = fleet.add(setup, entries, may_thin) + fleet.finish(setup)
+  outline(setup.map, events.filter(event => event is :travel_time(_)))
+    .map(row => row.replace(" -28800-57600", ""))
+}
+
+// The bus takes 20 s from the middle of each 150 m street to the next, and stands halfway along c.
+fn standing(bus: Str, seconds: Int) -> List<Entry> {
+  way_in = List.filled_by(3, i => point(i * 20, 75 + i * 150, 0))
+  stand =
+    List.filled_by(seconds.ceil_div(240), i => point(40 + min(i * 240 + 240, seconds), 375, 0))
+  way_out = List.filled_by(2, i => point(60 + seconds + i * 20, 525 + i * 150, 0))
+  (way_in + stand + way_out).map(point => :point(bus, point))
+}
+
+test "a bus that's parked for eight hours isn't timed on that street, but is on its others" {
+  others = ["8", "9", "10"].flat_map(bus => standing(bus, 0))
+  expect timed(road(150), others + standing("7", 8 * 3600))
+    == ["b 4 in 80s", "c 3 in 60s", "d 4 in 80s"]
+}
+
+test "a drive of exactly 20 minutes is timed, and one that's a second longer isn't" {
+  expect timed(road(150), standing("7", 1180)) == ["b 1 in 20s", "c 1 in 1200s", "d 1 in 20s"]
+  expect timed(road(150), standing("7", 1181)) == ["b 1 in 20s", "d 1 in 20s"]
+}
+
+test "a long layover isn't parking" {
+  setup = Setup { ..road(150), schedule: schedule_at(road(150).map, 375, ["08:00,10:00,,"]) }
+  expect timed(setup, standing("7", 1800)) == ["b 1 in 20s", "c 1 in 20s", "d 1 in 20s"]
+}
+
+test "a long street may take over 20 minutes, at 5 km/h or more" {
+  (seconds_for_100_m, expected) = each((50, "c 1 in 1500s"), (72, "c 1 in 2160s"), (73, ""))
+  points = List.filled_by(32, i => point(i * seconds_for_100_m, 250 + i * 100, 0))
+  expect timed(road(3000), points.map(point => :point("7", point))).join("") == expected
+}
