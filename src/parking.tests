@@ -55,3 +55,37 @@ test "a long street may take over 20 minutes, at 5 km/h or more" {
   points = List.filled_by(32, i => point(i * seconds_for_100_m, 250 + i * 100, 0))
   expect timed(road(3000), points.map(point => :point("7", point))).join("") == expected
 }
+
+type Hundreds = Int where 2 <= it <= 40
+type Stand = Int where 0 <= it <= 3000
+
+test "a street counts just the buses that took at most 20 minutes or kept up 5 km/h" (
+  hundreds: Hundreds,
+  stands: [Stand; 4],
+  may_thin: Bool,
+) {
+  // Each bus covers 100 m in 20 s, and stands for a while 50 m into c.
+  var entries = List<Entry>(), counted = List<Int>()
+  for bus, stand in stands {
+    var now = 0
+    for east in 50..=550 + hundreds * 100 by 100 {
+      halt = if east == 350 { stand } else { 0 }
+      for waited in 0..halt by 200 { entries.push(:point("{bus}", point(now + waited, east, 0))) }
+      entries.push(:point("{bus}", point(now + halt, east, 0)))
+      now += halt + 20
+    }
+
+    // At 5 km/h, 100 m take 72 s.
+    seconds = hundreds * 20 + stand
+    if seconds <= max(1200, hundreds * 72) { counted.push(seconds) }
+  }
+
+  entries.sort_by(entry => if entry is :point(_, point) {
+    point.time
+  } else {
+    panic("it's a point")
+  })
+
+  on_c: List<Text> = if counted.is_empty() { [] } else { ["c {counted.size} in {counted.sum()}s"] }
+  expect timed(road(hundreds * 100), entries, may_thin) == ["b 4 in 120s"] + on_c + ["d 4 in 120s"]
+}

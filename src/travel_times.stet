@@ -6,6 +6,12 @@ import ./stretches { Seconds, Stretch }
 type Tally { buses: Size = 0, total: Seconds = 0 }
 
 type Period { is_late: Bool, tallies: Map<Link, Tally> = Map() }
+  claim every link, tally in @tallies { is_believable(link, tally.buses, tally.total) }
+
+// The buses' mean time is at most 20 minutes, or else at most 7.2 ms a centimeter, which is 5 km/h.
+spec fn is_believable(link: Link, buses: Int, total: Seconds) -> Bool {
+  total.units * 10 <= buses * max(12_000_000, link.length() * 72)
+}
 
 pub type TravelTimes {
   period: Duration where it > 0s,
@@ -67,6 +73,11 @@ pub fn TravelTimes.mark_due(edit self, until: Moment) {
 
 // Reports the periods that ended by `until`, and forgets them.
 pub fn TravelTimes.publish(edit self, until: Moment, edit events: List<Event>) {
+  claim (old events).is_prefix_of(events)
+  claim every event in events[(old events).size..] {
+    event is :travel_time(row) and is_believable(row.link, row.buses, row.total)
+  }
+
   for start in @periods.keys().filter(start => start + @period <= until).sorted() {
     Period { is_late, tallies } = @periods.swap_remove(start) else panic("it was just listed")
     end = start + @period
