@@ -11,9 +11,6 @@
   400 m out in a dense town is published as a fast drive round the block, and so is the trip to the
   next junction and back of a bus that turns in mid-street, or whose direction was guessed wrong at
   its start. Only the last is left out of the travel times. A break would lose some real detours.
-- Should a very long stop count as travel time? A bus that's parked on a street for hours, outside
-  any layover, and keeps reporting adds all those hours to one drive. A limit would also drop the
-  worst jams.
 
 ## Rules that must always hold
 1. A bus never jumps. Each street of its path begins where the one before it ended, unless a break
@@ -27,6 +24,7 @@
 6. No decision waits past the waiting limit, and no trip stays open after silence.
 7. Thinning doesn't change a street's travel time.
 8. No column of a schedule but `note` is silently ignored.
+9. A street's row counts every whole drive once, except those of a parked bus.
 
 ## Other rules
 - A path may be no faster than 126 km/h, with an allowance for noise. A bus turns around only at a

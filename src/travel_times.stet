@@ -58,12 +58,19 @@ fn TravelTimes.follow(edit self, vehicle: Str, stretch: Stretch) {
 }
 
 fn TravelTimes.count(edit self, link: Link, seconds: Seconds, left_at: Moment) {
+  if is_parked(link, seconds) { return }
+
   start = left_at.round_down(@period)
   is_late = start + @period <= @on_time_after
   edit tally =
     @periods.get_or_insert(start, Period { is_late }).tallies.get_or_insert(link, Tally {})
   tally.buses += 1
   tally.total += seconds
+}
+
+// The drive took over 20 minutes, and was slower than 5 km/h. 1 cm/ms is 36 km/h.
+fn is_parked(link: Link, driving: Seconds) -> Bool {
+  driving > 20 * 60 and link.length() * 36 < driving.units * 5
 }
 
 // From now on, a drive is late if its period ended by `until`.
