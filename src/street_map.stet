@@ -14,13 +14,17 @@ type Segment { street: Size, start: Position, end: Position, start_offset: Size,
 // A part of a street, between two offsets from its start.
 type Span { street: Size, from: Size, to: Size }
 
+// Where one of a street's segments ends.
+type Waypoint { position: Position, offset: Size }
+
 type Cell = (Int, Int, Int)
 
 pub type StreetMap {
   pub readonly streets: List<Street> = [],
   pub readonly names: List<StreetName> = [],
   pub readonly junctions: List<Position> = [],
-  exits: List<List<Link>> = [],  // for each junction
+  exits: List<List<Link>> = [],          // for each junction
+  waypoints: List<List<Waypoint>> = [],  // for each street
   cells: Map<Cell, List<Segment>> = Map(),
 }
   claim every junction, links in @exits {
@@ -58,6 +62,21 @@ pub fn StreetMap.add_street(
   for link in street.links() { @exits[link.start()].push(link) }
   @streets.push(street)
   @names.push(name)
+  @waypoints.push(segments.map(it => Waypoint { position: it.end, offset: it.offset(1.0) }))
+}
+
+// Returns where a place is, following the bends of its street.
+pub fn StreetMap.position_of(self, place: Place) -> Position {
+  Place { link, offset } = place
+  from_start = if link.direction is :forward { offset } else { link.length() - offset }
+  start = Waypoint { position: @junctions[link.street.from], offset: 0 }
+  if from_start == 0 { return start.position }
+
+  waypoints = @waypoints[link.street.number]
+  next = waypoints.partition_point(waypoint => waypoint.offset < from_start)
+  (before, after) = (if next == 0 { start } else { waypoints[next - 1] }, waypoints[next])
+  fraction = F64(from_start - before.offset) / F64(after.offset - before.offset)
+  geo.part_way(before.position, after.position, fraction)
 }
 
 // Returns the links that a bus may take when it reaches the end of `link`.

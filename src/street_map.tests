@@ -53,3 +53,20 @@ test "the index finds a street just when it's in range" (spot: Spot, from: Spot,
     else => panic("a one-way street has one link")
   }
 }
+
+test "a place's position follows the bends of its street, in both directions" {
+  // The repeated points make parts of no length.
+  bends = [(0, 0), (500, 0), (500, 0), (500, 100)]
+  map = town([Line { id: "hook", from: (0, 0), bends, to: (300, 100) }])
+  (meters, east, north) =
+    each((0, 0, 0), (420, 420, 0), (500, 500, 0), (530, 500, 30), (800, 300, 100))
+  forward = place(map, "hook", 0).link
+  (link, offset) = (forward, min(meters * 100, forward.length()))
+  found = map.position_of(
+    each(
+      Place { link, offset },
+      Place { link: place(map, "-hook", 0).link, offset: link.length() - offset },
+    )
+  )
+  expect geo.meters_between(found, at(east, north)) < 0.05
+}
