@@ -1,5 +1,4 @@
 // These tests follow buses whose points make them seem to go a long way round.
-import ./events { Event }
 import ./feed { Entry }
 import ./fleet { Fleet }
 import ./street_map { StreetMap }

@@ -1,8 +1,11 @@
 import ./events { Break, ClosedTrip }
 import ./mornings
 import ./routes { Route }
+import ./setup { Setup }
+import ./street_map { StreetMap }
 import ./stretches { Rest }
 import ./towns { grid, moment, outline, place }
+import ./geo
 
 // A drive from the middle of the first link to the middle of the last. Each is 200 m long.
 fn drive(vehicle: Str, names: Str, start: Int, end: Int, rest: Rest? = none) -> Event {
@@ -77,15 +80,44 @@ test "a period is published once, and a bus that's heard of later is marked late
 }
 
 // One bus's drive along the whole of a link.
-data Drive { bus: Text, link: Link, seconds: Seconds, left_at: Moment }
+data Drive { bus: Text, link: Link, seconds: Seconds, left_at: Moment, is_in_detour: Bool = false }
 
-// Works out the drives from the stretches and breaks that were printed.
-fn drives_in(events: [Event]) -> List<Drive> {
+// Follows README.md's words, for a town whose streets are straight.
+fn is_unlikely_detour(map: StreetMap, stretches: [Stretch]) -> Bool {
+  pieces = stretches.flat_map(stretch => stretch.shares.map(share => share.piece))
+  (first, last) = (pieces[0], pieces[pieces.size - 1])
+  elapsed = stretches[stretches.size - 1].end - stretches[0].start
+  driven = pieces.sum(piece => piece.to - piece.from)
+  straight = geo.meters_between(
+    mornings.position_of(map, first.link, first.from),
+    mornings.position_of(map, last.link, last.to),
+  )
+
+  (stretches.size == 1 or elapsed <= 2m)
+    and stretches.all(stretch => stretch.shares.size > 1)
+    and driven * 3_600_000 > 50_000_00 * elapsed.ms()
+    and F64(driven) > 1.5 * F64(geo.centimeters(straight))
+}
+
+// Works out the drives that are timed from the stretches and breaks that were printed.
+fn drives_in(map: StreetMap, events: [Event]) -> List<Drive> {
+  whole_drives_in(map, events).filter(drive => {
+    is_parked =
+      drive.seconds > 1200 and drive.link.length() * 3_600_000 < 5_000_00 * drive.seconds.units
+    not drive.is_in_detour and not is_parked
+  })
+}
+
+fn whole_drives_in(map: StreetMap, events: [Event]) -> List<Drive> {
   var drives = List<Drive>()
   for bus in mornings.buses {
     for run in mornings.unbroken_runs(events, bus) {
       var visits = List<Drive>(), clock = run[0].start
-      for stretch in run {
+      for at, stretch in run {
+        is_in_detour = [(at, at + 1), (at - 1, at + 1), (at, at + 2)].any(((from, to)) => {
+          0 <= from and to <= run.size and is_unlikely_detour(map, run[from..to])
+        })
+
         for number, share in stretch.shares {
           // A stretch's first street is the one on which the last stretch ended.
           if visits.is_empty() or number > 0 {
@@ -95,6 +127,7 @@ fn drives_in(events: [Event]) -> List<Drive> {
           clock += (share.driving.units + share.layover.units) * 1ms
           visits[visits.size - 1].seconds += share.driving
           visits[visits.size - 1].left_at = clock
+          if is_in_detour { visits[visits.size - 1].is_in_detour = true }
         }
       }
 
@@ -117,22 +150,29 @@ fn TravelTime.covers(self, drive: Drive) -> Bool {
   drive.link == @link and @start <= drive.left_at < @end
 }
 
+test "ten mornings have drives in unlikely detours, so the tests that draw them aren't empty" {
+  drives = List
+    .filled_by(10, seed => mornings.draw(seed))
+    .flat_map(morning => whole_drives_in(morning.setup.map, morning.run(_ => false)))
+  expect 20 < drives.count(drive => drive.is_in_detour) < drives.size / 2
+}
+
 test "the travel times add up the stretches that were printed" (seed: u32, may_thin: Bool) {
   morning = mornings.draw(seed)
-  period = morning.setup.period
+  Setup { map, period, .. } = morning.setup
   events = morning.run(_ => may_thin)
   for at, event in events {
     :travel_time(row) = event else continue
     expect row.start.ms() % period.ms() == 0 and row.end == row.start + period
 
     // With the earlier rows for its street and period, it has just the drives printed so far.
-    drives = drives_in(events[..at]).filter(drive => row.covers(drive))
+    drives = drives_in(map, events[..at]).filter(drive => row.covers(drive))
     rows = rows_in(events[..at + 1]).filter(it => it.link == row.link and it.start == row.start)
     expect rows.sum(it => it.buses) == drives.size
     expect rows.sum(it => it.total.units) == drives.sum(drive => drive.seconds.units)
   }
 
-  expect rows_in(events).sum(row => row.buses) == drives_in(events).size
+  expect rows_in(events).sum(row => row.buses) == drives_in(map, events).size
 }
 
 test "a period is published when its time comes, and only what's heard of later is late" (
@@ -141,7 +181,7 @@ test "a period is published when its time comes, and only what's heard of later 
   morning = mornings.draw(seed)
   delay = morning.setup.silence + morning.setup.wait
   (printed, feed_times) = (morning.run_by_line(_ => false), morning.feed_times())
-  drives = drives_in(printed.flat_map(events => events))
+  drives = drives_in(morning.setup.map, printed.flat_map(events => events))
   var published = Set<Moment>()
   for line, events in printed {
     so_far = feed_times.first_items(line + 1)

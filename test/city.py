@@ -13,6 +13,14 @@ def degrees(east, north):
     return LATITUDE + north / METERS_NORTH, LONGITUDE + east / METERS_EAST
 
 
+def in_space(east, north):
+    """Returns a spot's meters from the center of the earth, as the map gives it, on WGS 84."""
+    latitude, longitude = (math.radians(round(angle, 7)) for angle in degrees(east, north))
+    radius = 6_378_137 / math.sqrt(1 - 0.00669438 * math.sin(latitude) ** 2)
+    from_axis, height = radius * math.cos(latitude), radius * (1 - 0.00669438) * math.sin(latitude)
+    return from_axis * math.cos(longitude), from_axis * math.sin(longitude), height
+
+
 class City:
     """A grid whose blocks have the given lengths, and in which every third street is one-way."""
 
@@ -50,6 +58,12 @@ class City:
     def heading(self, link):
         (x0, y0), (x1, y1) = self.links[link]
         return x1 - x0, y1 - y0
+
+    def spot(self, item, field):
+        """Returns where on the earth an item of a printed path begins or ends."""
+        start, end = (in_space(*self.spots[j]) for j in self.links[item["street"], item["direction"]])
+        part = item[field] / math.dist(start, end)
+        return [a + (b - a) * part for a, b in zip(start, end)]
 
     def drive(self, seconds):
         """Returns a bus's timeline of (time, east, north), and its drives of (link, entered, left)."""
@@ -125,25 +139,45 @@ def unbroken_runs(events):
     return runs
 
 
-def check_travel_times(events, period=900):
+def is_unlikely_detour(city, stretches):
+    path = [item for stretch in stretches for item in stretch["path"]]
+    seconds = seconds_of(stretches[-1]["end"]) - seconds_of(stretches[0]["start"])
+    meters = round(sum(item["to_meters"] - item["from_meters"] for item in path), 2)
+    return (
+        (len(stretches) == 1 or seconds <= 120)
+        and all(len(stretch["path"]) > 1 for stretch in stretches)
+        and meters * 3600 > 50_000 * seconds
+        and meters > 1.5 * math.dist(city.spot(path[0], "from_meters"), city.spot(path[-1], "to_meters"))
+    )
+
+
+def check_travel_times(city, events, period=900):
     """Checks that the printed travel times add up the printed stretches, to the millisecond."""
     buses, totals = Counter(), Counter()
     for run in unbroken_runs(events):
-        clock, driven = round(seconds_of(run[0]["start"]) * 1000), None
+        in_detours = set()
+        for start in range(len(run)):
+            for end in (start + 1, start + 2):
+                if is_unlikely_detour(city, run[start:end]):
+                    in_detours.update(range(start, end))
+
+        clock, driven, entered_in = round(seconds_of(run[0]["start"]) * 1000), None, 0
         first_street = run[0]["path"][0]["street"]
-        for stretch in run:
+        for at, stretch in enumerate(run):
             for item, following in zip(stretch["path"], stretch["path"][1:] + [None]):
                 clock += round((item["seconds"] + item["layover_seconds"]) * 1000)
                 if driven is not None:
                     driven += round(item["seconds"] * 1000)
                 if following is None:
                     break
-                if driven is not None:
-                    key = item["street"], item["direction"], clock // 1000 // period * period
-                    buses[key] += 1
-                    totals[key] += driven
+                if driven is not None and in_detours.isdisjoint(range(entered_in, at + 1)):
+                    is_parked = driven > 1_200_000 and 3600 * item["to_meters"] / driven < 5
+                    if not is_parked:
+                        key = item["street"], item["direction"], clock // 1000 // period * period
+                        buses[key] += 1
+                        totals[key] += driven
                 if driven is not None or following["street"] != first_street:
-                    driven = 0
+                    driven, entered_in = 0, at
 
     for row in (event for event in events if event["type"] == "travel_time"):
         key = row["street"], row["direction"], seconds_of(row["start"])

@@ -42,5 +42,5 @@ for wait in ["1m", "2m"]:
     output = subprocess.check_output([os.environ["PROGRAM"], *options, "feed.csv"])
     events = [json.loads(line) for line in output.splitlines()]
     check_rules(city, events)
-    check_travel_times(events, period=300)
+    check_travel_times(city, events, period=300)
     assert sum(check_layovers(run) for run in unbroken_runs(events)) > 5000, "the buses do rest"

@@ -36,7 +36,7 @@ assert run("--thin", "off", STET_CORES="1") == whole, "the number of cores chang
 under_load = run(stall=4)
 events = [json.loads(line) for line in under_load]
 check_rules(city, events)
-check_travel_times(events)
+check_travel_times(city, events)
 assert total(events, "points") == 200_000, "no point is lost"
 assert total(events, "thinned") > 0, "load turns thinning on"
 assert len(travel_times(whole)) > 1000
