@@ -1,17 +1,5 @@
 # Notes
 
-## Open questions about the spec
-- May a layover change a path? When the waiting limit forces a decision about a rest, the paths that
-  disagree are dropped, so that rule 5 holds of what's printed. The other choice is to keep every
-  path and count a doubtful rest as travel time, which would add a limit to rule 5.
-- Should a slow jam near a layover be kept out of the travel times altogether? With 20 m of noise,
-  a jam at 5 km/h is published at about half of its true time, and one at 4 km/h at a quarter, since
-  the remainder is taken for a layover. The other choice is to time no drive that has a layover.
-- Should an unlikely detour be a break? Today any route under 126 km/h fits. So one point that's
-  400 m out in a dense town is published as a fast drive round the block, and so is the trip to the
-  next junction and back of a bus that turns in mid-street, or whose direction was guessed wrong at
-  its start. Only the last is left out of the travel times. A break would lose some real detours.
-
 ## Rules that must always hold
 1. A bus never jumps. Each street of its path begins where the one before it ended, unless a break
    is declared between them.
@@ -24,7 +12,8 @@
 6. No decision waits past the waiting limit, and no trip stays open after silence.
 7. Thinning doesn't change a street's travel time.
 8. No column of a schedule but `note` is silently ignored.
-9. A street's row counts every whole drive once, except those of a parked bus.
+9. A street's row counts every whole drive once, except those in an unlikely detour and those of a
+   parked bus.
 
 ## Other rules
 - A path may be no faster than 126 km/h, with an allowance for noise. A bus turns around only at a
@@ -42,6 +31,8 @@
 - A street counts toward travel times only if the bus drove all of it, in one trip, with no break.
   Ordinary stops count as travel time. A turn back along the first street after a trip's start or a
   break doesn't count, since the way that the bus faced there may have been a guess.
+- The 2 minutes limit only a detour of two stretches. A stretch is judged alone, with the one before
+  it and with the one after it.
 - A drive belongs to the period in which the bus left the street.
 - A bus's point is rejected as `out_of_order` unless it's later than its last, so repeats are too.
   But a trip's only point doesn't shut out one that's more than `--silence` earlier.

@@ -1,7 +1,11 @@
 // These tests follow one bus along a street that passes close to itself.
+import ./detour_model
+import ./events { Event }
 import ./fleet { Fleet }
+import ./links { Place }
+import ./mornings
 import ./points { Point }
-import ./towns { Line, outline, point, setup_for, town }
+import ./towns { Line, link_name, outline, point, setup_for, town }
 
 // A one-way street goes east for `length` meters, north for `width`, and back. If it's a loop, it
 // then ends where it began.
@@ -15,12 +19,16 @@ fn bent_street(length: Int, width: Int, is_loop: Bool) -> List<Line> {
   ]
 }
 
-// Returns the breaks and the travel times.
-fn findings(lines: [Line], points: [Point], may_thin: Bool = false) -> List<Text> {
+fn run(lines: [Line], points: [Point], may_thin: Bool = false) -> List<Event> {
   setup = setup_for(town(lines))
   var fleet = Fleet(setup)
-  events = fleet.add(setup, points.map(point => :point("7", point)), may_thin) + fleet.finish(setup)
-  outline(setup.map, events.filter(event => event is :gap(_) | :travel_time(_)))
+  fleet.add(setup, points.map(point => :point("7", point)), may_thin) + fleet.finish(setup)
+}
+
+// Returns the breaks and the travel times.
+fn findings(lines: [Line], points: [Point], may_thin: Bool = false) -> List<Text> {
+  events = run(lines, points, may_thin)
+  outline(town(lines), events.filter(event => event is :gap(_) | :travel_time(_)))
 }
 
 test "a point that's nearer to the far side of a hairpin isn't a break" {
@@ -65,7 +73,22 @@ test "a bus that drives a bent street once is counted once, with no break" (
     point(i * gap, east + errors[i].0, north + errors[i].1)
   })
 
-  found = findings(bent_street(length, width, is_loop), points)
-  expect found.map(line => line.cut_text(" in ").0) == ["bent 0-900 1"]
-  expect findings(bent_street(length, width, is_loop), points, may_thin: true) == found
+  lines = bent_street(length, width, is_loop)
+  map = town(lines)
+  [stretches] = mornings.unbroken_runs(run(lines, points), "7") else panic("there's a break")
+  entered = stretches.flat_map(stretch => stretch.shares[1..].map(share => share.piece.link))
+  expect entered.map(link => link_name(map, link)) == ["bent", "out"]
+
+  // Where the bus doubles back at a junction, noise can make that an unlikely detour.
+  has_detour = List.filled_by(stretches.size, at => at).any(at => {
+    detour_model.is_in_detour(stretches, at, (link, offset) => map.position_of(Place {
+      link,
+      offset,
+    }))
+  })
+
+  found = findings(lines, points)
+  expect found.map(line => line.cut_text(" in ").0)
+    == if has_detour { [] } else { ["bent 0-900 1"] }
+  expect findings(lines, points, may_thin: true) == found
 }

@@ -58,3 +58,56 @@ test "a turn in mid-street isn't published as a drive to the junction and back" 
   way_back = [(190, 1100, 0), (230, 900, 0), (260, 700, 0), (300, 500, 0), (340, 300, 0)]
   expect timed(town(road(400, is_one_way: false)), way_out[..] + way_back) == ["b 65s", "-b 75s"]
 }
+
+// After a and b, a street runs on to `east`, goes 200 m north, and comes back.
+fn hook(east: Int) -> StreetMap {
+  bent = Line {
+    id: "bent",
+    from: (300, 0),
+    bends: [(east, 0), (east, 200)],
+    to: (300, 200),
+    is_one_way: true,
+  }
+
+  town(road(150, is_one_way: true)[..2] + [bent])
+}
+
+test "the straight line ends where the bus is on a bent street" {
+  // The bus drives 500 m in 25 s, which is only a detour if it has come round the bend.
+  expect timed(hook(900), [(0, 75, 0), (40, 250, 0), (65, 750, 0)]) == ["b 25s"]
+  expect timed(hook(500), [(0, 75, 0), (40, 250, 0), (65, 450, 200)]) == []
+}
+
+// Bus 7 is near the end of b just before 08:15, and then has these points. All of its points are
+// heard `lag` seconds late, and three punctual buses that are off the map keep the feed's time.
+// Returns each row for b, and when it's printed.
+fn rows_for_b(points: [(Int, Int, Int)], lag: Int) -> List<Text> {
+  setup = setup_for(block())
+  trip = [(820, 75, 0), (850, 175, 0), (880, 275, 0)][..] + points
+  var fleet = Fleet(setup), rows = List<Text>()
+  for now in 800..2400 {
+    var heard = entries("7", trip.filter(it => it.0 + lag == now))
+    if now % 5 == 0 {
+      for bus in ["x", "y", "z"] { heard.append(entries(bus, [(now, 0, 9000)])) }
+    }
+
+    for row in outline(setup.map, fleet.add(setup, heard)) {
+      if row.starts_with("b ") { rows.push("at {now}: {row}") }
+    }
+  }
+
+  rows
+}
+
+test "a punctual bus doesn't hold up a row, whether it falls silent or its next stretch waits" {
+  // Only the waiting limit can tell which street the second of these points is on.
+  next: List<(Int, Int, Int)> = each([], [(1270, 450, 40)])
+  expect rows_for_b([(975, 440, 0)][..] + next, lag: 0) == ["at 1320: b 0-900 1 in 52s"]
+}
+
+test "a row waits for a lagging bus's next stretch, and isn't late for that" {
+  // The stretch that leaves b is committed just before the row is due, and the next just after.
+  expect rows_for_b([(895, 375, 150), (910, 475, 0), (925, 575, 0)], lag: 405) == []
+  expect rows_for_b([(895, 375, 150), (940, 475, 0), (955, 575, 0)], lag: 375)
+    == ["at 1330: b 0-900 1 in 39s"]
+}

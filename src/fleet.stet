@@ -18,6 +18,8 @@ type NumberedEvent = (Size, Event)
 
 type Lane { tracker: Tracker, waiting: List<Report> = [], events: List<NumberedEvent> = [] }
 
+fn lane_of(vehicle: Str) -> Int { Int(fnv.hash_32(vehicle)) % lane_count }
+
 pub type Fleet {
   lanes: List<Lane>,
   clock: FeedClock,
@@ -50,7 +52,7 @@ pub fn Fleet.add(
       :point(vehicle, point) => {
         @clock.hear(vehicle, point.time)
         arrived = @clock.stamp(point.time)
-        lane = Int(fnv.hash_32(vehicle)) % lane_count
+        lane = lane_of(vehicle)
         report = Report { line: @lines_read, vehicle, point, arrived, may_thin }
         @lanes[lane].waiting.push(report)
         @sweep_if_due(setup, edit events)
@@ -99,6 +101,10 @@ fn Fleet.sweep_if_due(edit self, setup: Setup, edit events: List<Event>) {
 
   // The point that shows a bus to have left a street can follow a silence, and then has its wait.
   due = now - setup.silence - setup.wait
+  @travel_times.settle(due, (vehicle, deadline) => {
+    @lanes[lane_of(vehicle)].tracker.may_pass_junction_by(vehicle, deadline)
+  })
+
   @travel_times.publish(due, edit events)
   if @clock.has_second_witness() { @travel_times.mark_due(due) }
 }
@@ -126,7 +132,7 @@ fn Fleet.run_lanes(
   for edit lane in @lanes { numbered.append(replace(edit lane.events, [])) }
   numbered.sort_by_int(((line, _)) => line)
   for (_, event) in take numbered {
-    @travel_times.record(event)
+    @travel_times.record(setup.map, event)
     events.push(event)
   }
 }

@@ -211,9 +211,10 @@ test "a stray point with a wrong date changes no travel time, wherever it comes"
   line: u8,
   days: Days,
 ) {
-  // Two buses drive to and fro along the southern edge of the town.
+  // Two buses drive to and fro along the southern edge of the town. They end slowly, since fast
+  // turns aren't timed.
   var entries = List<Entry>(), now = 0
-  for step, gap in gaps {
+  for step, gap in gaps[..] + [60, 60, 60] {
     now += gap
     for bus in ["7", "8"] {
       entries.push(at(bus, now, 600 - (step % 4 * 300 - 600).abs()))

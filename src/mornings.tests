@@ -17,11 +17,14 @@ import ./towns { Line, latitude, longitude, moment, town }
 
 pub const buses: List<Text> = ["ash", "elm", "fir", "oak"]
 
-// Its points come a quarter of an hour after their time, when their period may be published.
+// Its points come after their time, usually so long after that their period may be published.
 pub const late_bus = "oak"
+pub const usual_lateness = 15m
+
+// With this many seconds, the late bus is heard at about the time when its periods are published.
+pub type Lateness = Int where 0 <= it <= 600
 
 const length_seconds = 1200
-const lateness_seconds = 900
 
 // How far a layover reaches, in meters. That's its radius of 30, and 4.5 times the noise.
 pub const layover_reach = 120.0
@@ -30,7 +33,7 @@ pub data Layover { position: Position, opens: Moment, closes: Moment, vehicle: T
 
 pub data Morning { setup: Setup, layovers: List<Layover>, feed: List<(Text, Point)> }
 
-pub fn draw(seed: Int) -> Morning {
+pub fn draw(seed: Int, lateness: Duration = usual_lateness) -> Morning {
   var rng = random.new(seed)
   lines = draw_streets(edit rng)
   map = town(lines)
@@ -62,7 +65,7 @@ pub fn draw(seed: Int) -> Morning {
 
   var arrivals = List<(Moment, Text, Point)>()
   for bus in buses {
-    delay = if bus == late_bus { lateness_seconds * 1s } else { 0s }
+    delay = if bus == late_bus { lateness } else { 0s }
     for point in draw_points(edit rng, map, drawn) {
       arrivals.push((point.time + delay, bus, point))
       if rng.chance(0.02) {

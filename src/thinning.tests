@@ -125,8 +125,9 @@ fn streets_driven(events: [Event], bus: Str) -> List<List<Share>> {
 test "on any town, thinning that comes and goes changes no path, break or travel time" (
   seed: u32,
   is_busy: [Bool; 8]?,
+  lateness: mornings.Lateness?,
 ) {
-  morning = mornings.draw(seed)
+  morning = mornings.draw(seed, lateness.map(seconds => seconds * 1s) else mornings.usual_lateness)
   with_thinning =
     morning.run(line => if is_busy is some(spells) { spells[line / 5 % 8] } else { true })
   without = morning.run(_ => false)

@@ -93,6 +93,11 @@ pub fn Tracker.close_all(edit self, setup: Setup, edit events: List<Event>) {
   for vehicle in @open.keys() { @close(setup, vehicle, :shutdown, edit events) }
 }
 
+// Returns whether the bus's next stretch may yet pass a junction and end by `deadline`.
+pub fn Tracker.may_pass_junction_by(self, vehicle: Str, deadline: Moment) -> Bool {
+  @open.get(vehicle) is some(open) and open.trip.may_pass_junction_by(deadline)
+}
+
 fn is_same_trip(setup: Setup, a: Moment, b: Moment) -> Bool { (a - b).abs() <= setup.silence }
 
 fn Tracker.is_out_of_order(self, setup: Setup, vehicle: Str, time: Moment) -> Bool {

@@ -1,11 +1,14 @@
 // Adds up how long buses took to drive each link from end to end, for each period.
+import ./detours { Passage }
 import ./events { Event, TravelTime }
 import ./links { Link }
+import ./street_map { StreetMap }
 import ./stretches { Seconds, Stretch }
 
-type Tally { buses: Size = 0, total: Seconds = 0 }
+// A row that hasn't been published. It waits for its `undecided` drives, so they don't become late.
+type Tally { is_late: Bool, buses: Size = 0, total: Seconds = 0, undecided: Size = 0 }
 
-type Period { is_late: Bool, tallies: Map<Link, Tally> = Map() }
+type Period { tallies: Map<Link, Tally> = Map() }
   claim every link, tally in @tallies { is_believable(link, tally.buses, tally.total) }
 
 // The buses' mean time is at most 20 minutes, or else at most 7.2 ms a centimeter, which is 5 km/h.
@@ -13,10 +16,23 @@ spec fn is_believable(link: Link, buses: Int, total: Seconds) -> Bool {
   total.units * 10 <= buses * max(12_000_000, link.length() * 72)
 }
 
+// One bus's time on the whole of a link.
+type HeldDrive { link: Link, seconds: Seconds, period_start: Moment }
+  claim is_believable(@link, 1, @seconds)
+
+// What's known of a bus since its trip's start or its last break.
+type Bus {
+  // How long it has driven on its current link, if it was seen to enter at the link's start.
+  driven: Seconds? = none,
+  is_in_detour: Bool = false,  // Some of its drive on that link is in an unlikely detour.
+  // Its last stretch and the drives that ended in it, which the next may show to be in a detour.
+  last: Passage? = none,
+  undecided: List<HeldDrive> = [],
+}
+
 pub type TravelTimes {
   period: Duration where it > 0s,
-  // How long each bus has driven on its current link, if it was seen to enter at the link's start.
-  on_link: Map<Text, Seconds> = Map(),
+  buses: Map<Text, Bus> = Map(),
   periods: Map<Moment, Period> = Map(),    // by when they begin
   on_time_after: Moment = Moment.epoch(),  // A period that ended by then is late.
 }
@@ -28,44 +44,71 @@ pub fn TravelTimes.new(period: Duration) -> TravelTimes {
 }
 
 // Each bus's events have to be recorded in order.
-pub fn TravelTimes.record(edit self, event: Event) {
+pub fn TravelTimes.record(edit self, map: StreetMap, event: Event) {
   match event {
-    :stretch(vehicle, stretch) => @follow(vehicle, stretch)
-    :gap(gap) => _ = @on_link.swap_remove(gap.vehicle)
-    :trip_closed(trip) => _ = @on_link.swap_remove(trip.vehicle)
+    :stretch(vehicle, stretch) => @follow(map, vehicle, stretch)
+    :gap(gap) => @forget(gap.vehicle)
+    :trip_closed(trip) => @forget(trip.vehicle)
     :rejected(_, _) | :travel_time(_) => {}
   }
 }
 
-fn TravelTimes.follow(edit self, vehicle: Str, stretch: Stretch) {
-  var driven: Seconds? = @on_link.get(vehicle), clock = stretch.start
+fn TravelTimes.forget(edit self, vehicle: Str) {
+  var bus = @buses.swap_remove(vehicle) else return
+  bus.decide(edit @periods, is_timed: true)
+}
+
+fn TravelTimes.follow(edit self, map: StreetMap, vehicle: Str, stretch: Stretch) {
+  edit bus = @buses.get_or_insert(vehicle, Bus {})
+  passage = Passage.of(stretch)
+  is_unlikely_pair =
+    bus.last is some(last) and passage is some(next) and last.is_unlikely_with(map, next)
+  is_detour = is_unlikely_pair or passage?.is_unlikely(map) == true
+  bus.decide(edit @periods, is_timed: not is_unlikely_pair)
+  bus.last = passage
+  if is_detour { bus.is_in_detour = true }
+
+  var clock = stretch.start
   for number, share in stretch.shares {
-    driven = driven.map(seconds => seconds + share.driving)
+    bus.driven = bus.driven.map(seconds => seconds + share.driving)
     clock += (share.driving + share.layover).units * 1ms
 
     has_left_link = number < stretch.shares.size - 1
     if has_left_link {
-      if driven is some(seconds) { @count(share.piece.link, seconds, left_at: clock) }
+      link = share.piece.link
+      if bus.driven is some(seconds) and not bus.is_in_detour and not is_parked(link, seconds) {
+        drive = HeldDrive { link, seconds, period_start: clock.round_down(@period) }
+        is_late = drive.period_start + @period <= @on_time_after
+        bus.hold(edit @periods, drive, is_late)
+      }
 
       // Which way a bus faced on its first street may have been a guess, which a turn puts right.
       may_be_put_right =
-        driven is none and stretch.shares[number + 1].piece.link.is_reverse_of(share.piece.link)
-      driven = if may_be_put_right { none } else { 0 }
+        bus.driven is none and stretch.shares[number + 1].piece.link.is_reverse_of(link)
+      bus.driven = if may_be_put_right { none } else { 0 }
+      bus.is_in_detour = is_detour
+    }
+  }
+}
+
+fn Bus.hold(edit self, edit periods: Map<Moment, Period>, drive: HeldDrive, is_late: Bool) {
+  edit period = periods.get_or_insert(drive.period_start, Period {})
+  period.tallies.get_or_insert(drive.link, Tally { is_late }).undecided += 1
+  @undecided.push(drive)
+}
+
+// Counts or drops the drives that were held.
+fn Bus.decide(edit self, edit periods: Map<Moment, Period>, is_timed: Bool) {
+  for drive in @undecided {
+    edit tally = periods[drive.period_start].tallies[drive.link]
+    tally.undecided -= 1
+    if is_timed {
+      tally.buses += 1
+      tally.total += drive.seconds
     }
   }
 
-  if driven is some(seconds) { @on_link[vehicle] = seconds }
-}
-
-fn TravelTimes.count(edit self, link: Link, seconds: Seconds, left_at: Moment) {
-  if is_parked(link, seconds) { return }
-
-  start = left_at.round_down(@period)
-  is_late = start + @period <= @on_time_after
-  edit tally =
-    @periods.get_or_insert(start, Period { is_late }).tallies.get_or_insert(link, Tally {})
-  tally.buses += 1
-  tally.total += seconds
+  @undecided.clear()
 }
 
 // The drive took over 20 minutes, and was slower than 5 km/h. 1 cm/ms is 36 km/h.
@@ -78,7 +121,18 @@ pub fn TravelTimes.mark_due(edit self, until: Moment) {
   @on_time_after = max(@on_time_after, until)
 }
 
-// Reports the periods that ended by `until`, and forgets them.
+// Counts the undecided drives from before `until` that can't be in a detour after all, so that
+// their rows needn't wait for the bus's next stretch to be committed.
+pub fn TravelTimes.settle(edit self, until: Moment, may_pass_junction_by: fn(Str, Moment) -> Bool) {
+  for vehicle, edit bus in @buses {
+    last = bus.last else continue
+    if last.start < until and not may_pass_junction_by(vehicle, last.pair_deadline()) {
+      bus.decide(edit @periods, is_timed: true)
+    }
+  }
+}
+
+// Reports the periods that ended by `until`, and forgets them, but for the rows that have to wait.
 pub fn TravelTimes.publish(edit self, until: Moment, edit events: List<Event>) {
   claim (old events).is_prefix_of(events)
   claim every event in events[(old events).size..] {
@@ -86,16 +140,22 @@ pub fn TravelTimes.publish(edit self, until: Moment, edit events: List<Event>) {
   }
 
   for start in @periods.keys().filter(start => start + @period <= until).sorted() {
-    Period { is_late, tallies } = @periods.swap_remove(start) else panic("it was just listed")
+    Period { tallies } = @periods.swap_remove(start) else panic("it was just listed")
     end = start + @period
     @mark_due(end)
     for entry in tallies.entry_list().sorted_by(entry => entry.key.id()) {
-      (link, buses, total) = (entry.key, entry.value.buses, entry.value.total)
-      events.push(:travel_time(TravelTime { link, start, end, buses, total, is_late }))
+      link = entry.key
+      Tally { is_late, buses, total, undecided } = entry.value
+      if undecided > 0 {
+        @periods.get_or_insert(start, Period {}).tallies[link] = entry.value
+      } else if buses > 0 {
+        events.push(:travel_time(TravelTime { link, start, end, buses, total, is_late }))
+      }
     }
   }
 }
 
+// Every trip has to be closed first, so that no drive is undecided.
 pub fn TravelTimes.publish_all(edit self, edit events: List<Event>) {
   last_start = @periods.keys().max() else return
   @publish(last_start + @period, edit events)

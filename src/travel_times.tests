@@ -1,3 +1,4 @@
+import ./detour_model
 import ./events { Break, ClosedTrip }
 import ./mornings
 import ./routes { Route }
@@ -5,7 +6,6 @@ import ./setup { Setup }
 import ./street_map { StreetMap }
 import ./stretches { Rest }
 import ./towns { grid, moment, outline, place }
-import ./geo
 
 // A drive from the middle of the first link to the middle of the last. Each is 200 m long.
 fn drive(vehicle: Str, names: Str, start: Int, end: Int, rest: Rest? = none) -> Event {
@@ -15,7 +15,8 @@ fn drive(vehicle: Str, names: Str, start: Int, end: Int, rest: Rest? = none) -> 
 }
 
 fn TravelTimes.after(edit self, events: [Event], until: Int) -> List<Text> {
-  for event in events { @record(event) }
+  for event in events { @record(grid([]), event) }
+  @settle(moment(until), (_, _) => false)
   var published = List<Event>()
   @publish(moment(until), edit published)
   outline(grid([]), published)
@@ -82,23 +83,6 @@ test "a period is published once, and a bus that's heard of later is marked late
 // One bus's drive along the whole of a link.
 data Drive { bus: Text, link: Link, seconds: Seconds, left_at: Moment, is_in_detour: Bool = false }
 
-// Follows README.md's words, for a town whose streets are straight.
-fn is_unlikely_detour(map: StreetMap, stretches: [Stretch]) -> Bool {
-  pieces = stretches.flat_map(stretch => stretch.shares.map(share => share.piece))
-  (first, last) = (pieces[0], pieces[pieces.size - 1])
-  elapsed = stretches[stretches.size - 1].end - stretches[0].start
-  driven = pieces.sum(piece => piece.to - piece.from)
-  straight = geo.meters_between(
-    mornings.position_of(map, first.link, first.from),
-    mornings.position_of(map, last.link, last.to),
-  )
-
-  (stretches.size == 1 or elapsed <= 2m)
-    and stretches.all(stretch => stretch.shares.size > 1)
-    and driven * 3_600_000 > 50_000_00 * elapsed.ms()
-    and F64(driven) > 1.5 * F64(geo.centimeters(straight))
-}
-
 // Works out the drives that are timed from the stretches and breaks that were printed.
 fn drives_in(map: StreetMap, events: [Event]) -> List<Drive> {
   whole_drives_in(map, events).filter(drive => {
@@ -114,10 +98,11 @@ fn whole_drives_in(map: StreetMap, events: [Event]) -> List<Drive> {
     for run in mornings.unbroken_runs(events, bus) {
       var visits = List<Drive>(), clock = run[0].start
       for at, stretch in run {
-        is_in_detour = [(at, at + 1), (at - 1, at + 1), (at, at + 2)].any(((from, to)) => {
-          0 <= from and to <= run.size and is_unlikely_detour(map, run[from..to])
-        })
-
+        is_in_detour = detour_model.is_in_detour(
+          run,
+          at,
+          (link, offset) => mornings.position_of(map, link, offset),
+        )
         for number, share in stretch.shares {
           // A stretch's first street is the one on which the last stretch ended.
           if visits.is_empty() or number > 0 {
@@ -179,10 +164,12 @@ test "a period is published when its time comes, and only what's heard of later 
   seed: u32,
 ) {
   morning = mornings.draw(seed)
-  delay = morning.setup.silence + morning.setup.wait
+  Setup { map, silence, wait, .. } = morning.setup
+  delay = silence + wait
   (printed, feed_times) = (morning.run_by_line(_ => false), morning.feed_times())
-  drives = drives_in(morning.setup.map, printed.flat_map(events => events))
-  var published = Set<Moment>()
+  all_events = printed.flat_map(events => events)
+  (drives, whole_drives) = (drives_in(map, all_events), whole_drives_in(map, all_events))
+  var published = List<TravelTime>()
   for line, events in printed {
     so_far = feed_times.first_items(line + 1)
     for row in rows_in(events) {
@@ -191,12 +178,92 @@ test "a period is published when its time comes, and only what's heard of later 
       if row.is_late {
         expect is_due and drives.any(drive => row.covers(drive) and drive.bus == mornings.late_bus)
       } else {
+        // A row may have to wait for the second half of a detour, which ends within two minutes.
+        // With the default options, that's never past its time unless a bus is heard late.
+        decided = whole_drives.filter(drive => row.covers(drive)).map(drive => {
+          lateness = if drive.bus == mornings.late_bus { mornings.usual_lateness } else { 0s }
+          drive.left_at + 2m + max(wait, silence) + lateness
+        })
+
         // The limits are looked at every 5 s.
-        expect feed_times[..line].all(now => now < row.end + delay + 5s)
-        expect not published.has(row.start)
+        deadline = max(row.end + delay, decided.max() else panic("a row has a drive"))
+        expect feed_times[..line].all(now => now < deadline + 5s)
+        may_wait = deadline > row.end + delay
+        expect not published.any(
+          it => it.start == row.start and (it.link == row.link or not may_wait)
+        )
       }
     }
 
-    published.extend(rows_in(events).map(row => row.start))
+    published.append(rows_in(events))
   }
+}
+
+test "no drive becomes late by waiting for the next stretch, however late its bus is heard" (
+  seed: u32,
+  lateness: mornings.Lateness,
+  may_thin: Bool,
+) {
+  morning = mornings.draw(seed, lateness * 1s)
+  Setup { map, silence, wait, .. } = morning.setup
+  (printed, feed_times) = (morning.run_by_line(_ => may_thin), morning.feed_times())
+  all_events = printed.flat_map(events => events)
+  (drives, rows) = (drives_in(map, all_events), rows_in(all_events))
+  for row in rows {
+    if not row.is_late { continue }
+
+    due = feed_times.find_where(now => now >= row.end + silence + wait) else panic("it's late")
+    printed_in_time = drives_in(map, printed[..due].flat_map(events => events))
+    on_time = rows.filter(it => it.link == row.link and it.start == row.start and not it.is_late)
+    expect on_time.sum(it => it.buses)
+      >= printed_in_time.count(drive => row.covers(drive) and drives.has(drive))
+  }
+
+  expect rows.sum(row => row.buses) == drives.size
+}
+
+// Returns the streets that are timed, of a bus that sets out slowly along e00 and e10.
+fn timed_after_e10(events: [Event]) -> Text {
+  published([drive("7", "e00 e10", -300, 0)] + events).map(row => row.cut(' ').0).join(" ")
+}
+
+test "one stretch is an unlikely detour only above 50 km/h, however long it lasts" {
+  // It drives 1,000 m, and ends 200 m from where it began.
+  expect timed_after_e10([drive("7", "e10 e20 n30 -e21 -n20 e20", 0, 71)]) == ""
+  expect timed_after_e10([drive("7", "e10 e20 n30 -e21 -n20 e20", 0, 72)])
+    == "e10 e20 -n20 -e21 n30"
+  expect timed_after_e10([drive("7", "e10 {"e20 n30 -e21 -n20 ".repeat(3)}e20", 0, 150)]) == ""
+}
+
+test "a fast stretch is an unlikely detour only above 1.5 times the straight line" {
+  // They drive 1.41 and 1.57 times as far.
+  expect timed_after_e10([drive("7", "e10 n20", 0, 10)]) == "e10"
+  expect timed_after_e10([drive("7", "e10 n20 n21 -e12 n12", 0, 30)]) == ""
+}
+
+test "a detour's speed is over all of its time, with any layover" {
+  // It drives 1,000 m in 100 s, of which 33 s are layover.
+  out = drive("7", "e10 e20 n30", 0, 90, Rest { piece: 0, length: 60s })
+  expect timed_after_e10([out, drive("7", "n30 -e21 -e11 -e01", 90, 100)])
+    == "e10 -e11 e20 -e21 n30"
+}
+
+test "two stretches make a detour only if they last two minutes at most, with nothing between" {
+  // The first is too direct to be one, and the second too slow.
+  out = drive("7", "e10 e20 n30 n31 n32", 0, 40)
+  back = "n32 -e23 -e13 -e03 -n02 -n01"
+  up_to_n31 = "-n02 -e03 e10 -e13 e20 -e23 n30 n31"
+  expect timed_after_e10([out, drive("7", back, 40, 120)]) == ""
+  expect timed_after_e10([out, drive("7", back, 40, 121)]) == "{up_to_n31} n32"
+
+  back_later = drive("7", back, 41, 120)
+  gap = Break { vehicle: "7", start: moment(40), end: moment(41), reason: :no_route }
+  expect timed_after_e10([out, drive("7", "n32", 40, 41), back_later]) == "{up_to_n31} n32"
+  expect timed_after_e10([out, :gap(gap), back_later]) == up_to_n31
+}
+
+test "after a detour, a bus is timed from the next street that it enters, even by a turn" {
+  detour = drive("7", "e10 n20 -e11", 0, 20)
+  expect timed_after_e10([detour, drive("7", "-e11", 20, 30), drive("7", "-e11 e11 e21", 30, 90)])
+    == "e11"
 }

@@ -80,6 +80,14 @@ pub fn Trip.latest(self) -> Moment { @held?.time else @matcher.latest }
 
 pub fn Trip.has_one_point(self) -> Bool { @points == 1 }
 
+// Returns whether the next stretch to be committed may pass a junction and end by `deadline`.
+pub fn Trip.may_pass_junction_by(self, deadline: Moment) -> Bool {
+  // Held points stay on their street, and without thinning they'd have been committed by now.
+  if @held is not none { return false }
+
+  if @matcher.pending().first() is some(leg) { leg.end <= deadline } else { @latest() < deadline }
+}
+
 pub fn Trip.add(edit self, setup: Setup, point: Point, may_thin: Bool, edit events: List<Event>) {
   require point.time > @latest()
   claim @latest() == point.time and @is_up_to(point.time - setup.wait)
