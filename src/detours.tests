@@ -81,8 +81,13 @@ test "the straight line ends where the bus is on a bent street" {
 // Bus 7 is near the end of b just before 08:15, and then has these points. All of its points are
 // heard `lag` seconds late, and three punctual buses that are off the map keep the feed's time.
 // Returns each row for b, and when it's printed.
-fn rows_for_b(points: [(Int, Int, Int)], lag: Int) -> List<Text> {
-  setup = setup_for(block())
+fn rows_for_b(
+  points: [(Int, Int, Int)],
+  lag: Int,
+  map: StreetMap = block(),
+  may_thin: Bool = false,
+) -> List<Text> {
+  setup = setup_for(map)
   trip = [(820, 75, 0), (850, 175, 0), (880, 275, 0)][..] + points
   var fleet = Fleet(setup), rows = List<Text>()
   for now in 800..2400 {
@@ -91,7 +96,7 @@ fn rows_for_b(points: [(Int, Int, Int)], lag: Int) -> List<Text> {
       for bus in ["x", "y", "z"] { heard.append(entries(bus, [(now, 0, 9000)])) }
     }
 
-    for row in outline(setup.map, fleet.add(setup, heard)) {
+    for row in outline(setup.map, fleet.add(setup, heard, may_thin)) {
       if row.starts_with("b ") { rows.push("at {now}: {row}") }
     }
   }
@@ -110,4 +115,16 @@ test "a row waits for a lagging bus's next stretch, and isn't late for that" {
   expect rows_for_b([(895, 375, 150), (910, 475, 0), (925, 575, 0)], lag: 405) == []
   expect rows_for_b([(895, 375, 150), (940, 475, 0), (955, 575, 0)], lag: 375)
     == ["at 1330: b 0-900 1 in 39s"]
+}
+
+test "a row waits just for a next stretch that ends within two minutes of the last one's start" {
+  // The last point arrives at 1295 by the feed's clock, and the waiting limit decides its street.
+  expect rows_for_b([(895, 375, 150), (1000, 475, 0)], lag: 300) == ["at 1415: b 0-900 1 in 39s"]
+  expect rows_for_b([(895, 375, 150), (1001, 475, 0)], lag: 300) == ["at 1320: b 0-900 1 in 39s"]
+}
+
+test "a row doesn't wait for points that are held for thinning" {
+  points = [(895, 500, 0), (910, 600, 0), (925, 700, 0)]
+  expect rows_for_b(points, lag: 405, map: hook(900), may_thin: each(false, true))
+    == ["at 1320: b 0-900 1 in 39s"]
 }
