@@ -1,6 +1,9 @@
 // These tests follow buses that stand or crawl for a long time, on a one-way road.
+import ./events { Event }
 import ./feed { Entry }
 import ./fleet { Fleet }
+import ./mornings
+import ./points { Point }
 import ./setup { Setup }
 import ./towns { Line, outline, point, schedule_at, setup_for, town }
 
@@ -17,11 +20,14 @@ fn road(c_meters: Int) -> Setup {
   Setup { ..setup_for(map), period: 24h }
 }
 
+fn run(setup: Setup, entries: List<Entry>, may_thin: Bool = false) -> List<Event> {
+  var fleet = Fleet(setup)
+  fleet.add(setup, entries, may_thin) + fleet.finish(setup)
+}
+
 // Returns each street that's timed, with its buses and their seconds.
 fn timed(setup: Setup, entries: List<Entry>, may_thin: Bool = false) -> List<Text> {
-  var fleet = Fleet(setup)
-  events = fleet.add(setup, entries, may_thin) + fleet.finish(setup)
-  outline(setup.map, events.filter(event => event is :travel_time(_)))
+  outline(setup.map, run(setup, entries, may_thin).filter(event => event is :travel_time(_)))
     .map(row => row.replace(" -28800-57600", ""))
 }
 
@@ -59,33 +65,43 @@ test "a long street may take over 20 minutes, at 5 km/h or more" {
 type Hundreds = Int where 2 <= it <= 40
 type Stand = Int where 0 <= it <= 3000
 
+// Each bus covers 100 m in 20 s, and stands for a while 50 m into c.
+fn check_buses_counted(hundreds: Hundreds, stands: [Stand; 4], may_thin: Bool) {
+  var points = List<(Text, Point)>()
+  for bus, stand in stands {
+    var now = 0
+    for east in 50..=550 + hundreds * 100 by 100 {
+      halt = if east == 350 { stand } else { 0 }
+      for waited in 0..halt by 200 { points.push(("{bus}", point(now + waited, east, 0))) }
+      points.push(("{bus}", point(now + halt, east, 0)))
+      now += halt + 20
+    }
+  }
+
+  setup = road(hundreds * 100)
+  entries: List<Entry> = points.sorted_by(it => it.1.time).map(((bus, seen)) => :point(bus, seen))
+  (events, c) = (run(setup, entries), setup.map.streets[2])
+  var counted = List<Int>()
+  for bus, stand in stands {
+    // The map's length may be a few centimeters out, which settles a tie. At 5 km/h, each takes 7.2
+    // ms.
+    shares = mornings.unbroken_runs(events, "{bus}")[0].flat_map(stretch => stretch.shares)
+    ms = shares.filter(share => share.piece.link.street == c).sum(share => share.driving.units)
+    if ms <= 1_200_000 or ms * 10 <= c.length * 72 { counted.push(hundreds * 20 + stand) }
+  }
+
+  on_c: List<Text> = if counted.is_empty() { [] } else { ["c {counted.size} in {counted.sum()}s"] }
+  expect timed(setup, entries, may_thin) == ["b 4 in 120s"] + on_c + ["d 4 in 120s"]
+}
+
 test "a street counts just the buses that took at most 20 minutes or kept up 5 km/h" (
   hundreds: Hundreds,
   stands: [Stand; 4],
   may_thin: Bool,
 ) {
-  // Each bus covers 100 m in 20 s, and stands for a while 50 m into c.
-  var entries = List<Entry>(), counted = List<Int>()
-  for bus, stand in stands {
-    var now = 0
-    for east in 50..=550 + hundreds * 100 by 100 {
-      halt = if east == 350 { stand } else { 0 }
-      for waited in 0..halt by 200 { entries.push(:point("{bus}", point(now + waited, east, 0))) }
-      entries.push(:point("{bus}", point(now + halt, east, 0)))
-      now += halt + 20
-    }
+  check_buses_counted(hundreds, stands, may_thin)
+}
 
-    // At 5 km/h, 100 m take 72 s.
-    seconds = hundreds * 20 + stand
-    if seconds <= max(1200, hundreds * 72) { counted.push(seconds) }
-  }
-
-  entries.sort_by(entry => if entry is :point(_, point) {
-    point.time
-  } else {
-    panic("it's a point")
-  })
-
-  on_c: List<Text> = if counted.is_empty() { [] } else { ["c {counted.size} in {counted.sum()}s"] }
-  expect timed(road(hundreds * 100), entries, may_thin) == ["b 4 in 120s"] + on_c + ["d 4 in 120s"]
+test "a bus that takes 2,088 s is too slow for a street that's a little under 2,900 m" {
+  check_buses_counted(29, [0, 0, 0, 1508], false)
 }
