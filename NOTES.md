@@ -1,5 +1,11 @@
 # Notes
 
+## Open question
+Should a corridor file that has no rows be refused for a missing column? Its columns are to be
+"judged as in a schedule", and a schedule is only refused for a missing one once it has a row. But a
+missing column is also to be refused. For now it is, with or without rows, and so is a file with no
+header at all, since that's likely to be a failed export.
+
 ## Rules that must always hold
 1. A bus never jumps. Each street of its path begins where the one before it ended, unless a break
    is declared between them.
@@ -10,10 +16,14 @@
    never counts as travel time, up to the limits that README.md gives. Both are judged by the path
    that's finally printed.
 6. No decision waits past the waiting limit, and no trip stays open after silence.
-7. Thinning doesn't change a street's travel time.
-8. No column of a schedule but `note` is silently ignored.
+7. Thinning changes no street's travel time, and no corridor's figures.
+8. No column of a schedule or a corridor file but `note` is silently ignored.
 9. A street's row counts every whole drive once, except those in an unlikely detour and those of a
    parked bus.
+10. A corridor's rows count every run exactly once, and nothing else. A run's time is exactly what
+    that bus added to those streets' totals.
+11. A corridor of one street has the same buses and total as that street, in every period.
+12. Corridors change no other line of the output.
 
 ## Other rules
 - A path may be no faster than 126 km/h, with an allowance for noise. A bus turns around only at a
@@ -26,7 +36,15 @@
 - A stretch's layover seconds go to the street on which the bus rested.
 - A layover whose `to` isn't after its `from` ends on the next day. One that's near no street is
   refused.
-- A schedule's column with no name, as after a comma at the end of the header, is refused too.
+- A schedule's or a corridor file's column with no name, as after a comma at the end of the header,
+  is refused too.
+- Spaces around a corridor file's cells are ignored, unless the map has a street whose id has just
+  those spaces. Letter case matters, so `Main` and `main` are two corridors.
+- Only the first bad row of a corridor file is reported. If a corridor has a speed on only some
+  rows, that's the first one that differs from the corridor's first row.
+- A lap of a ring begins on the ring's first street, wherever the bus joined it.
+- A corridor's row waits only for a run that may still be in a detour, so it can come out before the
+  row of a street that's waiting for some other bus.
 - A map is refused if two streets draw their shared junction more than 10 m apart.
 - A street counts toward travel times only if the bus drove all of it, in one trip, with no break.
   Ordinary stops count as travel time. A turn back along the first street after a trip's start or a
