@@ -2,6 +2,7 @@
 import csv
 import time { TimeOfDay }
 import zone { Zone }
+import ./columns
 import ./geo
 import ./links { Link, Place }
 import ./street_map { StreetMap }
@@ -98,9 +99,6 @@ data Row {
 
 Row is csv.Csv
 
-// What `trim_cells` takes off a column's name. Trimming more would let in a column that isn't read.
-const padding = ascii_set(" \t")
-
 pub table Problem | message: LogLine {
   bad_position    | "the latitude or the longitude is out of range"
   bad_days        | "the days aren't a list such as `mon tue sat`"
@@ -113,31 +111,10 @@ pub BadSchedule is Shown {
   fn text(self) -> LogLine { "line {@line}: {@problem.message}" }
 }
 
-pub data UnknownColumn { line: Size, name: Text }
-
-pub UnknownColumn is Shown {
-  fn text(self) -> LogLine {
-    "line {@line}: a schedule can't have a column called {@name}"
-  }
-}
-
-// A misspelled `days` or `vehicle` would pass for a missing one, which means all. The header is
-// read as a plain row, so that an unknown column is named even if some name is repeated.
-fn check_header(text: Str) {
-  var header = csv.reader(text, ',')
-  if not header.next() { return }
-
-  known = csv.column_names<Row>() + ["note"]
-  for cell in header.row {
-    name = cell.trim_chars(padding)
-    if not known.has(name) { fail UnknownColumn { line: header.line, name } }
-  }
-}
-
 // Reads a schedule from CSV. Noise can place a standing bus some way from where it is, so each
 // radius is widened by `allowance` meters.
 pub fn parse(text: Str, zone: Zone, map: StreetMap, allowance: F64) -> Schedule {
-  check_header(text)
+  columns.refuse_unknown(text, "a schedule", csv.column_names<Row>())
   var schedule = Schedule { zone }, reader = csv.named_reader(text, ',')
   while reader.next() {
     options = csv.RecordOptions { allow_missing: ["days", "vehicle"], trim_cells: true }

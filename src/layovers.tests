@@ -1,4 +1,5 @@
 import tzdata
+import ./columns { UnknownColumn }
 import ./towns { Line, fork, moment, place, schedule_at, town }
 
 // The seconds of rest for bus 7 if it stands 200 m along the stem between these two times.
