@@ -1,11 +1,13 @@
 // Small maps for tests, which are laid out in meters east and north of a point on the equator.
 import tzdata
+import ./corridor_file
 import ./events { Event }
 import ./geo { Position }
 import ./layovers { Schedule }
 import ./links { Direction, Link, Place }
 import ./points { Point }
 import ./routes { Route }
+import ./runs { Corridors }
 import ./setup { Setup }
 import ./street_map { StreetMap, StreetName }
 
@@ -103,6 +105,19 @@ pub fn schedule_at(map: StreetMap, east: Int, rows: [Str], zone_name: Str = "UTC
   var text = "latitude,longitude,radius,from,to,days,vehicle\n"
   for row in rows { text.add("0,{longitude(east)},20,{row}\n") }
   layovers.parse(text, tzdata.load(zone_name) else panic("no such zone"), map, 30.0)
+}
+
+// Makes a corridor of each list of links, such as "e10 -n20", which is also its name.
+pub fn corridors_along(map: StreetMap, names: [Text]) -> Corridors {
+  var text = "corridor,street,direction\n"
+  for name in names {
+    for link in name.words() {
+      direction = if link.starts_with("-") { "backward" } else { "forward" }
+      text.add("{name},{link.trim_prefix("-")},{direction}\n")
+    }
+  }
+
+  Corridors(corridor_file.parse(text, map))
 }
 
 pub fn setup_for(map: StreetMap) -> Setup {
