@@ -8,6 +8,7 @@ pub type Event =
   | gap(Break)
   | trip_closed(ClosedTrip)
   | travel_time(TravelTime)
+  | corridor_time(CorridorTime)
   | rejected(line: Size, Rejection)
 
 pub data Break { vehicle: Text, start: Moment, end: Moment, reason: BreakReason }
@@ -31,6 +32,15 @@ pub data TravelTime {
   buses: Size where it > 0,
   total: Seconds,
   is_late: Bool,  // The period was published before, and these buses are to be added to it.
+}
+
+// The runs of a corridor that ended between `start` and `end`.
+pub data CorridorTime {
+  corridor: Size,
+  start: Moment,
+  end: Moment,
+  runs: List<Seconds> where it.size > 0 and it.is_sorted(),
+  is_late: Bool,
 }
 
 // Why a line of input wasn't used.

@@ -132,7 +132,7 @@ fn Fleet.run_lanes(
   for edit lane in @lanes { numbered.append(replace(edit lane.events, [])) }
   numbered.sort_by_int(((line, _)) => line)
   for (_, event) in take numbered {
-    @travel_times.record(setup.map, event)
+    @travel_times.record(setup, event)
     events.push(event)
   }
 }

@@ -80,7 +80,7 @@ fn span_of(event: Event) -> (Text, Moment, Moment)? {
   match event {
     :stretch(vehicle, stretch) => (vehicle, stretch.start, stretch.end)
     :gap(gap) => (gap.vehicle, gap.start, gap.end)
-    :trip_closed(_) | :travel_time(_) | :rejected(_, _) => none
+    :trip_closed(_) | :travel_time(_) | :corridor_time(_) | :rejected(_, _) => none
   }
 }
 

@@ -193,6 +193,7 @@ fn kinds_of(event: Event) -> List<Text> {
     :travel_time(row) => [
       if row.is_late { "late" } else if row.buses > 1 { "shared" } else { "lone" },
     ]
+    :corridor_time(_) => []
     :rejected(_, reason) => [reason.name]
   }
 }

@@ -1,7 +1,9 @@
 // Writes each event as one line of JSON.
 import json { Json }
-import ./events { Break, ClosedTrip, Event, Rejection, TravelTime }
+import ./corridors { Corridor }
+import ./events { Break, ClosedTrip, CorridorTime, Event, Rejection, TravelTime }
 import ./links { Direction }
+import ./setup { Setup }
 import ./street_map { StreetMap }
 import ./stretches { Seconds, Share, Stretch }
 
@@ -13,6 +15,7 @@ type Line =
   | gap(Break)
   | trip_closed(ClosedTrip)
   | travel_time(TravelTimeLine)
+  | corridor_time(CorridorTimeLine)
   | rejected(RejectedLine)
 
 Line is Json {
@@ -45,14 +48,33 @@ data TravelTimeLine {
   late: Bool,
 }
 
+data CorridorTimeLine {
+  corridor: Text,
+  start: Moment,
+  end: Moment,
+  meters: Meters,
+  buses: Int,
+  total_seconds: Seconds,
+  mean_seconds: Seconds,
+  km_per_hour: Speed?,
+  median_seconds: Seconds,
+  p95_seconds: Seconds,
+  free_seconds: Seconds?,
+  delay_seconds: Seconds?,
+  run_seconds: List<Seconds>,
+  late: Bool,
+}
+
 data RejectedLine { line: Int, reason: Rejection }
 
-pub fn line_for(map: StreetMap, event: Event) -> Text {
+pub fn line_for(setup: Setup, event: Event) -> Text {
+  Setup { map, corridors, .. } = setup
   line: Line = match event {
     :stretch(vehicle, stretch) => :stretch(stretch_line(map, vehicle, stretch))
     :gap(gap) => :gap(gap)
     :trip_closed(trip) => :trip_closed(trip)
     :travel_time(row) => :travel_time(travel_time_line(map, row))
+    :corridor_time(row) => :corridor_time(corridor_time_line(corridors.all[row.corridor], row))
     :rejected(number, reason) => :rejected(RejectedLine { line: number, reason })
   }
 
@@ -108,6 +130,34 @@ fn travel_time_line(map: StreetMap, row: TravelTime) -> TravelTimeLine {
     km_per_hour: km_per_hour(row.link.length() * row.buses, row.total),
     late: row.is_late,
   }
+}
+
+fn corridor_time_line(corridor: Corridor, row: CorridorTime) -> CorridorTimeLine {
+  runs = row.runs
+  (length, total) = (corridor.links.sum(link => link.length()), runs.sum(run => run))
+  CorridorTimeLine {
+    corridor: corridor.name,
+    start: row.start,
+    end: row.end,
+    meters: Meters.units(length),
+    buses: runs.size,
+    total_seconds: total,
+    mean_seconds: total.div(runs.size, :half_up),
+    km_per_hour: km_per_hour(length * runs.size, total),
+    median_seconds: percentile(runs, 50),
+    p95_seconds: percentile(runs, 95),
+    free_seconds: corridor.free_time,
+    delay_seconds: corridor.free_time.map(free => runs.sum(run => max(run - free, 0))),
+    run_seconds: runs,
+    late: row.is_late,
+  }
+}
+
+// Returns the shortest time that at least `percent` of the runs don't exceed.
+fn percentile(runs: [Seconds], percent: Int) -> Seconds {
+  require runs.size > 0 and runs.is_sorted() and 0 < percent <= 100
+
+  runs[(runs.size * percent).ceil_div(100) - 1]
 }
 
 fn km_per_hour(centimeters: Int, time: Seconds) -> Speed? {

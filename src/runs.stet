@@ -7,7 +7,7 @@ import ./stretches { Seconds }
 pub data Run { corridor: Size, seconds: Seconds }
 
 // A drive that counts toward its street's travel time.
-pub data Drive { link_id: Int, seconds: Seconds }
+type Drive { link_id: Int, seconds: Seconds }
 
 // All the corridors, which are numbered in the order of their first rows.
 pub type Corridors {
@@ -60,11 +60,11 @@ pub type Streak { drives: List<Drive> = [] }
 pub fn Streak.new() -> Streak { Streak {} }
 
 // Adds the bus's next drive, and returns the runs that it completes.
-pub fn Streak.add(edit self, corridors: Corridors, drive: Drive) -> List<Run> {
+pub fn Streak.add(edit self, corridors: Corridors, link: Link, seconds: Seconds) -> List<Run> {
   if corridors.most_links == 0 { return [] }
 
   if @drives.size >= corridors.most_links { _ = @drives.remove(0) }
-  @drives.push(drive)
+  @drives.push(Drive { link_id: link.id(), seconds })
   corridors.runs_ending(@drives)
 }
 

@@ -11,8 +11,7 @@ fn runs_of(names: [Text], drives: Str) -> List<Text> {
       continue
     }
 
-    drive = Drive { link_id: place(map, name, 0).link.id(), seconds: Seconds.units(1000 << at) }
-    for run in streak.add(corridors, drive) {
+    for run in streak.add(corridors, place(map, name, 0).link, Seconds.units(1000 << at)) {
       found.push("{corridors.all[run.corridor].name} in {run.seconds.to_int(:half_up)}s")
     }
   }

@@ -142,6 +142,11 @@ pub fn outline(map: StreetMap, events: [Event]) -> List<Text> {
       seconds = row.total.to_int(:half_up)
       "{link_name(map, row.link)} {span(row.start, row.end)} {row.buses} in {seconds}s{late}"
     }
+    :corridor_time(row) => {
+      late = if row.is_late { " late" } else { "" }
+      runs = row.runs.map(run => "{run.to_int(:half_up)}s").join(" ")
+      "#{row.corridor} {span(row.start, row.end)} {runs}{late}"
+    }
     :rejected(_, reason) => copy reason.name
   })
 }

@@ -1,14 +1,18 @@
-// Adds up how long buses took to drive each link from end to end, for each period.
+// Adds up how long buses took to drive each link and corridor from end to end, for each period.
 import ./detours { Passage }
-import ./events { Event, TravelTime }
+import ./events { CorridorTime, Event, TravelTime }
 import ./links { Link }
-import ./street_map { StreetMap }
+import ./runs { Run, Streak }
+import ./setup { Setup }
 import ./stretches { Seconds, Stretch }
 
 // A row that hasn't been published. It waits for its `undecided` drives, so they don't become late.
 type Tally { is_late: Bool, buses: Size = 0, total: Seconds = 0, undecided: Size = 0 }
 
-type Period { tallies: Map<Link, Tally> = Map() }
+// The same for a corridor, whose row keeps each run's time.
+type RunTally { is_late: Bool, runs: List<Seconds> = [], undecided: Size = 0 }
+
+type Period { tallies: Map<Link, Tally> = Map(), corridors: Map<Size, RunTally> = Map() }
   claim every link, tally in @tallies { is_believable(link, tally.buses, tally.total) }
 
 // The buses' mean time is at most 20 minutes, or else at most 7.2 ms a centimeter, which is 5 km/h.
@@ -16,8 +20,9 @@ spec fn is_believable(link: Link, buses: Int, total: Seconds) -> Bool {
   total.units * 10 <= buses * max(12_000_000, link.length() * 72)
 }
 
-// One bus's time on the whole of a link.
-type HeldDrive { link: Link, seconds: Seconds, period_start: Moment }
+// One bus's time on the whole of a link, and the runs that it completes, which count just if it
+// does. When a held drive is dropped, the bus's current link isn't timed, which ends its streak.
+type HeldDrive { link: Link, seconds: Seconds, period_start: Moment, runs: List<Run> }
   claim is_believable(@link, 1, @seconds)
 
 // What's known of a bus since its trip's start or its last break.
@@ -28,6 +33,7 @@ type Bus {
   // Its last stretch and the drives that ended in it, which the next may show to be in a detour.
   last: Passage? = none,
   undecided: List<HeldDrive> = [],
+  streak: Streak = Streak.new(),
 }
 
 pub type TravelTimes {
@@ -44,12 +50,12 @@ pub fn TravelTimes.new(period: Duration) -> TravelTimes {
 }
 
 // Each bus's events have to be recorded in order.
-pub fn TravelTimes.record(edit self, map: StreetMap, event: Event) {
+pub fn TravelTimes.record(edit self, setup: Setup, event: Event) {
   match event {
-    :stretch(vehicle, stretch) => @follow(map, vehicle, stretch)
+    :stretch(vehicle, stretch) => @follow(setup, vehicle, stretch)
     :gap(gap) => @forget(gap.vehicle)
     :trip_closed(trip) => @forget(trip.vehicle)
-    :rejected(_, _) | :travel_time(_) => {}
+    :rejected(_, _) | :travel_time(_) | :corridor_time(_) => {}
   }
 }
 
@@ -58,7 +64,8 @@ fn TravelTimes.forget(edit self, vehicle: Str) {
   bus.decide(edit @periods, is_timed: true)
 }
 
-fn TravelTimes.follow(edit self, map: StreetMap, vehicle: Str, stretch: Stretch) {
+fn TravelTimes.follow(edit self, setup: Setup, vehicle: Str, stretch: Stretch) {
+  Setup { map, corridors, .. } = setup
   edit bus = @buses.get_or_insert(vehicle, Bus {})
   passage = Passage.of(stretch)
   is_unlikely_pair =
@@ -77,9 +84,12 @@ fn TravelTimes.follow(edit self, map: StreetMap, vehicle: Str, stretch: Stretch)
     if has_left_link {
       link = share.piece.link
       if bus.driven is some(seconds) and not bus.is_in_detour and not is_parked(link, seconds) {
-        drive = HeldDrive { link, seconds, period_start: clock.round_down(@period) }
+        runs = bus.streak.add(corridors, link, seconds)
+        drive = HeldDrive { link, seconds, period_start: clock.round_down(@period), runs }
         is_late = drive.period_start + @period <= @on_time_after
         bus.hold(edit @periods, drive, is_late)
+      } else {
+        bus.streak.end()
       }
 
       // Which way a bus faced on its first street may have been a guess, which a turn puts right.
@@ -91,20 +101,31 @@ fn TravelTimes.follow(edit self, map: StreetMap, vehicle: Str, stretch: Stretch)
   }
 }
 
-fn Bus.hold(edit self, edit periods: Map<Moment, Period>, drive: HeldDrive, is_late: Bool) {
+fn Bus.hold(edit self, edit periods: Map<Moment, Period>, take drive: HeldDrive, is_late: Bool) {
   edit period = periods.get_or_insert(drive.period_start, Period {})
   period.tallies.get_or_insert(drive.link, Tally { is_late }).undecided += 1
+  for run in drive.runs {
+    period.corridors.get_or_insert(run.corridor, RunTally { is_late }).undecided += 1
+  }
+
   @undecided.push(drive)
 }
 
 // Counts or drops the drives that were held.
 fn Bus.decide(edit self, edit periods: Map<Moment, Period>, is_timed: Bool) {
   for drive in @undecided {
-    edit tally = periods[drive.period_start].tallies[drive.link]
+    edit period = periods[drive.period_start]
+    edit tally = period.tallies[drive.link]
     tally.undecided -= 1
     if is_timed {
       tally.buses += 1
       tally.total += drive.seconds
+    }
+
+    for run in drive.runs {
+      edit run_tally = period.corridors[run.corridor]
+      run_tally.undecided -= 1
+      if is_timed { run_tally.runs.push(run.seconds) }
     }
   }
 
@@ -136,11 +157,12 @@ pub fn TravelTimes.settle(edit self, until: Moment, may_pass_junction_by: fn(Str
 pub fn TravelTimes.publish(edit self, until: Moment, edit events: List<Event>) {
   claim (old events).is_prefix_of(events)
   claim every event in events[(old events).size..] {
-    event is :travel_time(row) and is_believable(row.link, row.buses, row.total)
+    event is :corridor_time(_)
+      or (event is :travel_time(row) and is_believable(row.link, row.buses, row.total))
   }
 
   for start in @periods.keys().filter(start => start + @period <= until).sorted() {
-    Period { tallies } = @periods.swap_remove(start) else panic("it was just listed")
+    Period { tallies, corridors } = @periods.swap_remove(start) else panic("it was just listed")
     end = start + @period
     @mark_due(end)
     for entry in tallies.entry_list().sorted_by(entry => entry.key.id()) {
@@ -150,6 +172,16 @@ pub fn TravelTimes.publish(edit self, until: Moment, edit events: List<Event>) {
         @periods.get_or_insert(start, Period {}).tallies[link] = entry.value
       } else if buses > 0 {
         events.push(:travel_time(TravelTime { link, start, end, buses, total, is_late }))
+      }
+    }
+
+    for corridor in corridors.keys().sorted() {
+      tally = corridors[corridor]
+      if tally.undecided > 0 {
+        @periods.get_or_insert(start, Period {}).corridors[corridor] = tally
+      } else if tally.runs.size > 0 {
+        (runs, is_late) = (tally.runs.sorted(), tally.is_late)
+        events.push(:corridor_time(CorridorTime { corridor, start, end, runs, is_late }))
       }
     }
   }

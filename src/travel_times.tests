@@ -2,10 +2,9 @@ import ./detour_model
 import ./events { Break, ClosedTrip }
 import ./mornings
 import ./routes { Route }
-import ./setup { Setup }
 import ./street_map { StreetMap }
 import ./stretches { Rest }
-import ./towns { grid, moment, outline, place }
+import ./towns { corridors_along, grid, moment, outline, place, setup_for }
 
 // A drive from the middle of the first link to the middle of the last. Each is 200 m long.
 fn drive(vehicle: Str, names: Str, start: Int, end: Int, rest: Rest? = none) -> Event {
@@ -14,17 +13,18 @@ fn drive(vehicle: Str, names: Str, start: Int, end: Int, rest: Rest? = none) -> 
   :stretch(vehicle, Stretch(route, moment(start), moment(end), rest))
 }
 
-fn TravelTimes.after(edit self, events: [Event], until: Int) -> List<Text> {
-  for event in events { @record(grid([]), event) }
+fn TravelTimes.after(edit self, events: [Event], until: Int, corridors: [Text] = []) -> List<Text> {
+  setup = Setup { ..setup_for(grid([])), corridors: corridors_along(grid([]), corridors) }
+  for event in events { @record(setup, event) }
   @settle(moment(until), (_, _) => false)
   var published = List<Event>()
   @publish(moment(until), edit published)
   outline(grid([]), published)
 }
 
-fn published(events: [Event]) -> List<Text> {
+fn published(events: [Event], corridors: [Text] = []) -> List<Text> {
   var times = TravelTimes(15m)
-  times.after(events, 9000)
+  times.after(events, 9000, corridors)
 }
 
 test "a link counts once a bus has driven all of it, however many stretches that took" {
@@ -266,4 +266,54 @@ test "after a detour, a bus is timed from the next street that it enters, even b
   detour = drive("7", "e10 n20 -e11", 0, 20)
   expect timed_after_e10([detour, drive("7", "-e11", 20, 30), drive("7", "-e11 e11 e21", 30, 90)])
     == "e11"
+}
+
+test "a run is in the period in which it ended, after that period's streets and in the file's order" {
+  events = [drive("7", "e00 e10 e20 n30", 860, 920), drive("8", "e00 e10 e20 n30", 900, 930)]
+  expect published(events, ["e20", "e10 e20", "e10"]) == [
+    "e10 0-900 1 in 20s",
+    "#2 0-900 20s",
+    "e10 900-1800 1 in 10s",
+    "e20 900-1800 2 in 30s",
+    "#0 900-1800 10s 20s",
+    "#1 900-1800 20s 40s",
+    "#2 900-1800 10s",
+  ]
+}
+
+test "a late row has only its own runs" {
+  var times = TravelTimes(15m)
+  expect times.after([drive("7", "e00 e10 e20", 0, 40)], 900, ["e10"]).last() == "#0 0-900 20s"
+  expect times.after([drive("8", "e00 e10 e20", 0, 60)], 901, ["e10"]).last() == "#0 0-900 30s late"
+}
+
+// Returns the corridor's rows, for a bus that has just driven e10 in 20 s and is halfway along e20.
+fn runs_after_e10(corridor: Str, events: [Event]) -> List<Text> {
+  published([drive("7", "e00 e10 e20", 0, 40)] + events, [corridor])
+    .filter(row => row.starts_with("#"))
+}
+
+test "parking or a break spoils a run, and a layover is left out of it" {
+  onward = drive("7", "e20 n30 n31", 1500, 1540)
+  rest = Rest { piece: 0, length: 1h }
+  gap = Break { vehicle: "7", start: moment(40), end: moment(1500), reason: :no_route }
+  expect runs_after_e10("e10 e20 n30", [drive("7", "e20", 40, 1500, rest), onward])
+    == ["#0 900-1800 60s"]
+  expect runs_after_e10("e10 e20 n30", [drive("7", "e20", 40, 1500), onward]) == []
+  expect runs_after_e10("e10 e20 n30", [:gap(gap), onward]) == []
+}
+
+test "a detour spoils a run, even if it's only the next stretch that shows it" {
+  // The way out is too direct to be a detour by itself.
+  (out, corridor) = (drive("7", "e20 n30 n31", 40, 60), each("e10 e20", "e10 e20 n30 n31"))
+  expect runs_after_e10(corridor, [out, drive("7", "n31 -e22 -n21", 60, 80)]) == []
+  expect runs_after_e10(corridor, [out, drive("7", "n31 -e22 -n21", 60, 150)]).size == 1
+}
+
+test "the drives on either side of a detour aren't joined into a run" {
+  way_in = drive("7", "e00 e10 e20", 0, 40)
+  detour = drive("7", "e20 n30 -e21 -n20", 41, 70)
+  way_out = drive("7", "-n20 e20 n30", 70, 200)
+  expect published([way_in, drive("7", "e20", 40, 41), detour, way_out], ["e10 e20"])
+    == ["e10 0-900 1 in 20s", "e20 0-900 1 in 65s"]
 }

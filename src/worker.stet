@@ -101,7 +101,7 @@ fn match_inputs(setup: Setup, policy: Policy) {
 // Returns false if the writer has failed.
 fn send(setup: Setup, events: [Event]) -> Bool {
   if events.is_empty() { return true }
-  queue.put(outbox, parallel.map(events, event => output.line_for(setup.map, event)).join(""))
+  queue.put(outbox, parallel.map(events, event => output.line_for(setup, event)).join(""))
 }
 
 fn write_outputs() {
