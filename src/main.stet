@@ -1,4 +1,4 @@
-// roadspeeds --map FILE [--layovers FILE] [FEED]
+// roadspeeds --map FILE [--layovers FILE] [--corridors FILE] [FEED]
 //
 // Fits bus positions to a street map, and prints the paths and the streets' travel times.
 import cli
@@ -6,9 +6,11 @@ import io
 import sockets
 import system
 import tzdata
+import ./corridor_file
 import ./layovers { Schedule }
 import ./map_file
 import ./matcher { Noise }
+import ./runs { Corridors }
 import ./setup { Setup }
 import ./thinning { Policy }
 import ./worker
@@ -21,6 +23,7 @@ data Options {
   feed: cli.File?,       // lines of vehicle,time,latitude,longitude (default: standard input)
   map: cli.File,         // the streets, as CSV
   layovers: cli.File?,   // the scheduled layovers, as CSV
+  corridors: cli.File?,  // the corridors to time, as CSV
   zone: Text = "UTC",    // the time zone of the layovers, such as America/Chicago
   noise: Noise = 20.0,   // the usual error of a position
   wait: Limit = 2m,      // how long a decision may wait for later points
@@ -61,8 +64,14 @@ fn load_setup(options: Options) -> Setup {
     Schedule.empty()
   }
 
+  corridors = if options.corridors is some(file) {
+    Corridors(load(file, text => corridor_file.parse(text, map)))
+  } else {
+    Corridors([])
+  }
+
   Options { noise, wait, silence, period, .. } = options
-  Setup { map, schedule, noise, wait, silence, period }
+  Setup { map, schedule, corridors, noise, wait, silence, period }
 }
 
 fn report_error(exit_code: u8, message: Str) -> u8 {

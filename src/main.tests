@@ -200,3 +200,211 @@ test "a schedule with a misspelled column is refused, and the column is named" w
       == failure(2, "rests: line 1: a schedule can't have a column called {column}")
   })
 }
+
+// The corridors' towns are laid out in meters east and north of 45 N, 7 E.
+type Spot = (Int, Int)
+
+fn latitude(north: Int) -> Text { (45.0 + F64(north) / 111_131.8).to_fixed(7) }
+fn longitude(east: Int) -> Text { (7.0 + F64(east) / 78_846.8).to_fixed(7) }
+
+fn street(id: Str, from: Spot, to: Spot, is_one_way: Bool = true) -> Text {
+  shape = [from, to].map(((east, north)) => "{longitude(east)} {latitude(north)}").join(", ")
+  "{id},{from.0}/{from.1},{to.0}/{to.1},{is_one_way},\"LINESTRING ({shape})\"\n"
+}
+
+// The streets a, b, c and so on run east.
+fn road(count: Int, meters: Int, is_one_way: Bool = true) -> Text {
+  List
+    .filled_by(count, i => {
+      street("abcdefg"[i..i + 1], (i * meters, 0), (i * meters + meters, 0), is_one_way)
+    })
+    .join("")
+}
+
+// Each point has its seconds after 08:00 on 2 March 2026, and its meters east and north.
+fn trip(bus: Int, points: [(Int, Int, Int)]) -> Text {
+  points
+    .map(((seconds, east, north)) => {
+      "{bus},{1_772_438_400 + seconds},{latitude(north)},{longitude(east)}\n"
+    })
+    .join("")
+}
+
+// From the middle of a to the middle of d, on streets of 200 m.
+fn steady_trip(bus: Int, start: Int, gap: Int) -> Text {
+  trip(bus, List.filled_by(4, i => (start + i * gap, 100 + i * 200, 0)))
+}
+
+fn write_corridors(town: Str, corridors: Str) {
+  scenarios.write_file("map", "id,from,to,one_way,shape\n{town}")
+  scenarios.write_file("corridors", corridors)
+}
+
+// Returns the corridors' lines, and checks that the others are what they are without the option.
+fn corridor_lines(town: Str, corridors: Str, feed: Str, options: Str = "") -> List<Text> {
+  write_corridors(town, corridors)
+  result = run_command("--map map --thin off{options} --corridors corridors", input: feed)
+  expect result.exit_code == 0 and result.stderr == ""
+
+  lines = result.stdout.lines()
+  expect lines.filter(line => not line.contains("corridor_time"))
+    == run_command("--map map --thin off{options}", input: feed).stdout.lines()
+  lines.filter(line => line.contains("corridor_time")).map(line => copy line)
+}
+
+// Leaves just the values of each line's fields, from the corridor's name on.
+fn values(lines: [Text]) -> List<Text> {
+  lines.map(line => {
+    fields = line.trim_suffix("}").split_text(`,"`).map(field => field.cut(':').1 else "")
+    fields[1..].join(" ").replace(`"`, "").replace("2026-03-02T", "").replace(":00.000Z", "")
+  })
+}
+
+test "a corridor's line has its runs, and not the bus that joined halfway" with scenarios {
+  town = road(4, 200) + street("side", (400, 300), (400, 0))
+  corridors = """
+    corridor,street,direction,free_km_per_hour
+    High Street east,b,forward,50
+    High Street east,c,forward,35
+    """
+  feed = steady_trip(1, 0, 30)
+    + steady_trip(2, 100, 16)
+    + steady_trip(3, 200, 70)
+    + steady_trip(4, 430, 24)
+    + trip(5, [(520, 400, 200), (550, 500, 0), (570, 700, 0)])
+  expected = [
+    `{"type":"corridor_time","corridor":"High Street east","start":"2026-03-02T08:00:00.000Z",`,
+    `"end":"2026-03-02T08:15:00.000Z","meters":399.99,"buses":4,"total_seconds":279.999,`,
+    `"mean_seconds":70.000,"km_per_hour":20.6,"median_seconds":48.000,"p95_seconds":139.999,`,
+    `"free_seconds":34.970,"delay_seconds":143.089,"run_seconds":[32.000,48.000,60.000,139.999],`,
+    `"late":false}`,
+  ]
+  with_tool(() => {
+    expect corridor_lines(town, corridors, feed) == [expected.join("")]
+  })
+}
+
+test "corridors that share streets each get their runs, in the period in which those end"
+    with scenarios {
+  corridors = """
+    corridor,street,direction,note
+    west,d,backward,
+    long,b,forward,from the bridge
+    west,c,backward,
+    long,c,forward,
+    just b,b,forward,
+    long,d,forward,
+    ends,c,forward,
+    ends,d,forward,
+    from a,a,forward,
+    from a,b,forward,
+    """
+  feed = trip(7, [(850, 100, 0), (880, 300, 0), (910, 500, 0), (950, 700, 0), (980, 900, 0)])
+  with_tool(() => {
+    expect values(corridor_lines(road(5, 200, is_one_way: false), corridors, feed)) == [
+      "just b 08:00 08:15 199.99 1 30.000 30.000 24.0 30.000 30.000 null null [30.000] false",
+      "long 08:15 08:30 599.99 1 100.000 100.000 21.6 100.000 100.000 null null [100.000] false",
+      "ends 08:15 08:30 400.00 1 70.000 70.000 20.6 70.000 70.000 null null [70.000] false",
+    ]
+  })
+}
+
+test "a corridor's time leaves out a layover" with scenarios {
+  corridors = """
+    corridor,street,direction,free_km_per_hour
+    through,b,forward,40
+    through,c,forward,40
+    through,d,forward,40
+    """
+  feed = trip(7, [(0, 150, 0), (30, 450, 0), (60, 750, 0), (120, 750, 0), (180, 750, 0)])
+    + trip(7, [(240, 750, 0), (270, 1050, 0), (300, 1350, 0)])
+  with_tool(() => {
+    scenarios.write_file("rests", "latitude,longitude,radius,from,to\n45,7.0095121,20,08:00,09:00")
+    expect values(corridor_lines(road(5, 300), corridors, feed, " --layovers rests")) == [
+      "through 08:00 08:15 900.00 1 90.000 90.000 36.0 90.000 90.000 81.000 9.000 [90.000] false",
+    ]
+  })
+}
+
+test "a corridor has no run across a break or an unlikely detour" with scenarios {
+  town = road(7, 150)
+    + street("up", (300, 0), (300, 150))
+    + street("over", (300, 150), (450, 150))
+    + street("down", (450, 150), (450, 0))
+  corridors = """
+    corridor,street,direction
+    broken,b,forward
+    broken,c,forward
+    after,c,forward
+    after,d,forward
+    round,up,forward
+    round,over,forward
+    round,down,forward
+    last,e,forward
+    last,f,forward
+    """
+  feed = trip(7, [(0, 50, 0), (20, 200, 0), (40, 375, 0), (60, 375, -2000), (80, 200, 0)])
+    + trip(7, [(100, 375, 0), (120, 525, 0), (140, 675, 0)])
+    + trip(8, [(200, 75, 0), (215, 175, 0), (230, 275, 0), (245, 375, 150), (260, 475, 0)])
+    + trip(8, [(275, 575, 0), (290, 675, 0), (310, 825, 0), (330, 975, 0)])
+  with_tool(() => {
+    expect values(corridor_lines(town, corridors, feed)) == [
+      "after 08:00 08:15 300.01 1 38.573 38.573 28.0 38.573 38.573 null null [38.573] false",
+      "last 08:00 08:15 300.00 1 41.249 41.249 26.2 41.249 41.249 null null [41.249] false",
+    ]
+  })
+}
+
+test "a ring's laps are counted from its own first street" with scenarios {
+  town = street("a", (0, 0), (400, 0))
+    + street("b", (400, 0), (400, 400))
+    + street("c", (400, 400), (0, 400))
+    + street("d", (0, 400), (0, 0))
+  corridors = "corridor,street,direction\n"
+    + ["a", "b", "c", "d"].map(id => "ring,{id},forward\n").join("")
+    + ["c", "d", "a", "b"].map(id => "ring from c,{id},forward\n").join("")
+  feed = trip(7, [(0, 0, 200), (40, 200, 0), (80, 400, 200), (120, 200, 400), (160, 0, 200)])
+    + trip(7, [(200, 200, 0), (260, 400, 200), (320, 200, 400), (380, 0, 200), (440, 200, 0)])
+    + trip(7, [(480, 400, 200)])
+  with_tool(() => {
+    expect values(corridor_lines(town, corridors, feed)) == [
+      "ring 08:00 08:15 1599.98 2 390.000 195.000 29.5 160.000 230.000 null null "
+        + "[160.000,230.000] false",
+      "ring from c 08:00 08:15 1599.98 1 190.000 190.000 30.3 190.000 190.000 null null "
+        + "[190.000] false",
+    ]
+  })
+}
+
+test "a run that's heard of after its period is published gets a late line" with scenarios {
+  corridors = "corridor,street,direction,free_km_per_hour\nmain,b,forward,36\nmain,c,forward,36"
+  later =
+    [(1500, 50, 0), (1510, 120, 0)].flat_map(point => [2, 3, 4].map(bus => trip(bus, [point])))
+  feed = steady_trip(1, 0, 30) + later.join("") + steady_trip(5, 100, 45)
+  with_tool(() => {
+    expect values(corridor_lines(road(4, 200), corridors, feed)) == [
+      "main 08:00 08:15 399.99 1 60.000 60.000 24.0 60.000 60.000 39.999 20.001 [60.000] false",
+      "main 08:00 08:15 399.99 1 89.999 89.999 16.0 89.999 89.999 39.999 50.000 [89.999] true",
+    ]
+  })
+}
+
+test "a bad corridor file is refused before anything is printed" with scenarios {
+  (rest_of_file, message) = each(
+    (
+      "\ngood,a,forward\ngood,b,forward\nGappy,b,forward\nGappy,d,forward",
+      "line 5: corridor Gappy: the street doesn't begin at the junction where the previous one ends",
+    ),
+    (
+      "\nUpstream,c,backward\nUpstream,b,backward",
+      "line 2: corridor Upstream: a one-way street is driven backward",
+    ),
+    ("\nVia Città,z,forward", `line 2: corridor "Via Città": the street isn't in the map`),
+    (",free_kmh", "line 1: a corridor file can't have a column called free_kmh"),
+  )
+  with_tool(() => {
+    write_corridors(road(4, 200), "corridor,street,direction{rest_of_file}")
+    expect run_command("--map map --corridors corridors", input: steady_trip(1, 0, 30))
+      == failure(2, "corridors: {message}")
+  })
+}

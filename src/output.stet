@@ -56,11 +56,12 @@ data CorridorTimeLine {
   buses: Int,
   total_seconds: Seconds,
   mean_seconds: Seconds,
-  km_per_hour: Speed?,
+  km_per_hour: Speed?,  // left out if it's none, as a street's is
   median_seconds: Seconds,
   p95_seconds: Seconds,
-  free_seconds: Seconds?,
-  delay_seconds: Seconds?,
+  // These two are never left out, and `some(none)` is written as null.
+  free_seconds: Seconds??,
+  delay_seconds: Seconds??,
   run_seconds: List<Seconds>,
   late: Bool,
 }
@@ -146,11 +147,15 @@ fn corridor_time_line(corridor: Corridor, row: CorridorTime) -> CorridorTimeLine
     km_per_hour: km_per_hour(length * runs.size, total),
     median_seconds: percentile(runs, 50),
     p95_seconds: percentile(runs, 95),
-    free_seconds: corridor.free_time,
-    delay_seconds: corridor.free_time.map(free => runs.sum(run => max(run - free, 0))),
+    free_seconds: some(corridor.free_time),
+    delay_seconds: some(corridor.free_time.map(free => delay(runs, free))),
     run_seconds: runs,
     late: row.is_late,
   }
+}
+
+fn delay(runs: [Seconds], free_time: Seconds) -> Seconds {
+  runs.sum(run => max(run - free_time, 0))
 }
 
 // Returns the shortest time that at least `percent` of the runs don't exceed.

@@ -24,10 +24,10 @@ test "the median and the 95th percentile are times of real runs" {
 
 test "a fast run doesn't make up for a slow one's delay" {
   line = line_of([5, 20, 20.001, 50])
-  expect line.free_seconds == 20 and line.delay_seconds == 30.001
+  expect line.free_seconds == some(some(20)) and line.delay_seconds == some(some(30.001))
 }
 
 test "a mean is rounded half up, and runs that took no time have no speed" {
   expect line_of([0.001, 0.002]).mean_seconds == 0.002
-  expect line_of([0, 0]).km_per_hour is none
+  expect not json.encode(Line.corridor_time(line_of([0, 0]))).contains("km_per_hour")
 }
