@@ -1,5 +1,5 @@
-// Draws a whole morning for a test: a town, its layovers, the options and a feed from several
-// buses, which halt, stray off the map, fall silent, repeat themselves and are heard late.
+// Draws a whole morning for a test: a town, its layovers and corridors, the options and a feed from
+// several buses, which halt, stray off the map, fall silent, repeat themselves and are heard late.
 import random { Rng }
 import zone { Zone }
 import ./events { Event }
@@ -13,7 +13,7 @@ import ./points { Point }
 import ./setup { Setup }
 import ./street_map { StreetMap }
 import ./stretches { Stretch }
-import ./towns { Line, latitude, longitude, moment, town }
+import ./towns { Line, corridors_along, latitude, link_name, longitude, moment, town }
 
 pub const buses: List<Text> = ["ash", "elm", "fir", "oak"]
 
@@ -75,7 +75,28 @@ pub fn draw(seed: Int, lateness: Duration = usual_lateness) -> Morning {
   }
 
   arrivals.sort_by(arrival => arrival.0)
-  Morning { setup, layovers: drawn, feed: arrivals.map(((_, bus, point)) => (bus, point)) }
+  Morning {
+    setup: Setup { ..setup, corridors: corridors_along(map, draw_corridors(edit rng, map)) },
+    layovers: drawn,
+    feed: arrivals.map(((_, bus, point)) => (bus, point)),
+  }
+}
+
+// Draws walks of one to five links, which overlap, turn back and go round blocks.
+fn draw_corridors(edit rng: Rng, map: StreetMap) -> List<Text> {
+  links = map.streets.flat_map(street => street.links())
+  var names = List<Text>()
+  for _ in 0..300 {
+    var walk: List<Link> = [pick(edit rng, links)]
+    for _ in 0..rng.below(5) {
+      onward = map.links_after(walk[walk.size - 1]).filter(link => not walk.has(link))
+      if not onward.is_empty() { walk.push(pick(edit rng, onward)) }
+    }
+
+    _ = names.push_unique(walk.map(link => link_name(map, link)).join(" "))
+  }
+
+  names
 }
 
 fn pick<T: Copy>(edit rng: Rng, choices: [T]) -> T { choices[rng.below(choices.size)] }
@@ -193,7 +214,9 @@ fn kinds_of(event: Event) -> List<Text> {
     :travel_time(row) => [
       if row.is_late { "late" } else if row.buses > 1 { "shared" } else { "lone" },
     ]
-    :corridor_time(_) => []
+    :corridor_time(row) => [
+      if row.is_late { "late_run" } else if row.runs.size > 1 { "shared_run" } else { "lone_run" },
+    ]
     :rejected(_, reason) => [reason.name]
   }
 }
@@ -205,5 +228,6 @@ test "ten mornings have every kind of event, so the tests that draw them aren't 
   }
 
   expect seen.keys().sorted().join(" ")
-    == "late layover lone no_route off_map out_of_order shared shutdown silence thinned"
+    == "late late_run layover lone lone_run no_route off_map out_of_order shared shared_run "
+      + "shutdown silence thinned"
 }

@@ -122,7 +122,7 @@ fn streets_driven(events: [Event], bus: Str) -> List<List<Share>> {
   })
 }
 
-test "on any town, thinning that comes and goes changes no path, break or travel time" (
+test "on any town, thinning that comes and goes changes no path, break or row" (
   seed: u32,
   is_busy: [Bool; 8]?,
   lateness: mornings.Lateness?,
@@ -131,8 +131,8 @@ test "on any town, thinning that comes and goes changes no path, break or travel
   with_thinning =
     morning.run(line => if is_busy is some(spells) { spells[line / 5 % 8] } else { true })
   without = morning.run(_ => false)
-  expect with_thinning.filter(event => event is :travel_time(_) | :gap(_) | :rejected(_, _))
-    == without.filter(event => event is :travel_time(_) | :gap(_) | :rejected(_, _))
+  expect with_thinning.filter(event => event is not :stretch(_, _) | :trip_closed(_))
+    == without.filter(event => event is not :stretch(_, _) | :trip_closed(_))
   for bus in mornings.buses {
     expect streets_driven(with_thinning, bus) == streets_driven(without, bus)
   }

@@ -2,6 +2,7 @@ import ./detour_model
 import ./events { Break, ClosedTrip }
 import ./mornings
 import ./routes { Route }
+import ./runs { Corridors }
 import ./street_map { StreetMap }
 import ./stretches { Rest }
 import ./towns { corridors_along, grid, moment, outline, place, setup_for }
@@ -85,15 +86,21 @@ data Drive { bus: Text, link: Link, seconds: Seconds, left_at: Moment, is_in_det
 
 // Works out the drives that are timed from the stretches and breaks that were printed.
 fn drives_in(map: StreetMap, events: [Event]) -> List<Drive> {
-  whole_drives_in(map, events).filter(drive => {
-    is_parked =
-      drive.seconds > 1200 and drive.link.length() * 3_600_000 < 5_000_00 * drive.seconds.units
-    not drive.is_in_detour and not is_parked
-  })
+  whole_drives_in(map, events).filter(drive => drive.is_timed())
+}
+
+fn Drive.is_timed(self) -> Bool {
+  is_parked = @seconds > 1200 and @link.length() * 3_600_000 < 5_000_00 * @seconds.units
+  not @is_in_detour and not is_parked
 }
 
 fn whole_drives_in(map: StreetMap, events: [Event]) -> List<Drive> {
-  var drives = List<Drive>()
+  unbroken_drives_in(map, events).flat_map(drives => drives)
+}
+
+// Each list has one bus's whole drives, with no break and no end of a trip between them.
+fn unbroken_drives_in(map: StreetMap, events: [Event]) -> List<List<Drive>> {
+  var drives = List<List<Drive>>()
   for bus in mornings.buses {
     for run in mornings.unbroken_runs(events, bus) {
       var visits = List<Drive>(), clock = run[0].start
@@ -120,7 +127,7 @@ fn whole_drives_in(map: StreetMap, events: [Event]) -> List<Drive> {
       // its last.
       first = visits[0].link.street
       entered = visits.find_where(visit => visit.link.street != first) else continue
-      drives.extend(visits[entered..visits.size - 1])
+      drives.push(visits[entered..visits.size - 1])
     }
   }
 
@@ -316,4 +323,128 @@ test "the drives on either side of a detour aren't joined into a run" {
   way_out = drive("7", "-n20 e20 n30", 70, 200)
   expect published([way_in, drive("7", "e20", 40, 41), detour, way_out], ["e10 e20"])
     == ["e10 0-900 1 in 20s", "e20 0-900 1 in 65s"]
+}
+
+// One bus's run of a corridor.
+data ModelRun { corridor: Size, seconds: Seconds, left_at: Moment }
+
+// Works out the runs from the stretches and breaks that were printed, by trying every corridor from
+// every drive.
+fn runs_in(setup: Setup, events: [Event]) -> List<ModelRun> {
+  var runs = List<ModelRun>()
+  for drives in unbroken_drives_in(setup.map, events) {
+    for first in 0..drives.size {
+      for corridor, it in setup.corridors.all {
+        along = drives[first..].first_items(it.links.size)
+        if along.map(drive => drive.link) == it.links and along.all(drive => drive.is_timed()) {
+          seconds = along.sum(drive => drive.seconds)
+          runs.push(ModelRun { corridor, seconds, left_at: along[along.size - 1].left_at })
+        }
+      }
+    }
+  }
+
+  runs
+}
+
+fn corridor_rows_in(events: [Event]) -> List<CorridorTime> {
+  events.filter_map(event => if event is :corridor_time(row) { row } else { none })
+}
+
+fn CorridorTime.covers(self, run: ModelRun) -> Bool {
+  run.corridor == @corridor and @start <= run.left_at < @end
+}
+
+fn CorridorTime.adds_to(self, other: CorridorTime) -> Bool {
+  other.corridor == @corridor and other.start == @start
+}
+
+test "ten mornings have runs of long corridors, so the tests that draw them aren't empty" {
+  sizes = List.filled_by(10, seed => mornings.draw(seed)).flat_map(morning => {
+    runs_in(morning.setup, morning.run(_ => false))
+      .map(run => morning.setup.corridors.all[run.corridor].links.size)
+  })
+
+  expect sizes.count(size => size == 2) > 50 and sizes.count(size => size > 2) > 10
+}
+
+test "a corridor's rows have each run once, and nothing else" (
+  seed: u32,
+  lateness: mornings.Lateness?,
+  may_thin: Bool,
+) {
+  morning = mornings.draw(seed, lateness.map(seconds => seconds * 1s) else mornings.usual_lateness)
+  events = morning.run(_ => may_thin)
+  (runs, rows) = (runs_in(morning.setup, events), corridor_rows_in(events))
+  for row in rows {
+    expect row.start.ms() % morning.setup.period.ms() == 0
+    expect row.end == row.start + morning.setup.period
+    expect rows.filter(it => it.adds_to(row)).flat_map(it => it.runs).sorted()
+      == runs.filter(run => row.covers(run)).map(run => run.seconds).sorted()
+  }
+
+  expect rows.sum(row => row.runs.size) == runs.size
+}
+
+test "a corridor of one street gets that street's rows, at the same times" (
+  seed: u32,
+  lateness: mornings.Lateness,
+) {
+  morning = mornings.draw(seed, lateness * 1s)
+  for events in morning.run_by_line(_ => false) {
+    (street_rows, corridor_rows) = (rows_in(events), corridor_rows_in(events))
+    for number, corridor in morning.setup.corridors.all {
+      [link] = corridor.links else continue
+      expect corridor_rows.filter(row => row.corridor == number).map(row => {
+        CorridorTime { start, end, runs, is_late, .. } = row
+        TravelTime { link, start, end, buses: runs.size, total: runs.sum(run => run), is_late }
+      }) == street_rows.filter(row => row.link == link)
+    }
+  }
+}
+
+test "a corridor's row comes when it's due, by its last street's, and no run is late by waiting" (
+  seed: u32,
+  lateness: mornings.Lateness,
+) {
+  morning = mornings.draw(seed, lateness * 1s)
+  Setup { corridors, silence, wait, .. } = morning.setup
+  (printed, feed_times) = (morning.run_by_line(_ => false), morning.feed_times())
+  all_runs = runs_in(morning.setup, printed.flat_map(events => events))
+  var street_rows = List<TravelTime>(), rows = List<CorridorTime>()
+  for line, events in printed {
+    for row in corridor_rows_in(events) {
+      due = feed_times.find_where(now => now >= row.end + silence + wait) else feed_times.size
+      expect line >= due
+      if row.is_late {
+        in_time = runs_in(morning.setup, printed[..due].flat_map(earlier => earlier))
+        expect rows.filter(it => it.adds_to(row) and not it.is_late).sum(it => it.runs.size)
+          >= in_time.count(run => row.covers(run) and all_runs.has(run))
+      } else {
+        last_link = corridors.all[row.corridor].last_link()
+        expect not rows.any(it => it.adds_to(row))
+        expect not street_rows.any(it => it.link == last_link and it.start == row.start)
+      }
+
+      rows.push(row)
+    }
+
+    street_rows.append(rows_in(events))
+  }
+}
+
+test "corridors change no other line, nor when it's printed" (
+  seed: u32,
+  lateness: mornings.Lateness,
+) {
+  morning = mornings.draw(seed, lateness * 1s)
+  without = mornings.Morning {
+    ..morning,
+    setup: Setup { ..morning.setup, corridors: Corridors([]) },
+  }
+
+  expect morning
+      .run_by_line(_ => false)
+      .map(events => events.filter(it => it is not :corridor_time(_)))
+    == without.run_by_line(_ => false)
 }
