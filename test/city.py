@@ -151,33 +151,43 @@ def is_unlikely_detour(city, stretches):
     )
 
 
+def drives_in(city, run):
+    """Returns (link, milliseconds, when it left) for each street that's left. Milliseconds are None
+    if the drive isn't timed."""
+    in_detours = set()
+    for start in range(len(run)):
+        for end in (start + 1, start + 2):
+            if is_unlikely_detour(city, run[start:end]):
+                in_detours.update(range(start, end))
+
+    drives = []
+    clock, driven, entered_in = round(seconds_of(run[0]["start"]) * 1000), None, 0
+    first_street = run[0]["path"][0]["street"]
+    for at, stretch in enumerate(run):
+        for item, following in zip(stretch["path"], stretch["path"][1:] + [None]):
+            clock += round((item["seconds"] + item["layover_seconds"]) * 1000)
+            if driven is not None:
+                driven += round(item["seconds"] * 1000)
+            if following is None:
+                break
+            is_timed = driven is not None and in_detours.isdisjoint(range(entered_in, at + 1))
+            is_parked = is_timed and driven > 1_200_000 and 3600 * item["to_meters"] / driven < 5
+            link = item["street"], item["direction"]
+            drives.append((link, driven if is_timed and not is_parked else None, clock // 1000))
+            if driven is not None or following["street"] != first_street:
+                driven, entered_in = 0, at
+    return drives
+
+
 def check_travel_times(city, events, period=900):
     """Checks that the printed travel times add up the printed stretches, to the millisecond."""
     buses, totals = Counter(), Counter()
     for run in unbroken_runs(events):
-        in_detours = set()
-        for start in range(len(run)):
-            for end in (start + 1, start + 2):
-                if is_unlikely_detour(city, run[start:end]):
-                    in_detours.update(range(start, end))
-
-        clock, driven, entered_in = round(seconds_of(run[0]["start"]) * 1000), None, 0
-        first_street = run[0]["path"][0]["street"]
-        for at, stretch in enumerate(run):
-            for item, following in zip(stretch["path"], stretch["path"][1:] + [None]):
-                clock += round((item["seconds"] + item["layover_seconds"]) * 1000)
-                if driven is not None:
-                    driven += round(item["seconds"] * 1000)
-                if following is None:
-                    break
-                if driven is not None and in_detours.isdisjoint(range(entered_in, at + 1)):
-                    is_parked = driven > 1_200_000 and 3600 * item["to_meters"] / driven < 5
-                    if not is_parked:
-                        key = item["street"], item["direction"], clock // 1000 // period * period
-                        buses[key] += 1
-                        totals[key] += driven
-                if driven is not None or following["street"] != first_street:
-                    driven, entered_in = 0, at
+        for link, driven, left in drives_in(city, run):
+            if driven is not None:
+                key = *link, left // period * period
+                buses[key] += 1
+                totals[key] += driven
 
     for row in (event for event in events if event["type"] == "travel_time"):
         key = row["street"], row["direction"], seconds_of(row["start"])
