@@ -134,6 +134,19 @@ fn travel_time_line(map: StreetMap, row: TravelTime) -> TravelTimeLine {
 }
 
 fn corridor_time_line(corridor: Corridor, row: CorridorTime) -> CorridorTimeLine {
+  // Rows are combined by their runs, so the line has just those, and its other figures agree.
+  claim result.run_seconds == row.runs and result.buses == row.runs.size
+  claim result.total_seconds.units == row.runs.sum(run => run.units)
+  claim is_percentile(result.median_seconds, row.runs, 50)
+  claim is_percentile(result.p95_seconds, row.runs, 95)
+
+  // A fast run never hides another's delay.
+  claim if corridor.free_time is some(free) {
+    result.delay_seconds is some(some(delay))
+      and delay >= 0
+      and every run in row.runs { delay.units >= run.units - free.units }
+  }
+
   runs = row.runs
   (length, total) = (corridor.links.sum(link => link.length()), runs.sum(run => run))
   CorridorTimeLine {
@@ -158,9 +171,16 @@ fn delay(runs: [Seconds], free_time: Seconds) -> Seconds {
   runs.sum(run => max(run - free_time, 0))
 }
 
-// Returns the shortest time that at least `percent` of the runs don't exceed.
+// It's the shortest of the runs' times that at least `percent` of them don't exceed.
+spec fn is_percentile(time: Seconds, runs: [Seconds], percent: Int) -> Bool {
+  runs.has(time)
+    and runs.count(run => run <= time) * 100 >= runs.size * percent
+    and runs.count(run => run < time) * 100 < runs.size * percent
+}
+
 fn percentile(runs: [Seconds], percent: Int) -> Seconds {
   require runs.size > 0 and runs.is_sorted() and 0 < percent <= 100
+  claim is_percentile(result, runs, percent)
 
   runs[(runs.size * percent).ceil_div(100) - 1]
 }
