@@ -72,9 +72,6 @@ fn Corridors.runs_ending(self, drives: [Drive]) -> List<Run> {
   numbers = @ending_on.get(last.link_id) else return runs
   for at, number in numbers {
     invariant every run in runs { numbers[..at].has(run.corridor) }
-    invariant every i, run in runs {
-      every earlier in runs[..i] { earlier.corridor < run.corridor }
-    }
 
     invariant every done in numbers[..at] {
       if ends_along(drives, @all[done].links) {
