@@ -393,7 +393,8 @@ test "a bad corridor file is refused before anything is printed" with scenarios 
   (rest_of_file, message) = each(
     (
       "\ngood,a,forward\ngood,b,forward\nGappy,b,forward\nGappy,d,forward",
-      "line 5: corridor Gappy: the street doesn't begin at the junction where the previous one ends",
+      "line 5: corridor Gappy: "
+        + "the street doesn't begin at the junction where the previous one ends",
     ),
     (
       "\nUpstream,c,backward\nUpstream,b,backward",

@@ -275,7 +275,7 @@ test "after a detour, a bus is timed from the next street that it enters, even b
     == "e11"
 }
 
-test "a run is in the period in which it ended, after that period's streets and in the file's order" {
+test "a run is in the period in which it ended, after its streets and in the file's order" {
   events = [drive("7", "e00 e10 e20 n30", 860, 920), drive("8", "e00 e10 e20 n30", 900, 930)]
   expect published(events, ["e20", "e10 e20", "e10"]) == [
     "e10 0-900 1 in 20s",
