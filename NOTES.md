@@ -1,10 +1,10 @@
 # Notes
 
 ## Open question
-Should a corridor file that has no rows be refused for a missing column? Its columns are to be
-"judged as in a schedule", and a schedule is only refused for a missing one once it has a row. But a
-missing column is also to be refused. For now it is, with or without rows, and so is a file with no
-header at all, since that's likely to be a failed export.
+Should `--join-halts` hold a halt's line past `--wait`? Halts are to be joined "into as few lines as
+can be", but a bus that stands for an hour would then print nothing for an hour, against rule 6.
+For now rule 6 wins: the line comes out when its first point after `start` has waited for `--wait`,
+and the rest of the halt begins a new line. A longer `--wait` gives fewer lines.
 
 ## Rules that must always hold
 1. A bus never jumps. Each street of its path begins where the one before it ended, unless a break
@@ -15,7 +15,8 @@ header at all, since that's likely to be a failed export.
 5. Time is left out only for a bus that rests within a layover's reach and window, and such a rest
    never counts as travel time, up to the limits that README.md gives. Both are judged by the path
    that's finally printed.
-6. No decision waits past the waiting limit, and no trip stays open after silence.
+6. No decision waits past the waiting limit, and no trip stays open after silence. That includes a
+   still stretch that's held to be joined.
 7. Thinning changes no street's travel time, and no corridor's figures.
 8. No column of a schedule or a corridor file but `note` is silently ignored.
 9. A street's row counts every whole drive once, except those in an unlikely detour and those of a
@@ -24,6 +25,11 @@ header at all, since that's likely to be a failed export.
     that bus added to those streets' totals.
 11. A corridor of one street has the same buses and total as that street, in every period.
 12. Corridors change no other line of the output.
+13. But for still stretches, `--join-halts` changes no line, and those lines keep their order.
+14. Each bus's driving seconds and layover seconds on each street add up to the same with
+    `--join-halts` as without it.
+15. Nothing is joined across a stretch that moves, a break or the end of a trip, and a halt's line
+    comes out before that bus's next line.
 
 ## Other rules
 - A path may be no faster than 126 km/h, with an allowance for noise. A bus turns around only at a
@@ -38,6 +44,8 @@ header at all, since that's likely to be a failed export.
   refused.
 - A schedule's or a corridor file's column with no name, as after a comma at the end of the header,
   is refused too.
+- A corridor file with a missing column is refused even if it has no rows, and so is an empty one.
+  A schedule is only refused for a missing column once it has a row.
 - Spaces around a corridor file's cells are ignored, unless the map has a street whose id has just
   those spaces. Letter case matters, so `Main` and `main` are two corridors.
 - Only the first bad row of a corridor file is reported. If a corridor has a speed on only some
@@ -45,6 +53,8 @@ header at all, since that's likely to be a failed export.
 - A lap of a ring begins on the ring's first street, wherever the bus joined it.
 - A corridor's row waits only for a run that may still be in a detour, so it can come out before the
   row of a street that's waiting for some other bus.
+- A joined line never ends more than `--wait` after its first point after `start`, even in a
+  recording, where the next point is at hand. A point that was thinned counts as a point.
 - A map is refused if two streets draw their shared junction more than 10 m apart.
 - A street counts toward travel times only if the bus drove all of it, in one trip, with no break.
   Ordinary stops count as travel time. A turn back along the first street after a trip's start or a
