@@ -58,6 +58,25 @@ pub fn Stretch.new(route: Route, start: Moment, end: Moment, rest: Rest?) -> Str
   Stretch { start, end, shares }
 }
 
+// The bus stayed at one place on one link.
+pub fn Stretch.is_still(self) -> Bool { @shares is [only] and only.piece.from == only.piece.to }
+
+// Both are still, and `next` begins when and where this one ends.
+pub fn Stretch.can_join(self, next: Stretch) -> Bool {
+  @is_still()
+    and next.is_still()
+    and next.start == @end
+    and next.shares[0].piece == @shares[0].piece
+}
+
+pub fn Stretch.join(edit self, next: Stretch) {
+  require @can_join(next)
+
+  @shares[0].driving += next.shares[0].driving
+  @shares[0].layover += next.shares[0].layover
+  @end = next.end
+}
+
 fn layover_ms(scheduled: Duration, elapsed_ms: Size, length: Size) -> Int {
   min(scheduled.ms(), spare_ms(elapsed_ms, length))
 }

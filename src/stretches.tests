@@ -34,3 +34,29 @@ test "no part is far from its exact share" (total: u32, lengths: [u16; 5]) {
     expect (F64(part) - F64(total) * F64(lengths[i]) / F64(whole)).abs() < 5.0
   }
 }
+
+// A stretch along the stem, between two numbers of centimeters.
+fn on_stem(from: Size, to: Size, start: Int, end: Int, rest: Rest? = none) -> Stretch {
+  Stretch(Route([place(fork(), "stem", 0).link], from, to), moment(start), moment(end), rest)
+}
+
+test "a stretch isn't still if it moves a centimeter, or passes a junction" {
+  expect on_stem(100, 100, 0, 10).is_still() and not on_stem(100, 101, 0, 10).is_still()
+
+  (stem, south) = (place(fork(), "stem", 0).link, place(fork(), "south", 0).link)
+  expect not Stretch(Route([stem, south], stem.length(), 0), moment(0), moment(10), none).is_still()
+}
+
+test "only still stretches that meet in time and place can be joined" {
+  first = on_stem(100, 100, 0, 10)
+  expect first.can_join(on_stem(100, 100, 10, 20))
+  expect not first.can_join(
+    each(on_stem(100, 100, 11, 20), on_stem(101, 101, 10, 20), on_stem(100, 101, 10, 20))
+  )
+}
+
+test "joining adds up the driving and the layover seconds separately" {
+  var halt = on_stem(100, 100, 0, 10, Rest { piece: 0, length: 4s })
+  halt.join(on_stem(100, 100, 10, 40, Rest { piece: 0, length: 25s }))
+  expect halt == on_stem(100, 100, 0, 40, Rest { piece: 0, length: 29s })
+}
