@@ -54,7 +54,16 @@ pub type Course = drive(Route) | broken(BreakReason)
 
 // What a bus did between two points. If it seemed to slip backward, it's taken to have stood, and
 // `slip` is how far behind it the second point was.
-pub data Leg { start: Moment, end: Moment, course: Course, slip: Size = 0 } where start < end
+pub data Leg {
+  start: Moment,
+  end: Moment,
+  course: Course,
+  slip: Size = 0,
+  held_from: Moment? = none,  // the first of the points that thinning merged into it
+} where start < end
+
+// The time of the leg's first point after its start, which is the one that has waited longest.
+pub fn Leg.first_point(self) -> Moment { @held_from else @end }
 
 // Where a bus was at some time. It has no place at a break, or before a trip's first leg.
 pub data Mark { time: Moment, place: Place? }
@@ -160,13 +169,14 @@ pub fn Matcher.retain_rivals(edit self, passes: pure fn([Frozen<Leg>]) -> Bool) 
 }
 
 // Moves a settled bus along its link, with no search.
-pub fn Matcher.coast(edit self, time: Moment, to: Place) {
+pub fn Matcher.coast(edit self, held_from: Moment, time: Moment, to: Place) {
   require time > @latest
   require @settled_place() is some(from) and from.link == to.link and from.offset <= to.offset
   claim @latest == time
 
   from = @settled_place() else panic("the bus is settled")
-  leg = Leg { start: @latest, end: time, course: :drive(Route([to.link], from.offset, to.offset)) }
+  course: Course = :drive(Route([to.link], from.offset, to.offset))
+  leg = Leg { start: @latest, end: time, course, held_from }
   @paths = [Path { legs: [Frozen.of(leg)], end: to, cost: 0 }]
   @latest = time
 }

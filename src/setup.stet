@@ -12,4 +12,5 @@ pub data Setup {
   wait: Duration,     // how long a decision may wait for later points
   silence: Duration,  // how long a trip stays open with no point
   period: Duration where it > 0s,
+  join_halts: Bool = false,
 }

@@ -1,6 +1,7 @@
 // One bus's run of points, with no long silence between any two.
 import ./events { Break, CloseReason, ClosedTrip, Event, covers }
 import ./halts { touches_halt }
+import ./joining { Joiner }
 import ./links { Place }
 import ./matcher { Leg, Matcher, Sighting }
 import ./points { Point }
@@ -10,7 +11,7 @@ import ./stretches { Rest, Stretch }
 import ./thinning
 
 // The last of a run of points on an unambiguous road, which stands in for them all.
-type Held { time: Moment, place: Place }
+type Held { time: Moment, place: Place, first_time: Moment }
 
 pub type Trip {
   pub readonly vehicle: Text,
@@ -18,6 +19,7 @@ pub type Trip {
   matcher: Matcher,
   trail: Trail = Trail.new(),
   held: Held? = none,
+  joiner: Joiner = Joiner.new(),
   points: Size = 1,
   thinned: Size = 0,
   reported: ProofOnly<List<Event>> = proof_only([]),  // every stretch and break so far
@@ -83,7 +85,8 @@ pub fn Trip.has_one_point(self) -> Bool { @points == 1 }
 // Returns whether the next stretch to be committed may pass a junction and end by `deadline`.
 pub fn Trip.may_pass_junction_by(self, deadline: Moment) -> Bool {
   // Held points stay on their street, and without thinning they'd have been committed by now.
-  if @held is not none { return false }
+  // A halt that's being joined would have been reported by now too.
+  if @held is not none or @joiner.is_holding() { return false }
 
   if @matcher.pending().first() is some(leg) { leg.end <= deadline } else { @latest() < deadline }
 }
@@ -98,7 +101,7 @@ pub fn Trip.add(edit self, setup: Setup, point: Point, may_thin: Bool, edit even
   sighting = matcher.locate(setup.map, setup.noise, point)
   if may_thin and @unambiguous_place(setup, sighting) is some(place) {
     if @held is not none { @thinned += 1 }
-    @held = Held { time: point.time, place }
+    @held = Held { time: point.time, place, first_time: @held?.first_time else point.time }
   } else {
     @release_held()
     @matcher.add(setup.map, setup.noise, sighting)
@@ -114,7 +117,7 @@ fn Trip.unambiguous_place(self, setup: Setup, point: Sighting) -> Place? {
 
 fn Trip.release_held(edit self) {
   held = @held.take() else return
-  @matcher.coast(held.time, held.place)
+  @matcher.coast(held.first_time, held.time, held.place)
 }
 
 // Commits the legs whose path and rest are both decided, or that ended by `deadline`, which is by
@@ -127,17 +130,21 @@ pub fn Trip.commit_until(edit self, setup: Setup, deadline: Moment, edit events:
   if @matcher.latest <= deadline { @release_held() }
   spec earlier = @reported
   spec var added = @reported[..0]
-  while @commit_next(setup, deadline) is some(event) {
+  while @commit_next(setup, deadline) is some((event, first_point)) {
     invariant @reported == earlier + added and events == old events + added
 
     spec added += [event]
-    events.push(event)
+    @joiner.add(setup, event, first_point, edit events)
   }
+
+  @joiner.release_until(deadline, edit events)
 }
 
 // Commits the next leg, if its path and rest are both decided or it ended by `deadline`.
-fn Trip.commit_next(edit self, setup: Setup, deadline: Moment) -> Event? {
-  claim @reported == if result is some(event) { old @reported + [event] } else { old @reported }
+// Returns its event and the time of its first point.
+fn Trip.commit_next(edit self, setup: Setup, deadline: Moment) -> (Event, Moment)? {
+  claim @reported
+    == if result is some((event, _)) { old @reported + [event] } else { old @reported }
   claim @held == old @held and @matcher.latest == old @matcher.latest
   claim if result is none {
     @matcher.committed.time == @matcher.latest or @matcher.pending()[0].end > deadline
@@ -165,7 +172,7 @@ fn Trip.commit_next(edit self, setup: Setup, deadline: Moment) -> Event? {
   @trail.add(setup.schedule, leg)
   event = event_for(@vehicle, leg, finding.rest)
   @reported = proof_only(@reported + [event])
-  event
+  (event, leg.first_point())
 }
 
 // Returns the next leg's rest, once every path agrees on it. If the leg ended by `deadline`, the
