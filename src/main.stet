@@ -30,6 +30,7 @@ data Options {
   silence: Limit = 5m,   // how long a trip stays open with no point
   period: Period = 15m,  // how long each period of travel times is
   thin: Policy = :busy,  // when to thin points on unambiguous roads
+  join_halts: Bool,      // join the stretches of a standing bus into one line
 }
 
 Options is cli.Cli {
@@ -70,8 +71,8 @@ fn load_setup(options: Options) -> Setup {
     Corridors([])
   }
 
-  Options { noise, wait, silence, period, .. } = options
-  Setup { map, schedule, corridors, noise, wait, silence, period }
+  Options { noise, wait, silence, period, join_halts, .. } = options
+  Setup { map, schedule, corridors, noise, wait, silence, period, join_halts }
 }
 
 fn report_error(exit_code: u8, message: Str) -> u8 {

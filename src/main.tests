@@ -235,8 +235,12 @@ fn steady_trip(bus: Int, start: Int, gap: Int) -> Text {
   trip(bus, List.filled_by(4, i => (start + i * gap, 100 + i * 200, 0)))
 }
 
-fn write_corridors(town: Str, corridors: Str) {
+fn write_map(town: Str) {
   scenarios.write_file("map", "id,from,to,one_way,shape\n{town}")
+}
+
+fn write_corridors(town: Str, corridors: Str) {
+  write_map(town)
   scenarios.write_file("corridors", corridors)
 }
 
@@ -407,5 +411,171 @@ test "a bad corridor file is refused before anything is printed" with scenarios 
     write_corridors(road(4, 200), "corridor,street,direction{rest_of_file}")
     expect run_command("--map map --corridors corridors", input: steady_trip(1, 0, 30))
       == failure(2, "corridors: {message}")
+  })
+}
+
+test "a corridor file with a missing column is refused though it has no rows" with scenarios {
+  with_tool(() => {
+    write_corridors(road(4, 200), "corridor,street\n")
+    result = run_command("--map map --corridors corridors", input: halt_on_b)
+    expect result.exit_code == 2 and result.stdout == "" and result.stderr.contains("direction")
+  })
+}
+
+// Each point of bus 7 has its seconds and its meters east.
+fn eastward(points: [(Int, Int)]) -> Text {
+  trip(7, points.map(((seconds, east)) => (seconds, east, 0)))
+}
+
+const halt_on_b =
+  eastward([(0, 100), (20, 300), (30, 300), (40, 300), (50, 300), (60, 300), (80, 500), (100, 700)])
+
+// Returns each line's type and values, with the times as minutes and seconds after 08:00.
+fn brief_lines(options: Str, feed: Str) -> List<Text> {
+  result = run_command("--map map --thin off {options}".trim(), input: feed)
+  expect result.exit_code == 0 and result.stderr == ""
+
+  result.stdout.lines().map(line => {
+    fields = line.replace(`"path":[`, "").split_text(`,`).map(field => field.cut(':').1 else field)
+    words = fields.map(field => field.trim_chars(ascii_set(`"[]}`)))
+    words.join(" ").replace("2026-03-02T08:", "").replace(".000Z", "")
+  })
+}
+
+test "a halt is one line with --join-halts, and one for each point without it" with scenarios {
+  before: List<Text> = [
+    "stretch 7 00:00 00:20 a forward 100.00 200.00 10.000 0.000 b forward 0.00 99.99 10.000 0.000",
+  ]
+  after: List<Text> = [
+    "stretch 7 01:00 01:20 b forward 99.99 199.99 10.000 0.000 c forward 0.00 100.00 10.000 0.000",
+    "stretch 7 01:20 01:40 c forward 100.00 200.00 10.000 0.000 d forward 0.00 100.00 10.000 0.000",
+    "trip_closed 7 00:00 01:40 8 0 shutdown",
+    "travel_time b  forward 00:00 15:00 199.99 1 60.000 60.000 12.0 false",
+    "travel_time c  forward 00:00 15:00 200.00 1 20.000 20.000 36.0 false",
+  ]
+  joined: List<Text> = ["stretch 7 00:20 01:00 b forward 99.99 99.99 40.000 0.000"]
+  separate = ["00:20 00:30", "00:30 00:40", "00:40 00:50", "00:50 01:00"].map(
+    times => "stretch 7 {times} b forward 99.99 99.99 10.000 0.000"
+  )
+  corridor: List<Text> = [
+    "corridor_time main 00:00 15:00 399.99 1 80.000 80.000 18.0 80.000 80.000 35.999 44.001 "
+      + "80.000 false",
+  ]
+  corridors = "corridor,street,direction,free_km_per_hour\nmain,b,forward,40\nmain,c,forward,40"
+  with_tool(() => {
+    write_corridors(road(4, 200), corridors)
+    expect brief_lines("--corridors corridors --join-halts", halt_on_b)
+      == before + joined + after + corridor
+    expect brief_lines("", halt_on_b) == before + separate + after
+  })
+}
+
+test "a halt that's partly layover is joined" with scenarios {
+  feed = eastward([(0, 150)] + List.filled_by(8, i => (30 + i * 30, 450)) + [(270, 750)])
+  with_tool(() => {
+    write_map(road(3, 300))
+    scenarios.write_file("rests", "latitude,longitude,radius,from,to\n45,7.0057073,20,08:02,09:00")
+    expect brief_lines("--wait 10m --layovers rests --join-halts", feed) == [
+      "stretch 7 00:00 00:30 a forward 150.00 300.00 15.000 0.000 "
+        + "b forward 0.00 150.00 15.000 0.000",
+      "stretch 7 00:30 04:00 b forward 150.00 150.00 90.000 120.000",
+      "stretch 7 04:00 04:30 b forward 150.00 300.00 15.000 0.000 "
+        + "c forward 0.00 150.00 15.000 0.000",
+      "trip_closed 7 00:00 04:30 10 0 shutdown",
+      "travel_time b  forward 00:00 15:00 300.00 1 120.000 120.000 9.0 false",
+    ]
+  })
+}
+
+test "a creep forward ends a halt, and a slip backward doesn't" with scenarios {
+  feed = eastward([(0, 100), (10, 95), (20, 100), (30, 103), (40, 103), (50, 103)])
+    + eastward([(70, 300), (80, 300), (100, 500)])
+  with_tool(() => {
+    write_map(road(4, 200))
+    expect brief_lines("--join-halts", feed) == [
+      "stretch 7 00:00 00:20 a forward 100.00 100.00 20.000 0.000",
+      "stretch 7 00:20 00:30 a forward 100.00 103.00 10.000 0.000",
+      "stretch 7 00:30 00:50 a forward 103.00 103.00 20.000 0.000",
+      "stretch 7 00:50 01:10 a forward 103.00 200.00 9.848 0.000 b forward 0.00 99.99 10.152 0.000",
+      "stretch 7 01:10 01:20 b forward 99.99 99.99 10.000 0.000",
+      "stretch 7 01:20 01:40 b forward 99.99 199.99 10.000 0.000 "
+        + "c forward 0.00 100.00 10.000 0.000",
+      "trip_closed 7 00:00 01:40 9 0 shutdown",
+      "travel_time b  forward 00:00 15:00 199.99 1 30.152 30.152 23.9 false",
+    ]
+  })
+}
+
+test "nothing is joined across a break" with scenarios {
+  feed = trip(7, List.filled_by(8, i => (i * 10, 100, if i == 3 { 2000 } else { 0 })))
+  with_tool(() => {
+    write_map(road(4, 200))
+    expect brief_lines("--join-halts", feed) == [
+      "stretch 7 00:00 00:20 a forward 100.00 100.00 20.000 0.000",
+      "break 7 00:20 00:30 off_map",
+      "break 7 00:30 00:40 off_map",
+      "stretch 7 00:40 01:10 a forward 100.00 100.00 30.000 0.000",
+      "trip_closed 7 00:00 01:10 8 0 shutdown",
+    ]
+  })
+}
+
+test "nothing is joined across the end of a trip" with scenarios {
+  feed = eastward([(0, 100), (10, 100), (20, 100), (120, 100), (130, 100), (140, 100), (160, 300)])
+  with_tool(() => {
+    write_map(road(4, 200))
+    expect brief_lines("--wait 10m --silence 1m --join-halts", feed) == [
+      "stretch 7 00:00 00:20 a forward 100.00 100.00 20.000 0.000",
+      "trip_closed 7 00:00 00:20 3 0 silence",
+      "stretch 7 02:00 02:20 a forward 100.00 100.00 20.000 0.000",
+      "stretch 7 02:20 02:40 a forward 100.00 200.00 10.000 0.000 "
+        + "b forward 0.00 99.99 10.000 0.000",
+      "trip_closed 7 02:00 02:40 4 0 shutdown",
+    ]
+  })
+}
+
+test "another bus's lines and a rejected point don't end a halt" with scenarios {
+  feed = eastward([(0, 100)])
+    + trip(8, [(5, 300, 0)])
+    + eastward([(20, 100), (20, 100)])
+    + trip(8, [(25, 500, 0)])
+    + eastward([(40, 100)])
+    + trip(8, [(45, 700, 0)])
+    + eastward([(60, 100), (80, 100), (100, 300)])
+  with_tool(() => {
+    write_map(road(4, 200))
+    expect brief_lines("--join-halts", feed) == [
+      "rejected 4 out_of_order",
+      "stretch 8 00:05 00:25 b forward 99.99 199.99 10.000 0.000 "
+        + "c forward 0.00 100.00 10.000 0.000",
+      "stretch 8 00:25 00:45 c forward 100.00 200.00 10.000 0.000 "
+        + "d forward 0.00 100.00 10.000 0.000",
+      "stretch 7 00:00 01:20 a forward 100.00 100.00 80.000 0.000",
+      "stretch 7 01:20 01:40 a forward 100.00 200.00 10.000 0.000 "
+        + "b forward 0.00 99.99 10.000 0.000",
+      "trip_closed 8 00:05 00:45 3 0 shutdown",
+      "trip_closed 7 00:00 01:40 6 0 shutdown",
+      "travel_time c  forward 00:00 15:00 200.00 1 20.000 20.000 36.0 false",
+    ]
+  })
+}
+
+test "on a live feed, a halt comes out at the waiting limit or on a request to stop"
+    with scenarios {
+  thin = each("off", "busy", "always")
+  with_tool(() => {
+    process = start_command("--map map --join-halts --thin {thin}")
+    for step in 0..20 {
+      process.type_text("7,{step * 10},0,0.005\n")
+      _ = tasks.sleep(10s)
+      if step == 10 { expect process.stdout() == "" }
+      if step == 13 { expect process.stdout().count(`"stretch"`) == 1 }
+    }
+
+    process.signal(:term)
+    expect process.wait_for_exit(5s) == 143
+    expect process.stdout().count(`"stretch"`) == 2
+    expect process.stdout().contains(`"end":"1970-01-01T00:03:10.000Z","path"`)
   })
 }
