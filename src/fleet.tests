@@ -160,7 +160,17 @@ test "by the feed's clock, no point waits past the limit and no trip outlasts si
   seed: u32,
   may_thin: Bool,
 ) {
-  morning = mornings.draw(seed)
+  check_limits(mornings.draw(seed), may_thin)
+}
+
+test "the limits hold for the points of a halt that's being joined too" (
+  seed: u32,
+  may_thin: Bool,
+) {
+  check_limits(mornings.draw(seed).joining(), may_thin)
+}
+
+fn check_limits(morning: Morning, may_thin: Bool) {
   Setup { wait, silence, .. } = morning.setup
   printed = morning.run_by_line(_ => may_thin)
 

@@ -1,6 +1,9 @@
 import ./feed { Entry }
 import ./fleet { Fleet }
+import ./links { Link }
+import ./mornings { Lateness, Morning }
 import ./points { Point }
+import ./stretches { Seconds, Share }
 import ./towns { Line, fork, outline, point, setup_for, town }
 
 fn joining_setup(wait: Duration = 2m) -> Setup {
@@ -81,4 +84,111 @@ test "a row doesn't wait for a held halt to show that there was no detour" {
   var fleet = Fleet(setup)
   _ = fleet.add(setup, others + entries_for(points))
   expect printed_after(setup, edit fleet, 0).first() == "at 5: s1 0-60 1 in 30s"
+}
+
+// The rest of these tests compare a drawn morning's output with the option and without it.
+fn still_share(event: Event) -> Share? {
+  :stretch(_, stretch) = event else return none
+  [share] = stretch.shares else return none
+  if share.piece.to == share.piece.from { share } else { none }
+}
+
+fn is_about(event: Event, bus: Str) -> Bool {
+  match event {
+    :stretch(vehicle, _) => vehicle == bus
+    :gap(gap) => gap.vehicle == bus
+    :trip_closed(trip) => trip.vehicle == bus
+    :travel_time(_) | :corridor_time(_) | :rejected(_, _) => false
+  }
+}
+
+fn stretch_of(event: Event) -> Stretch {
+  :stretch(_, stretch) = event else panic("it's a stretch")
+  stretch
+}
+
+fn seconds_by_link(events: [Event]) -> Map<Link, (Seconds, Seconds)> {
+  var totals = Map<Link, (Seconds, Seconds)>()
+  for event in events {
+    :stretch(_, stretch) = event else continue
+    for share in stretch.shares {
+      edit total = totals.get_or_insert(share.piece.link, (0, 0))
+      total = (total.0 + share.driving, total.1 + share.layover)
+    }
+  }
+
+  totals
+}
+
+// Checks that each of one bus's lines is its next plain event, or its next still stretches.
+fn check_lines(lines: [Event], plain: [Event]) {
+  var next = 0
+  for line in lines {
+    first = next
+    next += 1
+    share = still_share(line) else {
+      expect line == plain[first]
+      continue
+    }
+
+    while stretch_of(plain[next - 1]).end < stretch_of(line).end { next += 1 }
+    parts = plain[first..next]
+    expect parts.all(part => still_share(part)?.piece == share.piece)
+    expect stretch_of(parts[0]).start == stretch_of(line).start
+    expect stretch_of(parts[parts.size - 1]).end == stretch_of(line).end
+    expect seconds_by_link([line]) == seconds_by_link(parts)
+  }
+
+  expect next == plain.size
+}
+
+// Checks that a bus's halts are cut only once their first point has reached the waiting limit.
+fn check_cuts(morning: Morning, printed: [List<Event>], bus: Str) {
+  times = morning.feed.filter(((vehicle, _)) => vehicle == bus).map(((_, point)) => point.time)
+  var newest = Moment.epoch(), may_follow = true
+  for line, events in printed {
+    if morning.feed.get(line) is some((_, point)) { newest = max(newest, point.time) }
+    for event in events.filter(event => is_about(event, bus)) {
+      if still_share(event) is none {
+        may_follow = true
+        continue
+      }
+
+      halt = stretch_of(event)
+      first_point = times.filter(time => time > halt.start).min() else panic("it has an end")
+      expect may_follow
+      may_follow = newest >= first_point + morning.setup.wait
+    }
+  }
+}
+
+test "on any town, joining changes only still stretches, and moves no second" (
+  seed: u32,
+  is_busy: [Bool; 8],
+  lateness: Lateness,
+) {
+  morning = mornings.draw(seed, lateness * 1s)
+  plain = morning.run_by_line(line => is_busy[line / 5 % 8])
+  joined = morning.joining().run_by_line(line => is_busy[line / 5 % 8])
+
+  // The other lines keep their order, and come out after the same line of the feed.
+  expect joined.map(events => events.filter(event => still_share(event) is none))
+    == plain.map(events => events.filter(event => still_share(event) is none))
+
+  for bus in mornings.buses {
+    lines = joined.flat_map(events => events.filter(event => is_about(event, bus)))
+    plain_lines = plain.flat_map(events => events.filter(event => is_about(event, bus)))
+    expect seconds_by_link(lines) == seconds_by_link(plain_lines)
+    check_lines(lines, plain_lines)
+    check_cuts(morning, joined, bus)
+  }
+}
+
+test "ten mornings have halts to join, so the test above isn't empty" {
+  saved = List.filled_by(10, seed => {
+    morning = mornings.draw(seed)
+    morning.run(_ => false).size - morning.joining().run(_ => false).size
+  })
+
+  expect saved.sum() > 100
 }

@@ -165,6 +165,10 @@ fn draw_points(edit rng: Rng, map: StreetMap, stands: [Layover]) -> List<Point> 
   points
 }
 
+pub fn Morning.joining(self) -> Morning {
+  Morning { ..self, setup: Setup { ..@setup, join_halts: true } }
+}
+
 pub fn Morning.entries(self) -> List<Entry> { @feed.map(((bus, point)) => :point(bus, point)) }
 
 // Returns what's printed after each line of the feed, and last what's printed when it ends. The
