@@ -3,6 +3,7 @@ import ./fleet { Fleet }
 import ./links { Link }
 import ./mornings { Lateness, Morning }
 import ./points { Point }
+import ./setup { Setup }
 import ./stretches { Seconds, Share }
 import ./towns { Line, fork, outline, point, setup_for, town }
 

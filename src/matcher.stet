@@ -60,7 +60,7 @@ pub data Leg {
   course: Course,
   slip: Size = 0,
   held_from: Moment? = none,  // the first of the points that thinning merged into it
-} where start < end
+} where start < end and (held_from else end) <= end
 
 // The time of the leg's first point after its start, which is the one that has waited longest.
 pub fn Leg.first_point(self) -> Moment { @held_from else @end }
@@ -84,6 +84,15 @@ pub spec fn joins(a: Mark, b: Mark) -> Bool {
 // Each leg begins when and where the one before it ends.
 pub spec fn is_chain(legs: [Frozen<Leg>]) -> Bool {
   every i in 1..legs.size { joins(legs[i - 1].last(), legs[i].first()) }
+}
+
+pub proof fn chain_ends_in_order(legs: [Frozen<Leg>], at: Int) {
+  require is_chain(legs), 0 <= at < legs.size
+  claim legs[at].end <= legs[legs.size - 1].end
+
+  decreases legs.size - at
+
+  if at + 1 < legs.size { chain_ends_in_order(legs, at + 1) }
 }
 
 // One way that the bus may have gone since the last commit. It has no end if it's off the map.

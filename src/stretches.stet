@@ -19,6 +19,8 @@ pub type Stretch {
   pub readonly end: Moment,
   pub readonly shares: List<Share>,
 }
+  claim @start < @end
+
   // The seconds add up to the time between the points.
   claim @shares.sum(share => share.driving.units + share.layover.units) == @end.ms() - @start.ms()
   claim every share in @shares { share.driving >= 0 and share.layover >= 0 }

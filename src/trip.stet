@@ -19,25 +19,26 @@ pub type Trip {
   matcher: Matcher,
   trail: Trail = Trail.new(),
   held: Held? = none,
-  joiner: Joiner = Joiner.new(),
+  joiner: Joiner,
   points: Size = 1,
   thinned: Size = 0,
-  reported: ProofOnly<List<Event>> = proof_only([]),  // every stretch and break so far
 }
-  // Each committed leg is reported once, in order, and the first begins with the trip.
-  claim @reported.size == @matcher.history.size
-  claim every i, event in @reported { reports(event, @vehicle, @matcher.history[i]) }
+  // Each committed leg goes to the joiner once, in order, and the first begins with the trip.
+  claim @joiner.taken.size == @matcher.history.size
+  claim every i, event in @joiner.taken { reports(event, @vehicle, @matcher.history[i]) }
   claim @start
-    == if @reported.size == 0 { @matcher.committed.time } else { @matcher.history[0].start }
+    == if @joiner.taken.size == 0 { @matcher.committed.time } else { @matcher.history[0].start }
 
   // Whichever path is printed in the end, a stretch only has a layover if it touches a halt on it.
-  claim every path in @matcher.paths { bears_out(@matcher.history + path.legs, @reported) }
+  claim every path in @matcher.paths { bears_out(@matcher.history + path.legs, @joiner.taken) }
   claim @trail.history == @matcher.history
 
   // A held point is the trip's last, and a trip with one point covers no time.
   claim if @held is some(held) { held.time > @matcher.latest }
   claim @start <= @matcher.latest and @points > 0
   claim if @points == 1 { @held is none and @start == @matcher.latest }
+
+  claim every method { @joiner.is_enabled == old @joiner.is_enabled }
 
 // The event has the leg's own times and its own route.
 spec fn reports(event: Event, vehicle: Str, leg: Leg) -> Bool {
@@ -66,15 +67,24 @@ spec fn bears_out(path: [Frozen<Leg>], reported: [Event]) -> Bool {
   }
 }
 
-// No point from `deadline` or before is waiting, for its path, for a rest or to be thinned.
+// No point from `deadline` or before is waiting, for its path, for a rest, to be thinned or to be
+// joined.
 pub spec fn Trip.is_up_to(self, deadline: Moment) -> Bool {
   // Every thinned point is later than the last matched one.
   (@held is none or @matcher.latest > deadline)
     and (@matcher.committed.time == @matcher.latest or @matcher.pending()[0].end > deadline)
+    and @joiner.is_up_to(deadline)
 }
 
 pub fn Trip.new(setup: Setup, vehicle: Str, first: Point) -> Trip {
-  Trip { vehicle, start: first.time, matcher: Matcher(setup.map, setup.noise, first) }
+  claim result.joiner.is_enabled == setup.join_halts
+
+  Trip {
+    vehicle,
+    start: first.time,
+    matcher: Matcher(setup.map, setup.noise, first),
+    joiner: Joiner(setup.join_halts),
+  }
 }
 
 // The time of the last point.
@@ -94,8 +104,9 @@ pub fn Trip.may_pass_junction_by(self, deadline: Moment) -> Bool {
 pub fn Trip.add(edit self, setup: Setup, point: Point, may_thin: Bool, edit events: List<Event>) {
   require point.time > @latest()
   claim @latest() == point.time and @is_up_to(point.time - setup.wait)
-  claim (old @reported).is_prefix_of(@reported)
-  claim events == old events + @reported[(old @reported).size..]
+  claim (old @joiner.taken).is_prefix_of(@joiner.taken)
+  claim (old @joiner.passed).is_prefix_of(@joiner.passed)
+  claim events == old events + @joiner.passed[(old @joiner.passed).size..]
 
   @points += 1
   sighting = matcher.locate(setup.map, setup.noise, point)
@@ -124,40 +135,39 @@ fn Trip.release_held(edit self) {
 // this bus's own clock.
 pub fn Trip.commit_until(edit self, setup: Setup, deadline: Moment, edit events: List<Event>) {
   claim @latest() == old @latest() and @is_up_to(deadline)
-  claim (old @reported).is_prefix_of(@reported)
-  claim events == old events + @reported[(old @reported).size..]
+  claim (old @joiner.taken).is_prefix_of(@joiner.taken)
+  claim (old @joiner.passed).is_prefix_of(@joiner.passed)
+  claim events == old events + @joiner.passed[(old @joiner.passed).size..]
 
   if @matcher.latest <= deadline { @release_held() }
-  spec earlier = @reported
-  spec var added = @reported[..0]
-  while @commit_next(setup, deadline) is some((event, first_point)) {
-    invariant @reported == earlier + added and events == old events + added
-
-    spec added += [event]
-    @joiner.add(setup, event, first_point, edit events)
+  while @commit_next(setup, deadline, edit events) {
+    invariant (old @joiner.taken).is_prefix_of(@joiner.taken)
+    invariant (old @joiner.passed).is_prefix_of(@joiner.passed)
+    invariant events == old events + @joiner.passed[(old @joiner.passed).size..]
   }
 
   @joiner.release_until(deadline, edit events)
 }
 
 // Commits the next leg, if its path and rest are both decided or it ended by `deadline`.
-// Returns its event and the time of its first point.
-fn Trip.commit_next(edit self, setup: Setup, deadline: Moment) -> (Event, Moment)? {
-  claim @reported
-    == if result is some((event, _)) { old @reported + [event] } else { old @reported }
+// Returns whether it did.
+fn Trip.commit_next(edit self, setup: Setup, deadline: Moment, edit events: List<Event>) -> Bool {
+  claim (old @joiner.taken).is_prefix_of(@joiner.taken)
+  claim (old @joiner.passed).is_prefix_of(@joiner.passed)
+  claim events == old events + @joiner.passed[(old @joiner.passed).size..]
   claim @held == old @held and @matcher.latest == old @matcher.latest
-  claim if result is none {
+  claim if not result {
     @matcher.committed.time == @matcher.latest or @matcher.pending()[0].end > deadline
   }
 
-  if not @matcher.is_ready(deadline) { return none }
+  if not @matcher.is_ready(deadline) { return false }
 
-  finding = try @decide_rest(setup, deadline)
+  finding = @decide_rest(setup, deadline) else return false
   spec before = @matcher
   leg = @matcher.commit(deadline) else panic("the leg is ready")
 
   // Every path that's left bears out the earlier layovers, and this one too.
-  prove every path in @matcher.paths { bears_out(@matcher.history + path.legs, @reported) }
+  prove every path in @matcher.paths { bears_out(@matcher.history + path.legs, @joiner.taken) }
   prove every path in @matcher.paths {
     any earlier in before.paths {
       earlier.legs.first() == before.pending()[0]
@@ -166,13 +176,12 @@ fn Trip.commit_next(edit self, setup: Setup, deadline: Moment) -> (Event, Moment
   }
 
   prove every path in @matcher.paths {
-    finding.rest is none or touches_halt(@matcher.history + path.legs, @reported.size)
+    finding.rest is none or touches_halt(@matcher.history + path.legs, @joiner.taken.size)
   }
 
   @trail.add(setup.schedule, leg)
-  event = event_for(@vehicle, leg, finding.rest)
-  @reported = proof_only(@reported + [event])
-  (event, leg.first_point())
+  @joiner.add(setup.wait, event_for(@vehicle, leg, finding.rest), leg.first_point(), edit events)
+  true
 }
 
 // Returns the next leg's rest, once every path agrees on it. If the leg ended by `deadline`, the
@@ -183,7 +192,7 @@ fn Trip.decide_rest(edit self, setup: Setup, deadline: Moment) -> Finding? {
   claim result is not none or @matcher.pending()[0].end > deadline
   claim every path in @matcher.paths {
     if result?.rest is not none and path.legs.first() == @matcher.pending()[0] {
-      touches_halt(@matcher.history + path.legs, @reported.size)
+      touches_halt(@matcher.history + path.legs, @joiner.taken.size)
     }
   }
 
@@ -209,11 +218,21 @@ pub fn Trip.close(take self, setup: Setup, reason: CloseReason, edit events: Lis
     and trip.vehicle == old @vehicle
     and trip.start == old @start
     and trip.end == old @latest()
-    and covers(old @reported + events[(old events).size..events.size - 1], trip)
+    and covers(old @joiner.passed + events[(old events).size..events.size - 1], trip)
 
   end = @latest()
   @commit_until(setup, end, edit events)
   proof @matcher.pending_ends_by_latest()
+  spec joiner = @joiner
+  prove joiner.held.size == 0 by {
+    if joiner.held.size > 0 {
+      at = joiner.taken.size - joiner.held.size
+      prove joiner.held[0] == joiner.taken[at]
+      matcher.chain_ends_in_order(@matcher.history, at)
+    }
+  }
+
+  prove joiner.taken[..joiner.taken.size] == joiner.taken
   closed = ClosedTrip {
     vehicle: @vehicle,
     start: @start,
@@ -223,6 +242,7 @@ pub fn Trip.close(take self, setup: Setup, reason: CloseReason, edit events: Lis
     reason,
   }
 
+  proof joining.lines_cover(joiner.passed, joiner.taken, closed)
   events.push(:trip_closed(closed))
 }
 
