@@ -3,6 +3,7 @@
 part proofs/joining
 
 import ./events { ClosedTrip, Event, covers }
+import ./links { Link }
 import ./stretches { Stretch }
 
 // The still stretches so far. They've waited since `first_point`, the first after their start.
@@ -23,6 +24,15 @@ pub type Joiner {
     is_joined(halt.vehicle, halt.stretch, @held) and halt.first_point <= end_of(@held[0])
   } else {
     @held.size == 0
+  }
+
+  // But for still stretches, no event is changed, lost or moved.
+  claim @passed.filter(event => not is_still(event)) == @taken.filter(event => not is_still(event))
+
+  // No second is gained or lost, goes to another street or changes its kind.
+  claim every link: Link, kind: TimeKind {
+    in_halt = if @halt is some(halt) { link_ms(halt.stretch, link, kind) } else { 0 }
+    total_ms(@passed, link, kind) + in_halt == total_ms(@taken, link, kind)
   }
 
   // Without the option, each event is passed on at once, as it is.

@@ -5,6 +5,31 @@ pub spec fn end_of(event: Event) -> Moment {
   if event is :stretch(_, stretch) { stretch.end } else { Moment.epoch() }
 }
 
+spec fn is_still(event: Event) -> Bool {
+  event is :stretch(_, stretch)
+    and stretch.shares.size == 1
+    and stretch.shares[0].piece.from == stretch.shares[0].piece.to
+}
+
+type TimeKind = driving | layover
+
+// The time of one kind that the stretch gives to a link.
+spec fn link_ms(stretch: Stretch, link: Link, kind: TimeKind) -> Int {
+  stretch.shares.sum(share => {
+    if share.piece.link != link {
+      0
+    } else if kind is :driving {
+      share.driving.units
+    } else {
+      share.layover.units
+    }
+  })
+}
+
+spec fn total_ms(events: [Event], link: Link, kind: TimeKind) -> Int {
+  events.sum(event => if event is :stretch(_, stretch) { link_ms(stretch, link, kind) } else { 0 })
+}
+
 spec fn driving_ms(event: Event) -> Int {
   if event is :stretch(_, stretch) and stretch.shares.size == 1 {
     stretch.shares[0].driving.units
