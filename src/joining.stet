@@ -101,7 +101,6 @@ fn Joiner.release(edit self, edit events: List<Event>) {
 
   Halt { vehicle, stretch, .. } = @halt.take() else return
   line: Event = :stretch(vehicle, stretch)
-  proof one_more_line(@passed, @taken[..@taken.size - @held.size], line, @held)
   @passed = proof_only(@passed + [line])
   @held = proof_only([])
   events.push(line)

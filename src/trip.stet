@@ -142,7 +142,6 @@ pub fn Trip.commit_until(edit self, setup: Setup, deadline: Moment, edit events:
   if @matcher.latest <= deadline { @release_held() }
   while @commit_next(setup, deadline, edit events) {
     invariant (old @joiner.taken).is_prefix_of(@joiner.taken)
-    invariant (old @joiner.passed).is_prefix_of(@joiner.passed)
     invariant events == old events + @joiner.passed[(old @joiner.passed).size..]
   }
 
@@ -175,6 +174,7 @@ fn Trip.commit_next(edit self, setup: Setup, deadline: Moment, edit events: List
     }
   }
 
+  // The prover finds this by itself, but it's the reason that the new layover is borne out.
   prove every path in @matcher.paths {
     finding.rest is none or touches_halt(@matcher.history + path.legs, @joiner.taken.size)
   }

@@ -83,9 +83,6 @@ pub spec fn accounts_for(lines: [Event], events: [Event]) -> Bool {
 proof fn one_more_line(lines: [Event], events: [Event], line: Event, parts: [Event]) {
   require accounts_for(lines, events), stands_for(line, parts)
   claim accounts_for(lines + [line], events + parts)
-
-  prove (lines + [line])[..lines.size] == lines
-  prove (events + parts)[..events.size] == events and (events + parts)[events.size..] == parts
 }
 
 // If the events cover a trip's time, so do the lines that are joined from them.
@@ -105,7 +102,6 @@ pub proof fn lines_cover(lines: [Event], events: [Event], trip: ClosedTrip) {
       if accounts_for(lines[..last], events[..cut]) and stands_for(lines[last], events[cut..]) {
         if events[cut].span(trip.vehicle) is some((start, _)) {
           earlier = ClosedTrip { ..trip, end: start }
-          prove covers(events[..cut], earlier)
           lines_cover(lines[..last], events[..cut], earlier)
           prove lines[last].span(trip.vehicle) == (start, trip.end) and start < trip.end
         }
