@@ -51,12 +51,12 @@ pub spec fn Joiner.is_up_to(self, deadline: Moment) -> Bool {
 pub fn Joiner.add(
   edit self,
   wait: Duration,
-  event: Event,
+  take event: Event,
   first_point: Moment,
   edit events: List<Event>,
 ) {
   proved require if event is :stretch(_, stretch) { first_point <= stretch.end }
-  claim @taken == old @taken + [event] and @is_enabled == old @is_enabled
+  claim @taken == old @taken + [old event] and @is_enabled == old @is_enabled
   claim (old @passed).is_prefix_of(@passed)
   claim events == old events + @passed[(old @passed).size..]
 
