@@ -92,3 +92,119 @@ Each of these was seen, and could hurt a user. README.md or NOTES.md allows it, 
   on High Street gives two `no_route` breaks and no row for that street.
 - **A kill loses the rows that are pending,** and a restart doesn't bring them back.
 - **An hour's halt is 28 lines with `--join-halts`.** That's the open question in NOTES.md.
+
+## 2027-01-09, at 9594e37
+A second look, at what the review above didn't try. Four more bugs were found, and are numbered on
+from its three. Unless it says otherwise, a bus has a point every 10 s and the options are the
+defaults.
+
+**Tried, with no fault found**
+- Buses that stand at a kerb or a junction of a 150 m block, or rest on a short street.
+- With no noise: sharp corners, a turn between the halves of a divided road, and the date line.
+- The same recording in overlapping polls and in bursts of up to 4 minutes, which cost under 1% of
+  its drives.
+- Schedules with every cell quoted, blank cells, an unclosed quote, no header or CR line endings.
+- A map of 150 MB, a map and a feed through named pipes, a closed input, and `nohup`.
+
+### Bug 4: a bus that's parked inside a block is timed driving around it
+One bus stands for 8 hours in a yard in the middle of a 100 m block, with the default 20 m of noise.
+
+    cat > /tmp/block.csv <<'END'
+    id,from,to,one_way,shape
+    south,0,1,false,"LINESTRING (7 45, 7.0013 45)"
+    east,1,2,false,"LINESTRING (7.0013 45, 7.0013 45.0009)"
+    north,2,3,false,"LINESTRING (7.0013 45.0009, 7 45.0009)"
+    west,3,0,false,"LINESTRING (7 45.0009, 7 45)"
+    END
+    python3 -c "
+    import random; g = random.Random(1).gauss
+    for t in range(0, 8*3600, 10):
+        print(f'7,{1772438400+t},{g(45.00045, 0.00018):.6f},{g(7.00065, 0.00025):.6f}')" |
+      tmp/main --map /tmp/block.csv | grep -c travel_time
+
+**Right:** no row, since no bus drove any street. README.md lets a slow false detour count, but here
+no point is wild and the bus never moves. **Seen:** 130 rows, which count **288 buses** at 0.6 to
+60 km/h. The stretches cover 42 km with no break, so nothing marks them as false. Four other seeds
+gave 260 to 293 buses.
+
+- It spoils real figures. With a bus every 10 minutes on each side of the block, one parked bus
+  raised their mean from 16 s to about 50 s, in three runs of five.
+- It isn't only that block. A 150 m block gave 228 false drives, and 10 m of noise gave 141. Noise
+  that drifts slowly gave 63. A bus a third of the way across the block gave 32.
+- A layover doesn't stop it. Twenty buses rested there for 600 s each, within a layover's reach and
+  window, and on average only 437 s was left out, against rule 5. They were timed 105 times on
+  streets or in directions that none of them drove.
+- It happens on the road too. Twenty buses that each stood 10 minutes on a roundabout 24 m across
+  were given 14 laps that they never made, and 107 with a point every second.
+
+### Bug 5: a trip that starts slowly is put on its street the wrong way, with one break after another
+A bus drives east along one two-way street at a steady 14 km/h, with no noise.
+
+    printf 'id,from,to,one_way,shape\na,0,1,false,"LINESTRING (7.0 45, 7.5 45)"\n' > /tmp/one.csv
+    python3 -c "
+    for i in range(61): print(f'7,{1772438400+10*i},45,{7.01+i*0.0005:.4f}')" |
+      tmp/main --map /tmp/one.csv --wait 30s
+
+**Right:** 60 stretches `forward` and no break, as with `--wait 2m`. Every point is on the street and
+39 m further east, so a path fits, and SPEC.md and README.md allow a break only where none does.
+**Seen:** 48 stretches in which it stands facing `backward`, **12 `no_route` breaks**, and not one
+meter driven of 2.4 km. It isn't a guess that went wrong: a westbound bus is always shown facing
+east. It lasts until the street ends, and the next street often gets no row.
+
+The same happens at 25 km/h with `--wait 10s`, at 10 km/h with `--noise 50`, and with the default
+options in a jam at 4 km/h. Noise hardly helps: with 20 m of it, 15 km/h and `--wait 30s`, only 6 of
+30 buses were timed on their first whole street, which was 2 km long.
+
+The review above saw one false break after a trip that began with a stand. That case gives wrong
+times too. 400 buses stood 5 minutes in the middle of a 150 m street, with 20 m of noise, and then
+drove on. Their first whole street was published at 19 s, for a true 25 s.
+
+### Bug 6: if a road is mapped as two one-way streets, a bus is timed on the street where it starts
+This map has a row for each direction, as many do. A bus stands 3 minutes part of the way along
+`a_east`, and then drives off at 22.7 km/h, with no noise.
+
+    cat > /tmp/pairs.csv <<'END'
+    id,from,to,one_way,shape
+    a_west,1,0,true,"LINESTRING (7.002 45, 7.000 45)"
+    a_east,0,1,true,"LINESTRING (7.000 45, 7.002 45)"
+    b_west,2,1,true,"LINESTRING (7.008 45, 7.002 45)"
+    b_east,1,2,true,"LINESTRING (7.002 45, 7.008 45)"
+    END
+    python3 -c "
+    for i in range(27): print(f'7,{1772438400+10*i},45,{7.0002+max(i-18,0)*0.0008:.4f}')" |
+      tmp/main --map /tmp/pairs.csv | grep travel_time
+
+**Right:** no row, as when the roads are mapped as two-way streets. README.md says that a bus which
+starts in mid-street isn't timed on that street. **Seen:** `a_east` is published at 7.142 s and
+**79.5 km/h**. With 20 m of noise, 28 of 100 buses that stood 5 minutes in the very middle of a 150 m
+street were timed on it, at a mean of 9 s, where a whole drive takes 25 s.
+
+### Bug 7: with a `--silence` of hours, a long recording takes minutes
+This is a week of five buses with a point a second. The map is bug 5's, made one-way.
+
+    sed s/false/true/ /tmp/one.csv > /tmp/one_way.csv
+    python3 -c "
+    for t in range(7*86400):
+        for b in range(5): print(f'{b},{1772438400+t},45,7.1')" > /tmp/feed.csv
+    time tmp/main --map /tmp/one_way.csv --thin off --silence 24h /tmp/feed.csv | wc -l
+
+**Right:** about 4 s, which is what `--silence 5m` takes. No bus is ever silent or late, so this
+isn't bug 2. **Seen:** 126 s, and 135 s without `--thin off`. It's minor with `--silence 1h`, or with
+a point every 10 s.
+
+### For the owner to decide
+Each of these was seen, and could hurt a user. README.md or NOTES.md allows it, or can be read to.
+- **A layover's `vehicle` that matches no bus is accepted.** `12 31`, written like a list of `days`,
+  is for neither bus, and `12` with a no-break space after it isn't for bus 12. In the example,
+  School Hill is then published at 382 s, for 71 s.
+- **A recording has to be in order of time, and README.md doesn't say so.** Sorted by bus within each
+  10 minutes, 200 trips were cut into 1,976, and 7% of the drives were lost. Sorted by bus
+  throughout, the drives were counted, but 97% of the rows were `late`.
+- **With a noisy point every second, a rest makes its street look fast.** A street of 23 s with a
+  layover on it was published at 12.5 s. With a point every 10 s it was 21 s.
+- **A stop just past a junction is charged partly to the street before it.** With a halt of a minute
+  10 m past it, and 20 m of noise, that street was published at 48 s, for a true 25 s.
+- **A trip's first whole street is often not timed, even with no noise.** On 100 m blocks, with buses
+  that start anywhere in the street before it, 55 of 100 weren't. Rule 9 says that each drive counts.
+- **A schedule with thousands of rows at one stop is slow.** 70,000 points of buses that rest there
+  took 0.6 s with one row, 1.3 s with 300 and 16 s with 9,000.
