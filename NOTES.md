@@ -1,11 +1,5 @@
 # Notes
 
-## Open question
-Should `--join-halts` hold a halt's line past `--wait`? Halts are to be joined "into as few lines as
-can be", but a bus that stands for an hour would then print nothing for an hour, against rule 6.
-For now rule 6 wins: the line comes out when its first point after `start` has waited for `--wait`,
-and the rest of the halt begins a new line. A longer `--wait` gives fewer lines.
-
 ## Rules that must always hold
 1. A bus never jumps. Each street of its path begins where the one before it ended, unless a break
    is declared between them.
