@@ -1,7 +1,7 @@
 // These tests follow a bus that's first heard in the middle of a two-way street.
 import ./events { Event }
 import ./fleet { Fleet }
-import ./towns { Line, link_name, point, setup_for, town }
+import ./towns { Line, link_name, point, road_through, setup_for, town }
 
 // The streets a to g are 400 m each. The bus is heard every `gap` seconds, at first `start` meters
 // along d. It stands there for a while, and then covers `step` meters east between points.
@@ -34,6 +34,14 @@ test "a bus that waits before it sets out isn't timed on the street where it wai
 test "a bus that's first heard in a jam isn't timed on that street" {
   // Its false turn is an unlikely detour that ends on e.
   expect streets_timed(start: 200, stands: 0, gap: 30, step: 36) == ["f"]
+}
+
+test "on a road that's mapped as two one-way streets, a bus isn't timed where it starts" {
+  setup = setup_for(town(road_through([0, 158, 631], is_divided: true)))
+  points = List.filled_by(27, i => point(i * 10, 16 + max(i - 18, 0) * 63, 0))
+  var fleet = Fleet(setup)
+  events = fleet.add(setup, points.map(point => :point("7", point))) + fleet.finish(setup)
+  expect not events.any(event => event is :travel_time(_))
 }
 
 type Start = Int where 100 <= it <= 300

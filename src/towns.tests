@@ -39,6 +39,21 @@ pub fn town(lines: [Line]) -> StreetMap {
   map
 }
 
+// Makes a road that runs east through these junctions. Its streets are a, b, c and so on. If it's
+// divided, each is one-way, and the street that runs back beside it is called -a, -b and so on.
+pub fn road_through(junctions: [Int], is_divided: Bool = false) -> List<Line> {
+  var lines = List<Line>()
+  for i in 1..junctions.size {
+    id = "abcdefg"[i - 1..i]
+    from = (junctions[i - 1], 0)
+    to = (junctions[i], 0)
+    if is_divided { lines.push(Line { id: "-{id}", from: to, to: from, is_one_way: true }) }
+    lines.push(Line { id, from, to, is_one_way: is_divided })
+  }
+
+  lines
+}
+
 // Names a link by its street's id, with a minus sign if it's driven backward.
 pub fn link_name(map: StreetMap, link: Link) -> Text {
   "{if link.direction is :backward { "-" } else { "" }}{map.names[link.street.number].id}"
