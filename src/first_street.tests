@@ -1,18 +1,24 @@
-// These tests follow a bus that's first heard in the middle of a two-way street.
+// These tests follow a bus that's first heard in the middle of a road that runs both ways.
 import ./events { Event }
 import ./fleet { Fleet }
-import ./towns { Line, link_name, point, road_through, setup_for, town }
+import ./towns { link_name, point, road_through, setup_for, town }
 
 // The streets a to g are 400 m each. The bus is heard every `gap` seconds, at first `start` meters
 // along d. It stands there for a while, and then covers `step` meters east between points.
-fn streets_timed(start: Int, stands: Int, gap: Int, step: Int) -> List<Text> {
-  setup = setup_for(town(List.filled_by(7, i => Line {
-    id: ["a", "b", "c", "d", "e", "f", "g"][i],
-    from: (i * 400, 0),
-    to: (i * 400 + 400, 0),
-  })))
-
+fn streets_timed(
+  start: Int,
+  stands: Int,
+  gap: Int,
+  step: Int,
+  is_divided: Bool = false,
+  is_after_break: Bool = false,
+) -> List<Text> {
+  setup = setup_for(town(road_through(List.filled_by(8, i => i * 400), is_divided)))
   var fleet = Fleet(setup), events = List<Event>(), now = 0, east = 1200 + start
+  if is_after_break {
+    events = fleet.add(setup, [:point("7", point(-gap, east, 500))])
+  }
+
   while 0 <= east <= 2800 {
     events.append(fleet.add(setup, [:point("7", point(now, east, 0))]))
     now += gap
@@ -55,8 +61,11 @@ test "only the streets that a bus drove from end to end are timed, however it se
   gap: Gap,
   speed: Speed,
   goes_east: Bool,
+  is_divided: Bool,
+  is_after_break: Bool,
 ) {
   step = if goes_east { speed * gap } else { -speed * gap }
   driven = if goes_east { ["e", "f"] } else { ["-c", "-b"] }
-  expect streets_timed(start, stands, gap, step).all(street => driven.has(street))
+  expect streets_timed(start, stands, gap, step, is_divided, is_after_break)
+    .all(street => driven.has(street))
 }
