@@ -51,8 +51,10 @@
   recording, where the next point is at hand. A point that was thinned counts as a point.
 - A map is refused if two streets draw their shared junction more than 10 m apart.
 - A street counts toward travel times only if the bus drove all of it, in one trip, with no break.
-  Ordinary stops count as travel time. A turn back along the first street after a trip's start or a
+  Ordinary stops count as travel time. A turn back along the first road after a trip's start or a
   break doesn't count, since the way that the bus faced there may have been a guess.
+- A road is one two-way street, or two opposite one-way streets between the same two junctions,
+  however far apart those run. Going from one to the other is turning around.
 - The 2 minutes limit only a detour of two stretches. A stretch is judged alone, with the one before
   it and with the one after it.
 - A drive belongs to the period in which the bus left the street.

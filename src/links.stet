@@ -37,8 +37,13 @@ pub fn Link.end(self) -> Size {
 
 pub fn Link.length(self) -> Size { @street.length }
 
+// The two run opposite ways along one road. That's a two-way street, or two one-way streets between
+// the same two junctions.
 pub fn Link.is_reverse_of(self, other: Link) -> Bool {
-  @street == other.street and @direction != other.direction
+  if @street == other.street { return @direction != other.direction }
+
+  is_opposite = @start() == other.end() and @end() == other.start() and @start() != @end()
+  is_opposite and @street.is_one_way and other.street.is_one_way
 }
 
 // A number that no other link of the same map has.
@@ -53,4 +58,16 @@ test "a one-way street has one link, and any other has two" {
 
   two_way = Street { ..street, is_one_way: false }
   expect two_way.links().map(link => (link.start(), link.end())) == [(5, 6), (6, 5)]
+}
+
+test "two streets are one road only if they're one-way, and opposite between two junctions" {
+  there = Street { number: 3, from: 5, to: 6, length: 100, is_one_way: true }
+  back = Street { ..there, number: 4, from: 6, to: 5 }
+  expect back.links()[0].is_reverse_of(there.links()[0])
+
+  other = each(Street { ..back, is_one_way: false }, Street { ..back, to: 7 }, there)
+  expect not other.links()[0].is_reverse_of(there.links()[0])
+
+  loops = [3, 4].map(number => Street { ..there, number, to: 5 }.links()[0])
+  expect not loops[1].is_reverse_of(loops[0])
 }

@@ -62,7 +62,7 @@ fn try_every_route(
 
   rest = from.link.length() - from.offset
   for link in all_links.filter(link => link.start() == from.link.end()) {
-    turn = if link.street == from.link.street { 150_00 } else { 0 }
+    turn = if link.end() == from.link.start() { 150_00 } else { 0 }
     next = Place { link, offset: 0 }
     try_every_route(edit costs, query, all_links, next, length + rest, cost + rest + turn)
   }

@@ -47,7 +47,10 @@ pub fn road_through(junctions: [Int], is_divided: Bool = false) -> List<Line> {
     id = "abcdefg"[i - 1..i]
     from = (junctions[i - 1], 0)
     to = (junctions[i], 0)
-    if is_divided { lines.push(Line { id: "-{id}", from: to, to: from, is_one_way: true }) }
+    if is_divided {
+      lines.push(Line { id: "-{id}", from: to, to: from, is_one_way: true })
+    }
+
     lines.push(Line { id, from, to, is_one_way: is_divided })
   }
 
@@ -65,7 +68,7 @@ pub fn place(map: StreetMap, name: Str, meters: Int) -> Place {
   Place { link, offset: meters * 100 }
 }
 
-pub type Traffic = two_way | one_way | other_way | closed
+pub type Traffic = two_way | one_way | other_way | divided | closed
 
 // Makes a town of four by four junctions, 200 m apart. Its first streets have the given traffic,
 // and the rest are two-way. "e12" runs east from column 1 of row 2, and "n12" runs north.
@@ -82,6 +85,10 @@ pub fn grid(traffic: [Traffic]) -> StreetMap {
           :two_way => lines.push(Line { id, from, to })
           :one_way => lines.push(Line { id, from, to, is_one_way: true })
           :other_way => lines.push(Line { id, from: to, to: from, is_one_way: true })
+          :divided => {
+            lines.push(Line { id, from, to, is_one_way: true })
+            lines.push(Line { id: "-{id}", from: to, to: from, is_one_way: true })
+          }
           :closed => {}
         }
 

@@ -92,7 +92,7 @@ fn TravelTimes.follow(edit self, setup: Setup, vehicle: Str, stretch: Stretch) {
         bus.streak.end()
       }
 
-      // Which way a bus faced on its first street may have been a guess, which a turn puts right.
+      // Which way a bus faced on its first road may have been a guess, which a turn puts right.
       may_be_put_right =
         bus.driven is none and stretch.shares[number + 1].piece.link.is_reverse_of(link)
       bus.driven = if may_be_put_right { none } else { 0 }

@@ -123,10 +123,10 @@ fn unbroken_drives_in(map: StreetMap, events: [Event]) -> List<List<Drive>> {
         }
       }
 
-      // The bus wasn't seen to enter its first street, even if it turned back along it, or to leave
-      // its last.
-      first = visits[0].link.street
-      entered = visits.find_where(visit => visit.link.street != first) else continue
+      // The bus wasn't seen to enter its first road, even if it turned back along it, or to leave
+      // its last street. These towns have one road at most between two junctions.
+      ends = [visits[0].link.start(), visits[0].link.end()]
+      entered = visits.find_where(visit => not ends.has(visit.link.end())) else continue
       drives.push(visits[entered..visits.size - 1])
     }
   }
