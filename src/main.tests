@@ -579,3 +579,75 @@ test "on a live feed, a halt comes out at the waiting limit or on a request to s
     expect process.stdout().contains(`"end":"1970-01-01T00:03:10.000Z","path"`)
   })
 }
+
+// Returns the meters at which the bus leaves each street of each stretch, and how a stretch's
+// seconds are shared if it has several. The other lines follow, as `brief_lines` gives them.
+fn progress(options: Str, feed: Str) -> (Text, List<Text>) {
+  lines = brief_lines(options, feed)
+  stretches = lines.filter(line => line.starts_with("stretch")).map(line => {
+    words = line.words().list()[4..].map(word => word.trim_suffix(".000").trim_suffix(".00"))
+    List
+      .filled_by(words.size / 6, i => {
+        [name, direction, _, to, seconds, ..] = words[i * 6..] else panic("a street has six values")
+        share = if words.size > 6 { " in {seconds}" } else { "" }
+        "{if direction == "backward" { "-" } else { "" }}{name} {to}{share}"
+      })
+      .join(" ")
+  })
+
+  (stretches.join(", "), lines.filter(line => not line.starts_with("stretch")))
+}
+
+// The streets a, b, c and so on run east through these junctions.
+fn road_through(junctions: [Int], is_one_way: Bool = false) -> Text {
+  List
+    .filled_by(junctions.size - 1, i => {
+      street("abcdefg"[i..i + 1], (junctions[i], 0), (junctions[i + 1], 0), is_one_way)
+    })
+    .join("")
+}
+
+// Bus 7 has a point every `gap` seconds, at these meters east.
+fn passing(meters: [Int], gap: Int = 10) -> Text {
+  eastward(List.filled_by(meters.size, i => (i * gap, meters[i])))
+}
+
+test "a point at the end of a dead end ends the drive in, and each way gets its own time"
+    with scenarios {
+  with_tool(() => {
+    write_map(road_through([0, 400, 560]))
+    (path, others) = progress("", passing(List.filled_by(13, i => 560 - (i - 6).abs() * 60)))
+    expect path
+      == "a 260, a 320, a 380, a 400 in 3.333 b 40 in 6.667, b 100, b 160, "
+        + "b 160 in 0 -b 60 in 10, -b 120, -b 160 in 6.666 -a 20 in 3.334, -a 80, -a 140, -a 200"
+    expect others == [
+      "trip_closed 7 00:00 02:00 13 0 shutdown",
+      "travel_time b  forward 00:00 15:00 160.00 1 26.667 26.667 21.6 false",
+      "travel_time b  backward 00:00 15:00 160.00 1 26.666 26.666 21.6 false",
+    ]
+  })
+}
+
+test "a corridor that begins with a turn at a through junction gets its true time" with scenarios {
+  with_tool(() => {
+    corridors = "corridor,street,direction,free_km_per_hour\nout,c,backward,\nout,b,backward,\n"
+    write_corridors(road_through([0, 400, 600, 1000, 1400]), corridors)
+    feed = passing(List.filled_by(23, i => 1000 - (i - 11).abs() * 70))
+    (path, others) = progress("--corridors corridors", feed)
+    expect path
+      == "a 300, a 370, a 400 in 4.285 b 40 in 5.715, b 110, b 180, "
+        + "b 200 in 2.857 c 50 in 7.143, c 120, c 190, c 260, c 330, c 400, "
+        + "c 400 in 0 -c 70 in 10, -c 140, -c 210, -c 280, -c 350, "
+        + "-c 400 in 7.142 -b 20 in 2.858, -b 90, -b 160, "
+        + "-b 200 in 5.714 -a 30 in 4.286, -a 100, -a 170"
+    expect others == [
+      "trip_closed 7 00:00 03:40 23 0 shutdown",
+      "travel_time b  forward 00:00 15:00 200.00 1 28.572 28.572 25.2 false",
+      "travel_time b  backward 00:00 15:00 200.00 1 28.572 28.572 25.2 false",
+      "travel_time c  forward 00:00 15:00 400.00 1 57.143 57.143 25.2 false",
+      "travel_time c  backward 00:00 15:00 400.00 1 57.142 57.142 25.2 false",
+      "corridor_time out 00:00 15:00 600.00 1 85.714 85.714 25.2 85.714 85.714 null null "
+        + "85.714 false",
+    ]
+  })
+}
