@@ -1,6 +1,7 @@
 // These tests follow a bus that's first heard in the middle of a road that runs both ways.
 import ./events { Event }
 import ./fleet { Fleet }
+import ./journeys { Journey, timings }
 import ./towns { link_name, point, road_through, setup_for, town }
 
 // The streets a to g are 400 m each. The bus is heard every `gap` seconds, at first `start` meters
@@ -68,4 +69,11 @@ test "only the streets that a bus drove from end to end are timed, however it se
   driven = if goes_east { ["e", "f"] } else { ["-c", "-b"] }
   expect streets_timed(start, stands, gap, step, is_divided, is_after_break)
     .all(street => driven.has(street))
+}
+
+test "a wrong guess at which way a standing bus faces doesn't spoil the next street" {
+  setup = setup_for(town(road_through([-400, 0, 150, 300, 750])))
+  journey = Journey { from: (75, 0), steps: [:stand(300), :to(650, 0)], noise: 20.0 }
+  next = timings(setup, journey.run(setup, buses: 400))["c"]
+  expect next.is_near(25.0, 0.1) and next.buses >= 360
 }

@@ -651,3 +651,50 @@ test "a corridor that begins with a turn at a through junction gets its true tim
     ]
   })
 }
+
+test "a bus that starts at 14 km/h is shown driving, though the wait is short" with scenarios {
+  with_tool(() => {
+    write_map(road_through([0, 1000, 1150, 2000]))
+    (path, others) = progress("--wait 30s", passing(List.filled_by(21, i => 500 + i * 40)))
+    expect path
+      == "a 540, a 580, a 620.01, a 660, a 700, a 740, a 780, a 820, a 860, a 900, a 940.01, "
+        + "a 980, a 1000 in 5 b 20 in 5, b 60, b 100, b 140, b 150 in 2.500 c 30 in 7.500, "
+        + "c 70, c 110.01, c 150.01"
+    expect others == [
+      "trip_closed 7 00:00 03:20 21 0 shutdown",
+      "travel_time b  forward 00:00 15:00 150.00 1 37.500 37.500 14.4 false",
+    ]
+  })
+}
+
+test "a bus that starts west at 4 km/h is shown driving west" with scenarios {
+  with_tool(() => {
+    write_map(road_through([0, 2000]))
+    (path, others) = progress("", passing(List.filled_by(21, i => 1000 - i * 12)))
+    expect path.replace("1059.99", "1060")
+      == List.filled_by(20, i => "-a {1012 + i * 12}").join(", ")
+    expect others == ["trip_closed 7 00:00 03:20 21 0 shutdown"]
+  })
+}
+
+test "a bus that starts slowly on a divided road is put on the right half" with scenarios {
+  ends = [0, 300, 630, 1200]
+  halves = List.filled_by(3, i => {
+    name = "abc"[i..i + 1]
+    street("{name}_west", (ends[i + 1], 0), (ends[i], 0))
+      + street(name, (ends[i], 0), (ends[i + 1], 0))
+  })
+
+  feed = passing([15, 35, 55, 75][..] + List.filled_by(12, i => 95 + i * 63))
+  with_tool(() => {
+    write_map(halves.join(""))
+    (path, others) = progress("--wait 30s", feed)
+    expect path
+      == "a 35, a 55, a 75, a 95, a 158, a 221, a 284, a 300 in 2.539 b 47 in 7.461, b 110.01, "
+        + "b 173, b 236, b 299, b 330 in 4.920 c 32 in 5.080, c 94.99, c 158"
+    expect others == [
+      "trip_closed 7 00:00 02:30 16 0 shutdown",
+      "travel_time b  forward 00:00 15:00 330.00 1 52.381 52.381 22.7 false",
+    ]
+  })
+}
