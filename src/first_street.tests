@@ -1,7 +1,8 @@
 // These tests follow a bus that's first heard in the middle of a road that runs both ways.
 import ./events { Event }
 import ./fleet { Fleet }
-import ./journeys { Journey, timings }
+import ./journeys { Journey, count_breaks, timings }
+import ./setup { Setup }
 import ./towns { link_name, point, road_through, setup_for, town }
 
 // The streets a to g are 400 m each. The bus is heard every `gap` seconds, at first `start` meters
@@ -76,4 +77,44 @@ test "a wrong guess at which way a standing bus faces doesn't spoil the next str
   journey = Journey { from: (75, 0), steps: [:stand(300), :to(650, 0)], noise: 20.0 }
   next = timings(setup, journey.run(setup, buses: 400))["c"]
   expect next.is_near(25.0, 0.1) and next.buses >= 360
+}
+
+type Step = Int where 1 <= it <= 150
+type Wait = Int where 0 <= it <= 120
+type Noise = Int where 5 <= it <= 50
+
+test "a bus that sets out at any speed is shown going where its points go, with no break" (
+  step: Step,
+  goes_east: Bool,
+  is_divided: Bool,
+  wait: Wait,
+  noise: Noise,
+) {
+  map = town(road_through([-5000, 5000], is_divided))
+  setup = Setup { ..setup_for(map), wait: wait * 1s, noise: F64(noise) }
+  end = if goes_east { step * 31 } else { -step * 31 }
+  events = Journey { from: (0, 0), steps: [:to(end, 0)], speed: F64(step) / 10.0 }.run(setup)
+  for at in 0..30 {
+    expect events[at] is :stretch(_, stretch)
+      and stretch.shares is [only]
+      and link_name(map, only.piece.link) == (if goes_east { "a" } else { "-a" })
+      and (only.piece.length() - step * 100).abs() <= 5
+  }
+}
+
+test "wherever a bus stands at first, that costs one break at most and spoils no time" {
+  (length, start) = each((150, 30), (150, 75), (250, 125), (400, 200), (400, 320), (2000, 1000))
+  setup = setup_for(town(road_through([0, length, length + 150, length + 600], each(false, true))))
+  journey = Journey {
+    from: (start, 0),
+    steps: [:stand(300), :to(length + 500, 0)],
+    speed: each(3.0, 6.0, 10.0),
+    noise: 20.0,
+  }
+
+  runs = List.filled_by(60, seed => journey.run(setup, seed: seed))
+  expect runs.all(events => count_breaks(events) <= 1)
+
+  found = timings(setup, runs.flat_map(events => events))
+  expect found.keys() == ["b"] and found["b"].is_near(150.0 / journey.speed, 0.1)
 }
