@@ -2,12 +2,15 @@
 // and commits the oldest leg of those paths when they agree on it or when it can't wait any longer.
 //
 // A path's cost is its length, plus a penalty for each point that grows with the square of the
-// point's distance from it.
+// point's distance from it. That decides the way to each place. Which place is likeliest also goes
+// by a path's debt, which is the cost of its slips. If debt chose the way too, a bus that stops
+// just past a junction would be left at the end of the street before, where it has fewer slips.
 import ./geo { Position }
 import ./links { Place }
 import ./points { Point }
 import ./routes { Route }
-import ./search { CostedPlace, Query }
+import ./search { Arrival, CostedPlace, Query }
+import ./slips
 import ./street_map { Nearby, StreetMap }
 
 // No path is faster than this, in meters a second. It's 126 km/h.
@@ -96,7 +99,13 @@ pub proof fn chain_ends_in_order(legs: [Frozen<Leg>], at: Int) {
 }
 
 // One way that the bus may have gone since the last commit. It has no end if it's off the map.
-pub type Path { pub readonly legs: List<Frozen<Leg>>, end: Place?, cost: Size }
+pub type Path {
+  pub readonly legs: List<Frozen<Leg>>,
+  end: Place?,
+  cost: Size,
+  debt: Size = 0,
+  slack: Size = 0,
+}
 
 spec fn Path.runs(self, from: Mark, until: Moment) -> Bool {
   tip = Mark { time: until, place: @end }
@@ -112,7 +121,7 @@ pub spec fn Path.extends_one_of(self, paths: [Path]) -> Bool {
 pub type Matcher {
   pub readonly committed: Mark,  // the end of the last committed leg
   pub readonly latest: Moment,  // the time of the last point
-  pub readonly paths: List<Path>,  // cheapest first
+  pub readonly paths: List<Path>,  // cheapest first, counting their debts
   pub readonly history: ProofOnly<List<Frozen<Leg>>> = proof_only([]),  // every committed leg
 }
   claim @paths.size > 0 and every path in @paths { path.runs(@committed, @latest) }
@@ -158,6 +167,9 @@ pub fn Matcher.settled_place(self) -> Place? {
   if @paths.size == 1 and @paths[0].legs.is_empty() { @paths[0].end } else { none }
 }
 
+// The slack of the cheapest path.
+pub fn Matcher.slack(self) -> Size { @paths[0].slack }
+
 // Returns the legs of the cheapest path that aren't committed yet. The first is the next to be.
 pub fn Matcher.pending(self) -> [Frozen<Leg>] { @paths[0].legs }
 
@@ -178,7 +190,7 @@ pub fn Matcher.retain_rivals(edit self, passes: pure fn([Frozen<Leg>]) -> Bool) 
 }
 
 // Moves a settled bus along its link, with no search.
-pub fn Matcher.coast(edit self, held_from: Moment, time: Moment, to: Place) {
+pub fn Matcher.coast(edit self, held_from: Moment, time: Moment, to: Place, slack: Size) {
   require time > @latest
   require @settled_place() is some(from) and from.link == to.link and from.offset <= to.offset
   claim @latest == time
@@ -186,7 +198,7 @@ pub fn Matcher.coast(edit self, held_from: Moment, time: Moment, to: Place) {
   from = @settled_place() else panic("the bus is settled")
   course: Course = :drive(Route([to.link], from.offset, to.offset))
   leg = Leg { start: @latest, end: time, course, held_from }
-  @paths = [Path { legs: [Frozen.of(leg)], end: to, cost: 0 }]
+  @paths = [Path { legs: [Frozen.of(leg)], end: to, cost: 0, slack }]
   @latest = time
 }
 
@@ -260,7 +272,7 @@ fn Matcher.extended(
   var origins = List<CostedPlace>()
   for path in @paths {
     place = path.end else return []
-    origins.push(CostedPlace { place, cost: path.cost })
+    origins.push(CostedPlace { place, cost: path.cost, debt: path.debt })
   }
 
   query = Query {
@@ -274,9 +286,33 @@ fn Matcher.extended(
   }
 
   arrivals = search.best_arrivals(map, query)
-  arrivals.map(arrival => {
-    leg = Leg { start: @latest, end: point.time, course: :drive(arrival.route), slip: arrival.slip }
-    legs = @paths[arrival.origin].legs + [Frozen.of(leg)]
-    Path { legs, end: arrival.route.end(), cost: arrival.cost - arrivals[0].cost }
+  var paths = arrivals.map(arrival => {
+    Arrival { origin, route, slip, cost } = arrival
+    earlier = @paths[origin]
+    leg = Leg { start: @latest, end: point.time, course: :drive(route), slip }
+    behind = slip + point.distance_before(Place { ..route.end(), offset: route.end_offset - slip })
+    has_paid = route.links.size > 1 and route.links[1].is_reverse_of(route.links[0])
+    Path {
+      legs: earlier.legs + [Frozen.of(leg)],
+      end: route.end(),
+      cost: cost - arrivals[0].cost,
+      debt: slips.cost(behind, earlier.slack) + if has_paid { 0 } else { earlier.debt },
+      slack: slips.slack_after(earlier.slack, route.length(), behind),
+    }
   })
+
+  shared_debt = paths.map(path => path.debt).min() else return []
+  for edit path in paths { path.debt -= shared_debt }
+  paths.sort_by(path => path.cost + path.debt)
+  paths
+}
+
+// If a place is a link's start, returns how far the point is back along some other street. That's a
+// slip too, or a path would enter the next street to avoid one, and then couldn't turn around.
+fn Sighting.distance_before(self, place: Place) -> Size {
+  if place.offset > 0 { return 0 }
+
+  seen = @nearby.first_where(near => near.place == place) else panic("a path ends near its point")
+  nearest = @nearby.min_by(near => near.meters) else panic("a path ends near its point")
+  geo.centimeters(seen.meters - nearest.meters)
 }

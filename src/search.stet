@@ -7,13 +7,15 @@
 import ./geo { Position }
 import ./links { Link, Place }
 import ./routes { Route, is_connected }
+import ./slips
 import ./street_map { StreetMap }
 
 // Without this cost, noise near a junction would be explained by turning back and forth.
 const u_turn_cost = 150_00
 
-// An origin with the cost of having reached it, or a target with the cost of ending there.
-pub data CostedPlace { place: Place, cost: Size }
+// An origin with the cost of having reached it, or a target with the cost of ending there. A route
+// that begins by turning around pays its origin's `debt` too, since it could have turned sooner.
+pub data CostedPlace { place: Place, cost: Size, debt: Size = 0 }
 
 pub data Query {
   origins: List<CostedPlace>,
@@ -23,7 +25,7 @@ pub data Query {
   max_length: Size,
   // A bus can't reverse. If a target is up to this far behind an origin, the bus stays where it is.
   max_slip: Size,
-  // An arrival that costs more than this over the cheapest is left out.
+  // An arrival that costs more than this over another is left out, with extra if that one slips.
   margin: Size,
 }
 
@@ -83,7 +85,7 @@ pub fn best_arrivals(map: StreetMap, query: Query) -> List<Arrival> {
     for target in query.targets {
       if target.place.link != visit.link { continue }
       arrival = query.arrival_by(visits, number, target) else continue
-      max_cost = min(max_cost, arrival.cost + query.margin)
+      max_cost = min(max_cost, arrival.cost + query.margin + slips.extra_margin(arrival.slip))
       arrivals.push(arrival)
     }
 
@@ -93,7 +95,7 @@ pub fn best_arrivals(map: StreetMap, query: Query) -> List<Arrival> {
       invariant lead_from(visits, query.origins)
       invariant number < visits.size and visits[number] == visit
 
-      next = visit.followed_by(link, number)
+      next = visit.followed_by(link, number, query.origins[visit.origin].debt)
       candidates.push((next.cost + left, visits.size), (a, b) => a < b)
       visits.push(next)
     }
@@ -109,13 +111,14 @@ fn Visit.is_as_good_as(self, other: Visit) -> Bool {
   @cost <= other.cost and @length <= other.length
 }
 
-fn Visit.followed_by(self, link: Link, own_number: Size) -> Visit {
+fn Visit.followed_by(self, link: Link, own_number: Size, debt: Size) -> Visit {
+  turn_cost = u_turn_cost + if @previous is none { debt } else { 0 }
   Visit {
     link,
     previous: own_number,
     origin: @origin,
     length: @length + @link.length(),
-    cost: @cost + @link.length() + if link.is_reverse_of(@link) { u_turn_cost } else { 0 },
+    cost: @cost + @link.length() + if link.is_reverse_of(@link) { turn_cost } else { 0 },
   }
 }
 

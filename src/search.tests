@@ -41,14 +41,17 @@ test "a bus that seems to slip back a little stays where it is" {
   expect best_route(map, from, at(70, 0), 100) is none
 }
 
-// Tries every route that's short enough, and notes the least cost for each target.
+// Tries every route that's short enough, and notes the least cost for each target, and the most
+// that an arrival may cost.
 fn try_every_route(
   edit costs: Map<(Int, Int), Int>,
+  edit max_cost: Int,
   query: Query,
   all_links: [Link],
   from: Place,
   length: Int,
   cost: Int,
+  debt: Int,
 ) {
   if length > query.max_length { return }
   for target in query.targets {
@@ -56,15 +59,17 @@ fn try_every_route(
     if target.place.link != from.link or ahead < -query.max_slip { continue }
     if length + max(ahead, 0) > query.max_length { continue }
     total = cost + max(ahead, 0) + target.cost
+    max_cost = min(max_cost, total + query.margin + max(-ahead, 0) * 2)
     key = (from.link.id(), target.place.offset)
     costs[key] = min(costs.get(key) else total, total)
   }
 
   rest = from.link.length() - from.offset
   for link in all_links.filter(link => link.start() == from.link.end()) {
-    turn = if link.end() == from.link.start() { 150_00 } else { 0 }
+    turn = if link.end() == from.link.start() { 150_00 + debt } else { 0 }
     next = Place { link, offset: 0 }
-    try_every_route(edit costs, query, all_links, next, length + rest, cost + rest + turn)
+    (driven, paid) = (length + rest, cost + rest + turn)
+    try_every_route(edit costs, edit max_cost, query, all_links, next, driven, paid, 0)
   }
 }
 
@@ -72,7 +77,7 @@ type Meters = Int where 0 <= it <= 600
 
 test "it finds what trying every route finds" (
   traffic: [Traffic; 24],
-  starts: [(u8, Meters, Meters); 3],
+  starts: [(u8, Meters, Meters, Meters); 3],
   goal: (Meters, Meters),
   reach: Meters,
   passes_twice: Bool,
@@ -80,9 +85,10 @@ test "it finds what trying every route finds" (
   map = grid(traffic)
   all_links = map.streets.flat_map(street => street.links())
   if all_links.is_empty() { return }
-  origins = starts.map(((which, along, cost)) => {
+  origins = starts.map(((which, along, cost, debt)) => {
     link = all_links[Int(which) % all_links.size]
-    CostedPlace { place: Place { link, offset: link.length() * along / 600 }, cost: cost * 100 }
+    place = Place { link, offset: link.length() * along / 600 }
+    CostedPlace { place, cost: cost * 100, debt: debt * 20 }
   })
 
   var query = query_for(map, origins, at(goal.0, goal.1), 300 + reach)
@@ -94,14 +100,13 @@ test "it finds what trying every route finds" (
     })
   }
 
-  var expected = Map<(Int, Int), Int>()
+  var expected = Map<(Int, Int), Int>(), max_cost = Int.max_value()
   for origin in origins {
-    try_every_route(edit expected, query, all_links, origin.place, 0, origin.cost)
+    CostedPlace { place, cost, debt } = origin
+    try_every_route(edit expected, edit max_cost, query, all_links, place, 0, cost, debt)
   }
 
-  if expected.values().min() is some(least) {
-    expected.retain((_, cost) => cost <= least + query.margin)
-  }
+  expected.retain((_, cost) => cost <= max_cost)
 
   arrivals = best_arrivals(map, query)
   expect Map.of(arrivals, arrival => (arrival.target(), arrival.cost)) == expected

@@ -3,6 +3,7 @@
 import ./links { Place }
 import ./matcher
 import ./setup { Setup }
+import ./slips
 import ./street_map { Nearby }
 
 pub type Policy = busy | always | off
@@ -27,9 +28,16 @@ pub fn Policy.should_thin(self, load: Load) -> Bool {
   }
 }
 
-// Returns where a bus that was at `from` is now, if a search could only find it on the same link.
-pub fn place_further_on(setup: Setup, from: Place, elapsed: Duration, nearby: [Nearby]) -> Place? {
-  claim if result is some(to) { to.link == from.link and to.offset >= from.offset }
+// Where a bus's only path ends, and the slack that it has there.
+pub data Tip { place: Place, slack: Size }
+
+// Returns where a bus that was at `tip` is now, if a search could only find it on the same link.
+pub fn further_on(setup: Setup, tip: Tip, elapsed: Duration, nearby: [Nearby]) -> Tip? {
+  claim if result is some(to) {
+    to.place.link == tip.place.link and to.place.offset >= tip.place.offset
+  }
+
+  from = tip.place
 
   // Merging stretches would hide how long the bus stood there.
   if setup.schedule.has_layover_on(from.link) { return none }
@@ -47,5 +55,9 @@ pub fn place_further_on(setup: Setup, from: Place, elapsed: Duration, nearby: [N
   // Near the end of the link, the bus may have gone there and turned back.
   to = if ahead > 0 { seen } else { from }
   there_and_back = (to.link.length() - to.offset) * 2
-  if there_and_back > matcher.margin(setup.noise) { to } else { none }
+  slip = max(-ahead, 0)
+  for_slip = slips.cost(slip, tip.slack) + slips.extra_margin(slip)
+  if there_and_back <= matcher.margin(setup.noise) + for_slip { return none }
+
+  Tip { place: to, slack: slips.slack_after(tip.slack, max(ahead, 0), slip) }
 }

@@ -2,16 +2,15 @@
 import ./events { Break, CloseReason, ClosedTrip, Event, covers }
 import ./halts { touches_halt }
 import ./joining { Joiner }
-import ./links { Place }
 import ./matcher { Leg, Matcher, Sighting }
 import ./points { Point }
 import ./rests { Finding, Trail }
 import ./setup { Setup }
 import ./stretches { Rest, Stretch }
-import ./thinning
+import ./thinning { Tip }
 
 // The last of a run of points on an unambiguous road, which stands in for them all.
-type Held { time: Moment, place: Place, first_time: Moment }
+type Held { time: Moment, tip: Tip, first_time: Moment }
 
 pub type Trip {
   pub readonly vehicle: Text,
@@ -110,9 +109,9 @@ pub fn Trip.add(edit self, setup: Setup, point: Point, may_thin: Bool, edit even
 
   @points += 1
   sighting = matcher.locate(setup.map, setup.noise, point)
-  if may_thin and @unambiguous_place(setup, sighting) is some(place) {
+  if may_thin and @unambiguous_tip(setup, sighting) is some(tip) {
     if @held is not none { @thinned += 1 }
-    @held = Held { time: point.time, place, first_time: @held?.first_time else point.time }
+    @held = Held { time: point.time, tip, first_time: @held?.first_time else point.time }
   } else {
     @release_held()
     @matcher.add(setup.map, setup.noise, sighting)
@@ -121,14 +120,14 @@ pub fn Trip.add(edit self, setup: Setup, point: Point, may_thin: Bool, edit even
   @commit_until(setup, point.time - setup.wait, edit events)
 }
 
-fn Trip.unambiguous_place(self, setup: Setup, point: Sighting) -> Place? {
-  from = try (@held?.place else @matcher.settled_place())
-  thinning.place_further_on(setup, from, point.time - @latest(), point.nearby)
+fn Trip.unambiguous_tip(self, setup: Setup, point: Sighting) -> Tip? {
+  from = @held?.tip else Tip { place: try @matcher.settled_place(), slack: @matcher.slack() }
+  thinning.further_on(setup, from, point.time - @latest(), point.nearby)
 }
 
 fn Trip.release_held(edit self) {
   held = @held.take() else return
-  @matcher.coast(held.first_time, held.time, held.place)
+  @matcher.coast(held.first_time, held.time, held.tip.place, held.tip.slack)
 }
 
 // Commits the legs whose path and rest are both decided, or that ended by `deadline`, which is by

@@ -71,3 +71,10 @@ test "with noise, each way is within a fifth of the truth, or a quarter with a l
     expect timing.is_near(F64(length) / 6.0, if has_layover { 0.25 } else { 0.2 })
   }
 }
+
+test "the slips of a bus that stops just past a junction don't keep it on the street before" {
+  setup = setup_for(town(road_through([-400, 0, 150, 300, 700])))
+  journey = Journey { from: (-200, 0), steps: [:to(180, 0), :stand(60), :to(500, 0)], noise: 20.0 }
+  found = timings(setup, journey.run(setup, buses: 100))
+  expect found["b"].is_near(25.0, 0.2) and found["c"].is_near(85.0, 0.1)
+}
