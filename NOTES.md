@@ -29,6 +29,7 @@
 - A path may be no faster than 126 km/h, with an allowance for noise. A bus turns around only at a
   junction. One that seems to slip backward is taken to be standing, unless its points keep going
   back and it could have turned, or have faced the other way from the start.
+- A point at a turn ends the drive in, so a halt there belongs to that drive.
 - One wild point gets a break on each side, if it's off the map or no route reaches it in time.
 - A shape runs straight through the earth between its points, so a part that's over about 65 km long
   is off the map in its middle.

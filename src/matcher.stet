@@ -20,6 +20,10 @@ const max_speed = 35.0
 // explained by detours, and with less, real corners are cut. test/accuracy.py measures both.
 const miss_weight = 0.6
 
+// A point at a turn fits the way in and the way out equally well. This breaks the tie, in
+// centimeters, so that a bus turns as late as it can.
+const early_turn_cost = 1_00
+
 // The usual error of a position, in meters along each axis.
 pub type Noise = F64 where 1.0 <= it <= 200.0, "must be 1 to 200 meters"
 
@@ -243,6 +247,10 @@ pub fn Matcher.commit(edit self, deadline: Moment) -> Leg? {
 
 fn Path.begins_with(self, leg: Frozen<Leg>) -> Bool { @legs.size > 0 and @legs[0] == leg }
 
+fn Path.has_just_turned(self) -> Bool {
+  @legs.last() is some(leg) and leg.course is :drive(route) and route.turns_around()
+}
+
 fn targets_for(noise: Noise, point: Sighting) -> List<CostedPlace> {
   point.nearby.map(near => CostedPlace { place: near.place, cost: miss_cost(near.meters, noise) })
 }
@@ -272,7 +280,8 @@ fn Matcher.extended(
   var origins = List<CostedPlace>()
   for path in @paths {
     place = path.end else return []
-    origins.push(CostedPlace { place, cost: path.cost, debt: path.debt })
+    cost = path.cost + if path.has_just_turned() { early_turn_cost } else { 0 }
+    origins.push(CostedPlace { place, cost, debt: path.debt })
   }
 
   query = Query {

@@ -43,6 +43,14 @@ pub fn Route.length(self) -> Size {
   @links[..@links.size - 1].sum(link => link.length()) + @end_offset - @start_offset
 }
 
+pub fn Route.turns_around(self) -> Bool {
+  for i in 1..@links.size {
+    if @links[i].is_reverse_of(@links[i - 1]) { return true }
+  }
+
+  false
+}
+
 // The part of one link that a route covers.
 pub data Piece { link: Link, from: Size, to: Size } where from <= to
 
