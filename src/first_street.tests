@@ -72,8 +72,10 @@ test "only the streets that a bus drove from end to end are timed, however it se
 }
 
 test "a wrong guess at which way a standing bus faces doesn't spoil the next street" {
-  setup = setup_for(town(road_through([-400, 0, 150, 300, 750])))
-  journey = Journey { from: (75, 0), steps: [:stand(300), :to(650, 0)], noise: 20.0 }
+  length = each(150, 400)
+  setup = setup_for(town(road_through([-400, 0, length, length + 150, length + 600])))
+  steps: List<journeys.Step> = [:stand(300), :to(length + 500, 0)]
+  journey = Journey { from: (length / 2, 0), steps, noise: 20.0 }
   next = timings(setup, journey.run(setup, buses: 400))["c"]
   expect next.is_near(25.0, 0.1) and next.buses >= 360
 }

@@ -59,7 +59,7 @@ fn try_every_route(
     if target.place.link != from.link or ahead < -query.max_slip { continue }
     if length + max(ahead, 0) > query.max_length { continue }
     total = cost + max(ahead, 0) + target.cost
-    max_cost = min(max_cost, total + query.margin + max(-ahead, 0) * 2)
+    max_cost = min(max_cost, total + query.margin + max(-ahead, 0) * 4)
     key = (from.link.id(), target.place.offset)
     costs[key] = min(costs.get(key) else total, total)
   }

@@ -18,4 +18,4 @@ pub fn slack_after(slack: Size, driven: Size, slip: Size) -> Size {
 
 // While a path slips, dearer rivals than usual are kept. One that has turned around has already
 // paid for the turn and the way back, as this one will have to if the points go on like that.
-pub fn extra_margin(slip: Size) -> Size { slip * 2 }
+pub fn extra_margin(slip: Size) -> Size { slip * 4 }
