@@ -698,3 +698,35 @@ test "a bus that starts slowly on a divided road is put on the right half" with 
     ]
   })
 }
+
+test "a bus at 4 km/h is timed on each short street" with scenarios {
+  with_tool(() => {
+    write_map(road_through([0, 600, 700, 800, 1400], is_one_way: true))
+    (path, others) = progress("", passing(List.filled_by(14, i => 474 + i * 36), gap: 30))
+    expect path
+      == "a 510, a 546, a 582, a 600 in 15 b 18 in 15, b 54, b 89.99, "
+        + "b 100 in 8.339 c 26 in 21.661, c 62, c 98, c 100 in 1.666 d 34 in 28.334, "
+        + "d 70, d 105.99, d 142"
+    expect others == [
+      "trip_closed 7 00:00 06:30 14 0 shutdown",
+      "travel_time b  forward 00:00 15:00 100.00 1 83.339 83.339 4.3 false",
+      "travel_time c  forward 00:00 15:00 100.00 1 83.327 83.327 4.3 false",
+    ]
+  })
+}
+
+test "a bus that halts for ten minutes is timed on that street and the next" with scenarios {
+  feed = passing([290, 470][..] + List.filled(21, 650) + [830, 1010, 1190], gap: 30)
+  with_tool(() => {
+    write_map(road_through([0, 600, 700, 800, 1400], is_one_way: true))
+    (path, others) = progress("", feed)
+    expect path
+      == "a 470, a 600 in 21.666 b 50 in 8.334, {"b 50, ".repeat(20)}"
+        + "b 100 in 8.333 c 100 in 16.668 d 29.99 in 4.999, d 210, d 390"
+    expect others == [
+      "trip_closed 7 00:00 12:30 26 0 shutdown",
+      "travel_time b  forward 00:00 15:00 100.00 1 616.667 616.667 0.6 false",
+      "travel_time c  forward 00:00 15:00 100.00 1 16.668 16.668 21.6 false",
+    ]
+  })
+}
