@@ -12,7 +12,7 @@ pub type Passage { pub readonly start: Moment, end: Moment, from: Place, to: Pla
 
 // Returns none if the stretch stays on one street, as all that are made by thinning do.
 pub fn Passage.of(stretch: Stretch) -> Passage? {
-  Stretch { start, end, shares } = stretch
+  Stretch { start, end, shares, .. } = stretch
   if shares.size < 2 { return none }
 
   (first, last) = (shares[0].piece, shares[shares.size - 1].piece)

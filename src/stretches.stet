@@ -18,6 +18,7 @@ pub type Stretch {
   pub readonly start: Moment,
   pub readonly end: Moment,
   pub readonly shares: List<Share>,
+  pub readonly stayed: Duration,  // how long the bus had stayed put at `start`
 }
   claim @start < @end
 
@@ -27,7 +28,13 @@ pub type Stretch {
 
 // Gives the layover the part of its scheduled time that the driving didn't need, and divides the
 // rest of the time by distance.
-pub fn Stretch.new(route: Route, start: Moment, end: Moment, rest: Rest?) -> Stretch {
+pub fn Stretch.new(
+  route: Route,
+  start: Moment,
+  end: Moment,
+  rest: Rest?,
+  stayed: Duration = 0s,
+) -> Stretch {
   require start < end
   require if rest is some(it) { it.piece < route.links.size and it.length >= 0s }
   claim result.start == start and result.end == end
@@ -57,7 +64,7 @@ pub fn Stretch.new(route: Route, start: Moment, end: Moment, rest: Rest?) -> Str
   }
 
   if rest is some(it) { shares[it.piece].layover = Seconds.units(layover) }
-  Stretch { start, end, shares }
+  Stretch { start, end, shares, stayed }
 }
 
 // The bus stayed at one place on one link.

@@ -6,6 +6,7 @@ import ./matcher { Leg, Matcher, Sighting }
 import ./points { Point }
 import ./rests { Finding, Trail }
 import ./setup { Setup }
+import ./stays { Stays }
 import ./stretches { Rest, Stretch }
 import ./thinning { Tip }
 
@@ -17,6 +18,7 @@ pub type Trip {
   pub readonly start: Moment,
   matcher: Matcher,
   trail: Trail = Trail.new(),
+  stays: Stays,
   held: Held? = none,
   joiner: Joiner,
   points: Size = 1,
@@ -82,6 +84,7 @@ pub fn Trip.new(setup: Setup, vehicle: Str, first: Point) -> Trip {
     vehicle,
     start: first.time,
     matcher: Matcher(setup.map, setup.noise, first),
+    stays: Stays(first),
     joiner: Joiner(setup.join_halts),
   }
 }
@@ -108,6 +111,7 @@ pub fn Trip.add(edit self, setup: Setup, point: Point, may_thin: Bool, edit even
   claim events == old events + @joiner.passed[(old @joiner.passed).size..]
 
   @points += 1
+  @stays.add(setup.noise, point)
   sighting = matcher.locate(setup.map, setup.noise, point)
   if may_thin and @unambiguous_tip(setup, sighting) is some(tip) {
     if @held is not none { @thinned += 1 }
@@ -179,7 +183,8 @@ fn Trip.commit_next(edit self, setup: Setup, deadline: Moment, edit events: List
   }
 
   @trail.add(setup.schedule, leg)
-  @joiner.add(setup.wait, event_for(@vehicle, leg, finding.rest), leg.first_point(), edit events)
+  event = event_for(@vehicle, leg, finding.rest, @stays.length_at(leg.start))
+  @joiner.add(setup.wait, event, leg.first_point(), edit events)
   true
 }
 
@@ -245,12 +250,12 @@ pub fn Trip.close(take self, setup: Setup, reason: CloseReason, edit events: Lis
   events.push(:trip_closed(closed))
 }
 
-fn event_for(vehicle: Str, leg: Leg, rest: Rest?) -> Event {
+fn event_for(vehicle: Str, leg: Leg, rest: Rest?, stayed: Duration) -> Event {
   claim reports(result, vehicle, leg)
   claim rest is not none or not has_layover(result)
 
   match leg.course {
-    :drive(route) => :stretch(vehicle, Stretch(route, leg.start, leg.end, rest))
+    :drive(route) => :stretch(vehicle, Stretch(route, leg.start, leg.end, rest, stayed))
     :broken(reason) => :gap(Break { vehicle, start: leg.start, end: leg.end, reason })
   }
 }
