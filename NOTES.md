@@ -13,8 +13,8 @@
    still stretch that's held to be joined.
 7. Thinning changes no street's travel time, and no corridor's figures.
 8. No column of a schedule or a corridor file but `note` is silently ignored.
-9. A street's row counts every whole drive once, except those in an unlikely detour and those of a
-   parked bus.
+9. A street's row counts every whole drive once, except those in an unlikely detour, those of a
+   parked bus and those of a bus that's going nowhere.
 10. A corridor's rows count every run exactly once, and nothing else. A run's time is exactly what
     that bus added to those streets' totals.
 11. A corridor of one street has the same buses and total as that street, in every period.
@@ -59,6 +59,8 @@
   however far apart those run. Going from one to the other is turning around.
 - The 2 minutes limit only a detour of two stretches. A stretch is judged alone, with the one before
   it and with the one after it.
+- A stretch belongs to the stay of its first point, so the one in which a bus pulls away can still
+  close a loop. A loop ends the runs of corridors that the bus had begun.
 - A drive belongs to the period in which the bus left the street.
 - A bus's point is rejected as `out_of_order` unless it's later than its last, so repeats are too.
   But a trip's only point doesn't shut out one that's more than `--silence` earlier.

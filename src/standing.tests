@@ -55,10 +55,12 @@ test "a bus that's parked inside a block for 8 hours isn't timed driving around 
 test "buses that stand for ten minutes on a small roundabout aren't timed going round it" {
   steps: List<Step> = [:to(-12, 0), :to(0, -12), :stand(600), :to(12, 0), :to(300, 0)]
   journey = Journey { from: (-300, 0), steps, gap: each(10, 1), noise: 20.0 }
-  (drives, runs) = drives_and_runs(roundabout(), journey, buses: 100)
+  found = timings(roundabout(), journey.run(roundabout(), buses: 100))
+  expect ["r3", "r4", "#0"].all(name => (found.get(name)?.buses else 0) <= 2)
 
-  // Of those, 200 are true.
-  expect 195 <= drives <= 210 and runs <= 2
+  // With a point every second, a false lap is often so fast that it ends in an unlikely detour.
+  least = if journey.gap == 1 { 75 } else { 97 }
+  for name in ["r1", "r2"] { expect least <= found[name].buses <= 102 }
 }
 
 test "wherever a bus stands, and however it reports, it adds a few drives at most" {

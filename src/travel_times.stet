@@ -6,6 +6,9 @@ import ./runs { Run, Streak }
 import ./setup { Setup }
 import ./stretches { Seconds, Stretch }
 
+// A loop is only taken for noise once the bus has stayed put this long. Any one point is a stay.
+const min_stay = 30s
+
 // A row that hasn't been published. It waits for its `undecided` drives, so they don't become late.
 type Tally { is_late: Bool, buses: Size = 0, total: Seconds = 0, undecided: Size = 0 }
 
@@ -21,17 +24,33 @@ spec fn is_believable(link: Link, buses: Int, total: Seconds) -> Bool {
 }
 
 // One bus's time on the whole of a link, and the runs that it completes, which count just if it
-// does. When a held drive is dropped, the bus's current link isn't timed, which ends its streak.
-type HeldDrive { link: Link, seconds: Seconds, period_start: Moment, runs: List<Run> }
+// does. When a held drive is dropped, so are those after it, and the bus's streak ends.
+type HeldDrive {
+  link: Link,
+  seconds: Seconds,
+  period_start: Moment,
+  runs: List<Run>,
+  stretch_start: Moment,  // of the stretch in which it ended
+  number: Size,           // its place among its stay's links
+}
   claim is_believable(@link, 1, @seconds)
+
+// The links that a bus's path has been on since its points began to stay put, with each loop taken
+// out. `looped_from` is the earliest place among them at which one began.
+type Stay { start: Moment, links: List<Link>, looped_from: Size? = none }
+
+fn Stay.new(stretch: Stretch) -> Stay {
+  Stay { start: stretch.start - stretch.stayed, links: [stretch.shares[0].piece.link] }
+}
 
 // What's known of a bus since its trip's start or its last break.
 type Bus {
   // How long it has driven on its current link, if it was seen to enter at the link's start.
   driven: Seconds? = none,
   is_in_detour: Bool = false,  // Some of its drive on that link is in an unlikely detour.
-  // Its last stretch and the drives that ended in it, which the next may show to be in a detour.
-  last: Passage? = none,
+  last: Passage? = none,       // Its next stretch may show that this one is in a detour.
+  stay: Stay,                  // the one in which it last passed a junction
+  // The drives that ended in that stay, in order, which a detour or a loop may yet drop.
   undecided: List<HeldDrive> = [],
   streak: Streak = Streak.new(),
 }
@@ -61,19 +80,29 @@ pub fn TravelTimes.record(edit self, setup: Setup, event: Event) {
 
 fn TravelTimes.forget(edit self, vehicle: Str) {
   var bus = @buses.swap_remove(vehicle) else return
-  bus.decide(edit @periods, is_timed: true)
+  bus.count(edit @periods, _ => true)
 }
 
 fn TravelTimes.follow(edit self, setup: Setup, vehicle: Str, stretch: Stretch) {
   Setup { map, corridors, .. } = setup
-  edit bus = @buses.get_or_insert(vehicle, Bus {})
+  edit bus = @buses.get_or_insert_by(vehicle, () => Bus { stay: Stay(stretch) })
   passage = Passage.of(stretch)
   is_unlikely_pair =
     bus.last is some(last) and passage is some(next) and last.is_unlikely_with(map, next)
   is_detour = is_unlikely_pair or passage?.is_unlikely(map) == true
-  bus.decide(edit @periods, is_timed: not is_unlikely_pair)
+  last_start = bus.last?.start
+  if is_unlikely_pair {
+    bus.drop(edit @periods, drive => drive.stretch_start == last_start)
+  }
+
   bus.last = passage
   if is_detour { bus.is_in_detour = true }
+
+  // Thinning and joining change the other stretches, so those mustn't decide anything.
+  if passage is not none and stretch.start - stretch.stayed != bus.stay.start {
+    bus.count(edit @periods, _ => true)
+    bus.stay = Stay(stretch)
+  }
 
   var clock = stretch.start
   for number, share in stretch.shares {
@@ -85,7 +114,15 @@ fn TravelTimes.follow(edit self, setup: Setup, vehicle: Str, stretch: Stretch) {
       link = share.piece.link
       if bus.driven is some(seconds) and not bus.is_in_detour and not is_parked(link, seconds) {
         runs = bus.streak.add(corridors, link, seconds)
-        drive = HeldDrive { link, seconds, period_start: clock.round_down(@period), runs }
+        drive = HeldDrive {
+          link,
+          seconds,
+          period_start: clock.round_down(@period),
+          runs,
+          stretch_start: stretch.start,
+          number: bus.stay.links.size - 1,
+        }
+
         is_late = drive.period_start + @period <= @on_time_after
         bus.hold(edit @periods, drive, is_late)
       } else {
@@ -93,12 +130,22 @@ fn TravelTimes.follow(edit self, setup: Setup, vehicle: Str, stretch: Stretch) {
       }
 
       // Which way a bus faced on its first road may have been a guess, which a turn puts right.
-      may_be_put_right =
-        bus.driven is none and stretch.shares[number + 1].piece.link.is_reverse_of(link)
+      next_link = stretch.shares[number + 1].piece.link
+      may_be_put_right = bus.driven is none and next_link.is_reverse_of(link)
       bus.driven = if may_be_put_right { none } else { 0 }
       bus.is_in_detour = is_detour
+      if stretch.stayed >= min_stay { bus.drop_loop(edit @periods, next_link) }
+      bus.stay.links.push(next_link)
     }
   }
+}
+
+// A bus that stays put is going nowhere if its path comes round to the same link again.
+fn Bus.drop_loop(edit self, edit periods: Map<Moment, Period>, entered: Link) {
+  first = @stay.links.find(entered) else return
+  @drop(edit periods, drive => drive.number >= first)
+  @stay.links.truncate(first)
+  @stay.looped_from = min(first, @stay.looped_from else first)
 }
 
 fn Bus.hold(edit self, edit periods: Map<Moment, Period>, take drive: HeldDrive, is_late: Bool) {
@@ -111,25 +158,35 @@ fn Bus.hold(edit self, edit periods: Map<Moment, Period>, take drive: HeldDrive,
   @undecided.push(drive)
 }
 
-// Counts or drops the drives that were held.
-fn Bus.decide(edit self, edit periods: Map<Moment, Period>, is_timed: Bool) {
-  for drive in @undecided {
-    edit period = periods[drive.period_start]
-    edit tally = period.tallies[drive.link]
-    tally.undecided -= 1
-    if is_timed {
-      tally.buses += 1
-      tally.total += drive.seconds
-    }
+// Counts the held drives, up to the first that doesn't pass the test.
+fn Bus.count(edit self, edit periods: Map<Moment, Period>, passes: fn(HeldDrive) -> Bool) {
+  end = @undecided.find_where(drive => not passes(drive)) else @undecided.size
+  for drive in @undecided[..end] { drive.decide(edit periods, is_timed: true) }
+  @undecided.remove_range(0, end)
+}
 
-    for run in drive.runs {
-      edit run_tally = period.corridors[run.corridor]
-      run_tally.undecided -= 1
-      if is_timed { run_tally.runs.push(run.seconds) }
-    }
+// Drops the held drives, from the first that passes the test.
+fn Bus.drop(edit self, edit periods: Map<Moment, Period>, passes: fn(HeldDrive) -> Bool) {
+  start = @undecided.find_where(passes) else @undecided.size
+  for drive in @undecided[start..] { drive.decide(edit periods, is_timed: false) }
+  @undecided.truncate(start)
+  @streak.end()
+}
+
+fn HeldDrive.decide(self, edit periods: Map<Moment, Period>, is_timed: Bool) {
+  edit period = periods[@period_start]
+  edit tally = period.tallies[@link]
+  tally.undecided -= 1
+  if is_timed {
+    tally.buses += 1
+    tally.total += @seconds
   }
 
-  @undecided.clear()
+  for run in @runs {
+    edit run_tally = period.corridors[run.corridor]
+    run_tally.undecided -= 1
+    if is_timed { run_tally.runs.push(run.seconds) }
+  }
 }
 
 // The drive took over 20 minutes, and was slower than 5 km/h. 1 cm/ms is 36 km/h.
@@ -142,14 +199,24 @@ pub fn TravelTimes.mark_due(edit self, until: Moment) {
   @on_time_after = max(@on_time_after, until)
 }
 
-// Counts the undecided drives from before `until` that can't be in a detour after all, so that
-// their rows needn't wait for the bus's next stretch to be committed.
+// Decides the drives whose periods ended by `until`, so that their rows wait for nothing but a next
+// stretch that may show a detour.
 pub fn TravelTimes.settle(edit self, until: Moment, may_pass_junction_by: fn(Str, Moment) -> Bool) {
+  due = until - @period
   for vehicle, edit bus in @buses {
-    last = bus.last else continue
-    if last.start < until and not may_pass_junction_by(vehicle, last.pair_deadline()) {
-      bus.decide(edit @periods, is_timed: true)
+    if not (bus.undecided.first() is some(oldest) and oldest.period_start <= due) { continue }
+
+    // These are likely to be in the next loop, which there's no time to wait for.
+    if bus.stay.looped_from is some(first)
+        and bus.undecided.any(drive => drive.number >= first and drive.period_start <= due) {
+      bus.drop(edit @periods, drive => drive.number >= first)
     }
+
+    last = bus.last
+    may_be_detour = last is some(it) and may_pass_junction_by(vehicle, it.pair_deadline())
+    bus.count(edit @periods, drive => {
+      drive.period_start <= due and not (may_be_detour and drive.stretch_start == last?.start)
+    })
   }
 }
 

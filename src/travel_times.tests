@@ -8,10 +8,17 @@ import ./stretches { Rest }
 import ./towns { corridors_along, grid, moment, outline, place, setup_for }
 
 // A drive from the middle of the first link to the middle of the last. Each is 200 m long.
-fn drive(vehicle: Str, names: Str, start: Int, end: Int, rest: Rest? = none) -> Event {
+fn drive(
+  vehicle: Str,
+  names: Str,
+  start: Int,
+  end: Int,
+  rest: Rest? = none,
+  stayed: Int = 0,
+) -> Event {
   map = grid([])
   route = Route(names.words().map(name => place(map, name, 0).link), 100_00, 100_00)
-  :stretch(vehicle, Stretch(route, moment(start), moment(end), rest))
+  :stretch(vehicle, Stretch(route, moment(start), moment(end), rest, stayed * 1s))
 }
 
 fn TravelTimes.after(edit self, events: [Event], until: Int, corridors: [Text] = []) -> List<Text> {
@@ -82,16 +89,40 @@ test "a period is published once, and a bus that's heard of later is marked late
 }
 
 // One bus's drive along the whole of a link.
-data Drive { bus: Text, link: Link, seconds: Seconds, left_at: Moment, is_in_detour: Bool = false }
-
-// Works out the drives that are timed from the stretches and breaks that were printed.
-fn drives_in(map: StreetMap, events: [Event]) -> List<Drive> {
-  whole_drives_in(map, events).filter(drive => drive.is_timed())
+data Drive {
+  bus: Text,
+  link: Link,
+  seconds: Seconds,
+  left_at: Moment,
+  is_in_detour: Bool = false,
+  stay_start: Moment? = none,  // of the stay in which the bus left the link
+  is_in_loop: Bool = false,
+  // Its stay has a loop, so whether it counts depends on when its row was due.
+  is_in_doubt: Bool = false,
 }
 
-fn Drive.is_timed(self) -> Bool {
+// Works out the drives that must be timed from the stretches and breaks that were printed.
+fn drives_in(map: StreetMap, events: [Event]) -> List<Drive> {
+  possible_drives_in(map, events).filter(drive => not drive.is_in_doubt)
+}
+
+fn possible_drives_in(map: StreetMap, events: [Event]) -> List<Drive> {
+  whole_drives_in(map, events).filter(drive => drive.may_be_timed())
+}
+
+fn Drive.may_be_timed(self) -> Bool {
   is_parked = @seconds > 1200 and @link.length() * 3_600_000 < 5_000_00 * @seconds.units
   not @is_in_detour and not is_parked
+}
+
+// The bus has just left the last of these links for `entered`, in a stay of 30 s or more.
+fn mark_loop(edit visits: List<Drive>, entered: Link) {
+  stay_start = visits[visits.size - 1].stay_start
+  first = visits.find_where(it => {
+    it.stay_start == stay_start and it.link == entered and not it.is_in_loop
+  }) else return
+
+  for edit visit in visits[first..] { visit.is_in_loop = true }
 }
 
 fn whole_drives_in(map: StreetMap, events: [Event]) -> List<Drive> {
@@ -112,6 +143,11 @@ fn unbroken_drives_in(map: StreetMap, events: [Event]) -> List<List<Drive>> {
         )
         for number, share in stretch.shares {
           // A stretch's first street is the one on which the last stretch ended.
+          if number > 0 {
+            visits[visits.size - 1].stay_start = stretch.start - stretch.stayed
+            if stretch.stayed >= 30s { mark_loop(edit visits, share.piece.link) }
+          }
+
           if visits.is_empty() or number > 0 {
             visits.push(Drive { bus, link: share.piece.link, seconds: 0, left_at: clock })
           }
@@ -122,6 +158,9 @@ fn unbroken_drives_in(map: StreetMap, events: [Event]) -> List<List<Drive>> {
           if is_in_detour { visits[visits.size - 1].is_in_detour = true }
         }
       }
+
+      looped = visits.filter(visit => visit.is_in_loop).map(visit => visit.stay_start)
+      for edit visit in visits { visit.is_in_doubt = looped.has(visit.stay_start) }
 
       // The bus wasn't seen to enter its first road, even if it turned back along it, or to leave
       // its last street. These towns have one road at most between two junctions.
@@ -158,13 +197,49 @@ test "the travel times add up the stretches that were printed" (seed: u32, may_t
     expect row.start.ms() % period.ms() == 0 and row.end == row.start + period
 
     // With the earlier rows for its street and period, it has just the drives printed so far.
-    drives = drives_in(map, events[..at]).filter(drive => row.covers(drive))
+    drives = possible_drives_in(map, events[..at]).filter(drive => row.covers(drive))
     rows = rows_in(events[..at + 1]).filter(it => it.link == row.link and it.start == row.start)
-    expect rows.sum(it => it.buses) == drives.size
-    expect rows.sum(it => it.total.units) == drives.sum(drive => drive.seconds.units)
+    check_totals(rows, drives)
   }
 
-  expect rows_in(events).sum(row => row.buses) == drives_in(map, events).size
+  check_totals(rows_in(events), possible_drives_in(map, events))
+}
+
+// The rows add up just these drives, but may leave out any that are in doubt.
+fn check_totals(rows: [TravelTime], drives: [Drive]) {
+  sure = drives.filter(drive => not drive.is_in_doubt)
+  expect sure.size <= rows.sum(row => row.buses) <= drives.size
+  expect sure.sum(drive => drive.seconds.units)
+    <= rows.sum(row => row.total.units)
+    <= drives.sum(drive => drive.seconds.units)
+}
+
+test "if no row is due before the feed ends, just the drives in loops are left out too" (
+  seed: u32,
+  may_thin: Bool,
+) {
+  var morning = mornings.draw(seed)
+  morning.setup.period = 24h
+  events = morning.run(_ => may_thin)
+  drives = possible_drives_in(morning.setup.map, events).filter(drive => not drive.is_in_loop)
+  for row in rows_in(events) {
+    covered = drives.filter(drive => row.covers(drive))
+    expect row.buses == covered.size and row.total == covered.sum(drive => drive.seconds)
+  }
+
+  expect rows_in(events).sum(row => row.buses) == drives.size
+
+  runs = possible_runs_in(morning.setup, events).filter(run => not run.is_in_loop)
+  expect corridor_rows_in(events).flat_map(row => row.runs.map(run => (row.corridor, run))).sorted()
+    == runs.map(run => (run.corridor, run.seconds)).sorted()
+}
+
+test "a hundred mornings have drives in loops, though few drives are in doubt" {
+  drives = List
+    .filled_by(100, seed => mornings.draw(seed))
+    .flat_map(morning => whole_drives_in(morning.setup.map, morning.run(_ => false)))
+  expect drives.count(drive => drive.is_in_loop) > 20
+  expect drives.count(drive => drive.is_in_doubt) < drives.size / 10
 }
 
 test "a period is published when its time comes, and only what's heard of later is late" (
@@ -175,7 +250,7 @@ test "a period is published when its time comes, and only what's heard of later 
   delay = silence + wait
   (printed, feed_times) = (morning.run_by_line(_ => false), morning.feed_times())
   all_events = printed.flat_map(events => events)
-  (drives, whole_drives) = (drives_in(map, all_events), whole_drives_in(map, all_events))
+  (drives, whole_drives) = (possible_drives_in(map, all_events), whole_drives_in(map, all_events))
   var published = List<TravelTime>()
   for line, events in printed {
     so_far = feed_times.first_items(line + 1)
@@ -226,7 +301,7 @@ test "no drive becomes late by waiting for the next stretch, however late its bu
       >= printed_in_time.count(drive => row.covers(drive) and drives.has(drive))
   }
 
-  expect rows.sum(row => row.buses) == drives.size
+  check_totals(rows, possible_drives_in(map, all_events))
 }
 
 // Returns the streets that are timed, of a bus that sets out slowly along e00 and e10.
@@ -325,20 +400,76 @@ test "the drives on either side of a detour aren't joined into a run" {
     == ["e10 0-900 1 in 20s", "e20 0-900 1 in 65s"]
 }
 
+// The bus stays put from 08:00 on. Its path takes 200 s over e10, and then goes round a block.
+fn round_the_block(start: Int) -> List<Event> {
+  [
+    drive("7", "e00 e10 e20", start, start + 400, stayed: start),
+    drive("7", "e20 n30 -e21", start + 400, start + 600, stayed: start + 400),
+    drive("7", "-e21 -n20 e20", start + 600, start + 800, stayed: start + 600),
+  ]
+}
+
+test "a loop in a stay isn't timed, nor any run in it, but the drives before and after it are" {
+  onward = drive("7", "e20 n30 n31", 800, 880, stayed: 800)
+  expect published(round_the_block(0) + [onward, drive("7", "n31 n32", 880, 900)], [
+    "e10 e20", "-n20 e20", "e20 n30",
+  ])
+    == [
+      "e10 0-900 1 in 200s",
+      "e20 0-900 1 in 70s",
+      "n30 0-900 1 in 40s",
+      "n31 0-900 1 in 30s",
+      "#2 0-900 110s",
+    ]
+}
+
+test "a loop is timed if the bus has stayed put for under 30 s, or has moved on since it began" {
+  lap = "e20 n30 -e21 -n20 e20"
+  expect published([drive("7", lap, 100, 300, stayed: 29)]).size == 3
+  expect published([drive("7", lap, 100, 300, stayed: 30)]) == []
+
+  moved_on = drive("7", "-e21 -n20 e20", 600, 800, stayed: 100)
+  expect published(round_the_block(0)[..2] + [moved_on]).size == 5
+}
+
+test "no row waits for a loop to close, and once one has, later drives go as they fall due" {
+  var times = TravelTimes(15m)
+  events = round_the_block(400)
+  expect times.after(events[..2], 900) == ["e10 0-900 1 in 200s", "e20 0-900 1 in 150s"]
+  expect times.after(events[2..] + [drive("7", "e20 n30", 1200, 1300, stayed: 1200)], 1800) == []
+  expect published(round_the_block(0) + [drive("7", "e20 n30", 800, 880, stayed: 800)])
+    == ["e10 0-900 1 in 200s"]
+}
+
 // One bus's run of a corridor.
-data ModelRun { corridor: Size, seconds: Seconds, left_at: Moment }
+data ModelRun {
+  corridor: Size,
+  seconds: Seconds,
+  left_at: Moment,
+  is_in_loop: Bool,
+  is_in_doubt: Bool,
+}
+
+fn runs_in(setup: Setup, events: [Event]) -> List<ModelRun> {
+  possible_runs_in(setup, events).filter(run => not run.is_in_doubt)
+}
 
 // Works out the runs from the stretches and breaks that were printed, by trying every corridor from
 // every drive.
-fn runs_in(setup: Setup, events: [Event]) -> List<ModelRun> {
+fn possible_runs_in(setup: Setup, events: [Event]) -> List<ModelRun> {
   var runs = List<ModelRun>()
   for drives in unbroken_drives_in(setup.map, events) {
     for first in 0..drives.size {
       for corridor, it in setup.corridors.all {
         along = drives[first..].first_items(it.links.size)
-        if along.map(drive => drive.link) == it.links and along.all(drive => drive.is_timed()) {
-          seconds = along.sum(drive => drive.seconds)
-          runs.push(ModelRun { corridor, seconds, left_at: along[along.size - 1].left_at })
+        if along.map(drive => drive.link) == it.links and along.all(drive => drive.may_be_timed()) {
+          runs.push(ModelRun {
+            corridor,
+            seconds: along.sum(drive => drive.seconds),
+            left_at: along[along.size - 1].left_at,
+            is_in_loop: along.any(drive => drive.is_in_loop),
+            is_in_doubt: along.any(drive => drive.is_in_doubt),
+          })
         }
       }
     }
@@ -375,15 +506,18 @@ test "a corridor's rows have each run once, and nothing else" (
 ) {
   morning = mornings.draw(seed, lateness.map(seconds => seconds * 1s) else mornings.usual_lateness)
   events = morning.run(_ => may_thin)
-  (runs, rows) = (runs_in(morning.setup, events), corridor_rows_in(events))
-  for row in rows {
+  var unlisted = possible_runs_in(morning.setup, events).sorted_by(run => run.is_in_doubt)
+  for row in corridor_rows_in(events) {
     expect row.start.ms() % morning.setup.period.ms() == 0
     expect row.end == row.start + morning.setup.period
-    expect rows.filter(it => it.adds_to(row)).flat_map(it => it.runs).sorted()
-      == runs.filter(run => row.covers(run)).map(run => run.seconds).sorted()
+    for seconds in row.runs {
+      at = unlisted.find_where(run => row.covers(run) and run.seconds == seconds)
+        else panic("a row has a run that no bus made")
+      _ = unlisted.remove(at)
+    }
   }
 
-  expect rows.sum(row => row.runs.size) == runs.size
+  expect unlisted.all(run => run.is_in_doubt)
 }
 
 test "a corridor of one street gets that street's rows, at the same times" (

@@ -3,6 +3,7 @@ import math
 import random
 from collections import Counter, defaultdict
 from datetime import datetime
+from functools import cache
 
 START = 1_583_136_000  # 08:00 UTC on 2 March 2020
 LATITUDE, LONGITUDE = 45.0, 7.0
@@ -15,7 +16,11 @@ def degrees(east, north):
 
 def in_space(east, north):
     """Returns a spot's meters from the center of the earth, as the map gives it, on WGS 84."""
-    latitude, longitude = (math.radians(round(angle, 7)) for angle in degrees(east, north))
+    return on_earth(*(round(angle, 7) for angle in degrees(east, north)))
+
+
+def on_earth(*angles):
+    latitude, longitude = map(math.radians, angles)
     radius = 6_378_137 / math.sqrt(1 - 0.00669438 * math.sin(latitude) ** 2)
     from_axis, height = radius * math.cos(latitude), radius * (1 - 0.00669438) * math.sin(latitude)
     return from_axis * math.cos(longitude), from_axis * math.sin(longitude), height
@@ -151,9 +156,33 @@ def is_unlikely_detour(city, stretches):
     )
 
 
+@cache
+def stay_starts(path="feed.csv", noise=20):
+    """Returns when the stay began, for each bus and each second at which it has a point."""
+    starts, stays = {}, defaultdict(list)
+    with open(path) as file:
+        for bus, time, latitude, longitude in (line.split(",") for line in file):
+            now, spot, stay = int(time) - START, on_earth(float(latitude), float(longitude)), stays[bus]
+            spots = [it for _, it in stay] + [spot]
+            if stay and (math.dist(center_of(spots[:-1]), spot) > 4.5 * noise or spread_of(spots) > 2 * noise):
+                stay.clear()
+            stay.append((now, spot))
+            starts[bus, now] = stay[0][0]
+    return starts
+
+
+def center_of(spots):
+    return [sum(axis) / len(spots) for axis in zip(*spots)]
+
+
+def spread_of(spots):
+    center = center_of(spots)
+    return math.sqrt(sum(math.dist(center, spot) ** 2 for spot in spots) / len(spots))
+
+
 def drives_in(city, run):
     """Returns (link, milliseconds, when it left) for each street that's left. Milliseconds are None
-    if the drive isn't timed."""
+    if the drive isn't timed. The made-up halts are too short for a row to fall due during a loop."""
     in_detours = set()
     for start in range(len(run)):
         for end in (start + 1, start + 2):
@@ -163,7 +192,10 @@ def drives_in(city, run):
     drives = []
     clock, driven, entered_in = round(seconds_of(run[0]["start"]) * 1000), None, 0
     first_street = run[0]["path"][0]["street"]
+    in_stays = defaultdict(list)  # the numbers of each stay's drives, but for those in loops
     for at, stretch in enumerate(run):
+        start = round(seconds_of(stretch["start"]))
+        stay_start = stay_starts()[stretch["vehicle"], start]
         for item, following in zip(stretch["path"], stretch["path"][1:] + [None]):
             clock += round((item["seconds"] + item["layover_seconds"]) * 1000)
             if driven is not None:
@@ -174,6 +206,14 @@ def drives_in(city, run):
             is_parked = is_timed and driven > 1_200_000 and 3600 * item["to_meters"] / driven < 5
             link = item["street"], item["direction"]
             drives.append((link, driven if is_timed and not is_parked else None, clock // 1000))
+
+            stay = in_stays[stay_start]
+            stay.append(len(drives) - 1)
+            entered = following["street"], following["direction"]
+            while start - stay_start >= 30 and any(drives[number][0] == entered for number in stay):
+                number = stay.pop()
+                drives[number] = drives[number][0], None, drives[number][2]
+
             if driven is not None or following["street"] != first_street:
                 driven, entered_in = 0, at
     return drives
