@@ -1,5 +1,5 @@
 #!/usr/bin/env python3
-"""Times the built program on recordings of 10,000 buses, of which some are heard late."""
+"""Times the built program on recordings of 10,000 buses, whose clocks disagree in different ways."""
 import os
 import random
 import resource
@@ -29,5 +29,11 @@ def work_for(lateness):
 
 
 punctual = work_for(lambda bus: 0)
-work = work_for(lambda bus: bus % 2 * 360)
-assert work < punctual * 4, f"half the fleet 6 minutes late takes {work:.1f} s, against {punctual:.1f} s"
+for name, lateness in {
+    "half the fleet 6 minutes late": lambda bus: bus % 2 * 360,
+    "three fleets an hour apart": lambda bus: bus % 3 * 3600,
+    "a tenth of the fleet a day ahead": lambda bus: -86_400 * (bus % 10 == 0),
+    "each bus up to an hour late": lambda bus: bus * 7 % 3600,
+}.items():
+    work = work_for(lateness)
+    assert work < punctual * 4, f"{name} takes {work:.1f} s, against {punctual:.1f} s"
