@@ -67,6 +67,8 @@
 - A point is rejected if it's dated before 1970, or over 10 minutes after the machine's clock.
 - The feed's time is the median of the last five buses to report, and runs on in real time when they
   fall silent. The limits are looked at every 5 s of that time, so they can be a few seconds late.
+- The limits are also looked at when the feed's time jumps back by over `--silence`. If it keeps
+  doing so in a large fleet, that's only about once in as many lines as there are open trips.
 - If three of those five are ahead, periods are published early, and other buses' rows are `late`.
 - Those five buses measure a wait by their own clocks, so late buses and wrong clocks cut it short
   by no more than the time between two of their points. But three that are newly heard, and are

@@ -13,6 +13,12 @@ const lane_count = 32
 // How often, by the feed's clock and in real time, it looks for what has waited too long.
 const sweep_interval = 5s
 
+// If many buses' clocks disagree, the feed's time jumps back every few lines. A sweep visits every
+// open trip, so those that follow it back have a budget of visits, which each line adds to. It
+// starts full, at a fraction of a second's work.
+const visits_per_line = 1
+const max_spare_visits = 15_000_000
+
 // An event, after the number of the line that caused it.
 type NumberedEvent = (Size, Event)
 
@@ -27,6 +33,7 @@ pub type Fleet {
   lines_read: Size = 0,
   last_sweep: Moment = Moment.epoch(),
   since_sweep: Duration = 0s,  // in real time
+  spare_visits: Int = max_spare_visits,
   rejections: List<NumberedEvent> = [],
 }
 
@@ -48,6 +55,7 @@ pub fn Fleet.add(
   var events = List<Event>()
   for entry in take entries {
     @lines_read += 1
+    @spare_visits = min(@spare_visits + visits_per_line, max_spare_visits)
     match take entry {
       :point(vehicle, point) => {
         @clock.hear(vehicle, point.time)
@@ -87,8 +95,10 @@ fn Fleet.sweep_if_due(edit self, setup: Setup, edit events: List<Event>) {
   now = @clock.now() else return
 
   // The feed's time wavers, but if it has gone back a long way the sweeps have to follow it.
-  is_recent = @last_sweep - setup.silence <= now < @last_sweep + sweep_interval
-  if is_recent and @since_sweep <= sweep_interval { return }
+  if now < @last_sweep + sweep_interval and @since_sweep <= sweep_interval {
+    if now >= @last_sweep - setup.silence or @spare_visits < 0 { return }
+    @spare_visits -= @lanes.sum(lane => lane.tracker.open_trips())
+  }
 
   @last_sweep = now
   @since_sweep = 0s

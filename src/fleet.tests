@@ -235,3 +235,41 @@ test "a stray point with a wrong date changes no travel time, wherever it comes"
   entries.insert(Int(line) % entries.size, at("9", days * 86_400, 100))
   expect not rows.is_empty() and run([entries]).filter(text => text.contains(" in ")) == rows
 }
+
+// Sixty buses drive along the town's southern edge, one a minute, and every other one is heard
+// late. Each is heard for ten minutes, and three more that are off the map keep the feed's time to
+// the end.
+fn two_operators(lateness: Int) -> List<Entry> {
+  var entries = List<Entry>()
+  for now in 0..5400 by 10 {
+    for bus in ["x", "y", "z"] { entries.push(at(bus, now, 0, 9000)) }
+    for bus in 0..60 {
+      age = now - bus * 60
+      if 0 <= age < 600 { entries.push(at("{bus}", now - bus % 2 * lateness, age)) }
+    }
+  }
+
+  entries
+}
+
+test "a late fleet gets the same lines once the sweeps that follow its time back are rationed" {
+  setup = setup_for(grid([]))
+  entries = two_operators(each(301, 360, 3600))
+  var free = Fleet(setup), rationed = Fleet(setup)
+  rationed.spare_visits = 0
+  expected = free.add(setup, entries)
+  events = rationed.add(setup, entries)
+  expect free.spare_visits < max_spare_visits - 1000  // So the other did run short.
+  expect events.count(event => event is :trip_closed(_)) >= 60
+  expect outline(setup.map, events).sorted() == outline(setup.map, expected).sorted()
+}
+
+test "when sweeps are rationed, they still follow the time back after three wrong dates" {
+  setup = setup_for(grid([]))
+  var fleet = Fleet(setup)
+  fleet.spare_visits = -5
+  wrong = ["x", "y", "z"].map(bus => at(bus, 86_400, 100))
+  others = List.filled_by(120, i => at(["a", "b", "c"][i % 3], 60 + i / 3 * 10, 100))
+  events = outline(setup.map, fleet.add(setup, wrong[..] + others[..3] + along_e10 + others[3..]))
+  expect events.has("7 0-60 closed by silence")
+}

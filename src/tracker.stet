@@ -93,6 +93,8 @@ pub fn Tracker.close_all(edit self, setup: Setup, edit events: List<Event>) {
   for vehicle in @open.keys() { @close(setup, vehicle, :shutdown, edit events) }
 }
 
+pub fn Tracker.open_trips(self) -> Size { @open.size }
+
 // Returns whether the bus's next stretch may yet pass a junction and end by `deadline`.
 pub fn Tracker.may_pass_junction_by(self, vehicle: Str, deadline: Moment) -> Bool {
   @open.get(vehicle) is some(open) and open.trip.may_pass_junction_by(deadline)
