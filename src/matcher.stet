@@ -310,6 +310,7 @@ fn Matcher.extended(
     }
   })
 
+  // A turn pays only the debt that some other path has avoided.
   shared_debt = paths.map(path => path.debt).min() else return []
   for edit path in paths { path.debt -= shared_debt }
   paths.sort_by(path => path.cost + path.debt)

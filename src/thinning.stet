@@ -56,8 +56,7 @@ pub fn further_on(setup: Setup, tip: Tip, elapsed: Duration, nearby: [Nearby]) -
   to = if ahead > 0 { seen } else { from }
   there_and_back = (to.link.length() - to.offset) * 2
   slip = max(-ahead, 0)
-  for_slip = slips.cost(slip, tip.slack) + slips.extra_margin(slip)
-  if there_and_back <= matcher.margin(setup.noise) + for_slip { return none }
+  if there_and_back <= matcher.margin(setup.noise) + slips.extra_margin(slip) { return none }
 
   Tip { place: to, slack: slips.slack_after(tip.slack, max(ahead, 0), slip) }
 }
