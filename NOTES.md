@@ -24,12 +24,14 @@
     `--join-halts` as without it.
 15. Nothing is joined across a stretch that moves, a break or the end of a trip, and a halt's line
     comes out before that bus's next line.
+16. A bus that really drives through a street is timed on it once, even at 4 km/h or with a
+    ten-minute halt, up to the limits that README.md gives.
 
 ## Other rules
 - A path may be no faster than 126 km/h, with an allowance for noise. A bus turns around only at a
   junction. One that seems to slip backward is taken to be standing, unless its points keep going
   back and it could have turned, or have faced the other way from the start.
-- A point at a turn ends the drive in, so a halt there belongs to that drive.
+- A halt at a turn belongs to the drive in.
 - One wild point gets a break on each side, if it's off the map or no route reaches it in time.
 - A shape runs straight through the earth between its points, so a part that's over about 65 km long
   is off the map in its middle.
@@ -53,10 +55,10 @@
   recording, where the next point is at hand. A point that was thinned counts as a point.
 - A map is refused if two streets draw their shared junction more than 10 m apart.
 - A street counts toward travel times only if the bus drove all of it, in one trip, with no break.
-  Ordinary stops count as travel time. A turn back along the first road after a trip's start or a
-  break doesn't count, since the way that the bus faced there may have been a guess.
-- A road is one two-way street, or two opposite one-way streets between the same two junctions,
-  however far apart those run. Going from one to the other is turning around.
+  Ordinary stops count as travel time.
+- Two opposite one-way streets between the same two junctions are one road, however far apart they
+  run. Going from one to the other is turning around, and a bus that never leaves its first road is
+  never timed.
 - The 2 minutes limit only a detour of two stretches. A stretch is judged alone, with the one before
   it and with the one after it.
 - A stretch belongs to the stay of its first point, so the one in which a bus pulls away can still

@@ -1,4 +1,5 @@
 # Reviews
+Bugs 1, 2, 4, 5 and 6 have since been mended. Bugs 3 and 7 and the other findings stand.
 
 ## 2027-01-09, at feced12
 Three bugs were found. Each is shown with the built program, on four cores.
