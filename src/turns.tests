@@ -22,7 +22,7 @@ type Length = Int where 100 <= it <= 400
 type Speed = Int where 1 <= it <= 13
 type Points = Int where 0 <= it <= 30
 
-test "with no noise and a point at the turn, each way gets its true time, and a halt is the way in" (
+test "with no noise and a point at the turn, each way gets its true time" (
   length: Length,
   speed: Speed,
   halted_for: Points?,
