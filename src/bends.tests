@@ -1,10 +1,9 @@
 // These tests follow one bus along a street that passes close to itself.
 import ./detour_model
-import ./events { Event }
-import ./fleet { Fleet }
 import ./links { Place }
 import ./mornings
 import ./points { Point }
+import ./recordings { play_bus }
 import ./towns { Line, link_name, outline, point, setup_for, town }
 
 // A one-way street goes east for `length` meters, north for `width`, and back. If it's a loop, it
@@ -19,15 +18,9 @@ fn bent_street(length: Int, width: Int, is_loop: Bool) -> List<Line> {
   ]
 }
 
-fn run(lines: [Line], points: [Point], may_thin: Bool = false) -> List<Event> {
-  setup = setup_for(town(lines))
-  var fleet = Fleet(setup)
-  fleet.add(setup, points.map(point => :point("7", point)), may_thin) + fleet.finish(setup)
-}
-
 // Returns the breaks and the travel times.
 fn findings(lines: [Line], points: [Point], may_thin: Bool = false) -> List<Text> {
-  events = run(lines, points, may_thin)
+  events = play_bus(setup_for(town(lines)), points, may_thin)
   outline(town(lines), events.filter(event => event is :gap(_) | :travel_time(_)))
 }
 
@@ -75,7 +68,8 @@ test "a bus that drives a bent street once is counted once, with no break" (
 
   lines = bent_street(length, width, is_loop)
   map = town(lines)
-  [stretches] = mornings.unbroken_runs(run(lines, points), "7") else panic("there's a break")
+  events = play_bus(setup_for(map), points)
+  [stretches] = mornings.unbroken_runs(events, "7") else panic("there's a break")
   entered = stretches.flat_map(stretch => stretch.shares[1..].map(share => share.piece.link))
   expect entered.map(link => link_name(map, link)) == ["bent", "out"]
 

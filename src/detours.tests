@@ -1,6 +1,7 @@
 // These tests follow buses whose points make them seem to go a long way round.
 import ./feed { Entry }
 import ./fleet { Fleet }
+import ./recordings { play }
 import ./street_map { StreetMap }
 import ./towns { Line, outline, point, setup_for, town }
 
@@ -30,9 +31,7 @@ fn entries(bus: Str, points: [(Int, Int, Int)]) -> List<Entry> {
 }
 
 fn timed(map: StreetMap, points: [(Int, Int, Int)]) -> List<Text> {
-  setup = setup_for(map)
-  var fleet = Fleet(setup)
-  events = fleet.add(setup, entries("7", points), each(false, true)) + fleet.finish(setup)
+  events = play(setup_for(map), entries("7", points), each(false, true))
   outline(map, events.filter(event => event is :travel_time(_) | :gap(_)))
     .map(row => row.replace(" 0-900 1 in", ""))
 }

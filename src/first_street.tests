@@ -1,7 +1,7 @@
 // These tests follow a bus that's first heard in the middle of a road that runs both ways.
-import ./events { Event }
-import ./fleet { Fleet }
 import ./journeys { Journey, count_breaks, timings }
+import ./points { Point }
+import ./recordings { play_bus }
 import ./setup { Setup }
 import ./towns { link_name, point, road_through, setup_for, town }
 
@@ -16,18 +16,15 @@ fn streets_timed(
   is_after_break: Bool = false,
 ) -> List<Text> {
   setup = setup_for(town(road_through(List.filled_by(8, i => i * 400), is_divided)))
-  var fleet = Fleet(setup), events = List<Event>(), now = 0, east = 1200 + start
-  if is_after_break {
-    events = fleet.add(setup, [:point("7", point(-gap, east, 500))])
-  }
-
+  var points = List<Point>(), now = 0, east = 1200 + start
+  if is_after_break { points.push(point(-gap, east, 500)) }
   while 0 <= east <= 2800 {
-    events.append(fleet.add(setup, [:point("7", point(now, east, 0))]))
+    points.push(point(now, east, 0))
     now += gap
     if now > stands { east += step }
   }
 
-  (events + fleet.finish(setup)).filter_map(event => {
+  play_bus(setup, points).filter_map(event => {
     if event is :travel_time(row) { link_name(setup.map, row.link) } else { none }
   })
 }
@@ -46,9 +43,7 @@ test "a bus that's first heard in a jam isn't timed on that street" {
 test "on a road that's mapped as two one-way streets, a bus isn't timed where it starts" {
   setup = setup_for(town(road_through([0, 158, 631], is_divided: true)))
   points = List.filled_by(27, i => point(i * 10, 16 + max(i - 18, 0) * 63, 0))
-  var fleet = Fleet(setup)
-  events = fleet.add(setup, points.map(point => :point("7", point))) + fleet.finish(setup)
-  expect not events.any(event => event is :travel_time(_))
+  expect not play_bus(setup, points).any(event => event is :travel_time(_))
 }
 
 type Start = Int where 100 <= it <= 300

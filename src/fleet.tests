@@ -1,5 +1,6 @@
 import ./links { Place }
 import ./mornings { Morning }
+import ./recordings { play, play_batches }
 import ./towns { grid, outline, point, setup_for }
 
 fn at(vehicle: Str, seconds: Int, east: Int, north: Int = 0) -> Entry {
@@ -8,9 +9,7 @@ fn at(vehicle: Str, seconds: Int, east: Int, north: Int = 0) -> Entry {
 
 fn run(batches: [List<Entry>]) -> List<Text> {
   setup = setup_for(grid([]))
-  var fleet = Fleet(setup), events = List<Event>()
-  for batch in batches { events.append(fleet.add(setup, batch)) }
-  outline(setup.map, events + fleet.finish(setup))
+  outline(setup.map, play_batches(setup, batches, _ => false).flat_map(events => events))
 }
 
 const along_e10: List<Entry> = [at("7", 0, 100), at("7", 30, 300), at("7", 60, 500)]
@@ -109,8 +108,7 @@ fn accepted_times(morning: Morning, events: [Event], bus: Str) -> List<Moment> {
 }
 
 fn check_trips(morning: Morning, may_thin: Bool) {
-  var fleet = Fleet(morning.setup)
-  events = fleet.add(morning.setup, morning.entries(), may_thin) + fleet.finish(morning.setup)
+  events = play(morning.setup, morning.entries(), may_thin)
   for bus in mornings.buses {
     times = accepted_times(morning, events, bus)
     var next = 0, ends = List<Moment>(), reported_until = Moment.epoch(), place: Place? = none

@@ -3,6 +3,7 @@ import ./fleet { Fleet }
 import ./links { Link }
 import ./mornings { Lateness, Morning }
 import ./points { Point }
+import ./recordings { entries_of, play_bus }
 import ./setup { Setup }
 import ./stretches { Seconds, Share }
 import ./towns { Line, fork, outline, point, setup_for, town }
@@ -18,11 +19,8 @@ fn every_10s(from: Int, until: Int) -> List<Int> {
   List.filled_by((until - from) / 10 + 1, i => from + i * 10)
 }
 
-fn entries_for(points: [Point]) -> List<Entry> { points.map(point => :point("7", point)) }
-
 fn stretches_of(setup: Setup, points: [Point], may_thin: Bool = false) -> List<Text> {
-  var fleet = Fleet(setup)
-  events = fleet.add(setup, entries_for(points), may_thin) + fleet.finish(setup)
+  events = play_bus(setup, points, may_thin)
   outline(setup.map, events.filter(event => event is :stretch(_, _)))
 }
 
@@ -58,15 +56,15 @@ fn printed_after(setup: Setup, edit fleet: Fleet, last: Int) -> List<Text> {
 test "when a standing bus falls silent, its halt comes out at the waiting limit" {
   setup = joining_setup()
   var fleet = Fleet(setup)
-  expect fleet.add(setup, entries_for(standing(every_10s(0, 60)))) == []
+  expect fleet.add(setup, entries_of("7", standing(every_10s(0, 60)))) == []
   expect printed_after(setup, edit fleet, 60) == ["at 130: 7 0-60 stem"]
 }
 
 test "a thinned stretch is joined, and waits from the first point that was thinned" {
   setup = joining_setup()
   var fleet = Fleet(setup)
-  expect fleet.add(setup, entries_for(standing(every_10s(0, 50))), may_thin: true) == []
-  expect fleet.add(setup, entries_for(standing([60]))) == []
+  expect fleet.add(setup, entries_of("7", standing(every_10s(0, 50))), may_thin: true) == []
+  expect fleet.add(setup, entries_of("7", standing([60]))) == []
   expect printed_after(setup, edit fleet, 60) == ["at 130: 7 0-60 stem"]
 }
 
@@ -83,7 +81,7 @@ test "a row doesn't wait for a held halt to show that there was no detour" {
   others: List<Entry> = ["a", "b", "c"].map(bus => :point(bus, point(1000, 100, 0)))
   points = [point(0, 150, 0), point(30, 450, 0), point(60, 750, 0), point(70, 750, 0)]
   var fleet = Fleet(setup)
-  _ = fleet.add(setup, others + entries_for(points))
+  _ = fleet.add(setup, others + entries_of("7", points))
   expect printed_after(setup, edit fleet, 0).first() == "at 5: s1 0-60 1 in 30s"
 }
 

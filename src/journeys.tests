@@ -1,10 +1,9 @@
 // Sends made-up buses along a known way, so that what's published can be compared with the truth.
 import random
 import ./events { Event }
-import ./feed { Entry }
-import ./fleet { Fleet }
 import ./geo { Position }
 import ./points { Point }
+import ./recordings { interleaved, play }
 import ./setup { Setup }
 import ./towns { at, link_name, moment }
 
@@ -48,14 +47,7 @@ pub fn Journey.points(self, seed: Int = 0) -> List<Point> {
 
 // Returns what's printed when this many buses make the journey at the same time.
 pub fn Journey.run(self, setup: Setup, buses: Int = 1, seed: Int = 0) -> List<Event> {
-  var feed = List<(Text, Point)>(), fleet = Fleet(setup)
-  for bus in 0..buses {
-    feed.append(@points(seed * buses + bus).map(point => ("{bus}", point)))
-  }
-
-  feed.sort_by(line => line.1.time)
-  entries: List<Entry> = feed.map(((bus, point)) => :point(bus, point))
-  fleet.add(setup, entries) + fleet.finish(setup)
+  play(setup, interleaved(List.filled_by(buses, bus => @points(seed * buses + bus))))
 }
 
 pub data Timing { buses: Size = 0, seconds: F64 = 0.0 }

@@ -5,11 +5,11 @@ import zone { Zone }
 import ./events { Event }
 import ./feed { Entry }
 import ./feed_clock { FeedClock }
-import ./fleet { Fleet }
 import ./geo { Position }
 import ./layovers
 import ./links { Link }
 import ./points { Point }
+import ./recordings { play_batches }
 import ./setup { Setup }
 import ./street_map { StreetMap }
 import ./stretches { Stretch }
@@ -174,9 +174,7 @@ pub fn Morning.entries(self) -> List<Entry> { @feed.map(((bus, point)) => :point
 // Returns what's printed after each line of the feed, and last what's printed when it ends. The
 // worker may thin the lines for which `may_thin` is true.
 pub fn Morning.run_by_line(self, may_thin: fn(Int) -> Bool) -> List<List<Event>> {
-  var fleet = Fleet(@setup), printed = List<List<Event>>()
-  for line, entry in @entries() { printed.push(fleet.add(@setup, [entry], may_thin(line))) }
-  printed + [fleet.finish(@setup)]
+  play_batches(@setup, @entries().map(entry => [entry]), may_thin)
 }
 
 pub fn Morning.run(self, may_thin: fn(Int) -> Bool) -> List<Event> {

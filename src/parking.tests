@@ -1,9 +1,8 @@
 // These tests follow buses that stand or crawl for a long time, on a one-way road.
-import ./events { Event }
 import ./feed { Entry }
-import ./fleet { Fleet }
 import ./mornings
 import ./points { Point }
+import ./recordings { entries_of, interleaved, play }
 import ./setup { Setup }
 import ./towns { Line, outline, point, schedule_at, setup_for, town }
 
@@ -20,14 +19,9 @@ fn road(c_meters: Int) -> Setup {
   Setup { ..setup_for(map), period: 24h }
 }
 
-fn run(setup: Setup, entries: List<Entry>, may_thin: Bool = false) -> List<Event> {
-  var fleet = Fleet(setup)
-  fleet.add(setup, entries, may_thin) + fleet.finish(setup)
-}
-
 // Returns each street that's timed, with its buses and their seconds.
 fn timed(setup: Setup, entries: List<Entry>, may_thin: Bool = false) -> List<Text> {
-  outline(setup.map, run(setup, entries, may_thin).filter(event => event is :travel_time(_)))
+  outline(setup.map, play(setup, entries, may_thin).filter(event => event is :travel_time(_)))
     .map(row => row.replace(" -28800-57600", ""))
 }
 
@@ -37,7 +31,7 @@ fn standing(bus: Str, seconds: Int) -> List<Entry> {
   stand =
     List.filled_by(seconds.ceil_div(240), i => point(40 + min(i * 240 + 240, seconds), 375, 0))
   way_out = List.filled_by(2, i => point(60 + seconds + i * 20, 525 + i * 150, 0))
-  (way_in + stand + way_out).map(point => :point(bus, point))
+  entries_of(bus, way_in + stand + way_out)
 }
 
 test "a bus that's parked for eight hours isn't timed on that street, but is on its others" {
@@ -59,28 +53,29 @@ test "a long layover isn't parking" {
 test "a long street may take over 20 minutes, at 5 km/h or more" {
   (seconds_for_100_m, expected) = each((50, "c 1 in 1500s"), (72, "c 1 in 2160s"), (73, ""))
   points = List.filled_by(32, i => point(i * seconds_for_100_m, 250 + i * 100, 0))
-  expect timed(road(3000), points.map(point => :point("7", point))).join("") == expected
+  expect timed(road(3000), entries_of("7", points)).join("") == expected
 }
 
 type Hundreds = Int where 2 <= it <= 40
 type Stand = Int where 0 <= it <= 3000
 
-// Each bus covers 100 m in 20 s, and stands for a while 50 m into c.
-fn check_buses_counted(hundreds: Hundreds, stands: [Stand; 4], may_thin: Bool) {
-  var points = List<(Text, Point)>()
-  for bus, stand in stands {
-    var now = 0
-    for east in 50..=550 + hundreds * 100 by 100 {
-      halt = if east == 350 { stand } else { 0 }
-      for waited in 0..halt by 200 { points.push(("{bus}", point(now + waited, east, 0))) }
-      points.push(("{bus}", point(now + halt, east, 0)))
-      now += halt + 20
-    }
+// The bus covers 100 m in 20 s, and stands for a while 50 m into c.
+fn points_along(hundreds: Hundreds, stand: Stand) -> List<Point> {
+  var points = List<Point>(), now = 0
+  for east in 50..=550 + hundreds * 100 by 100 {
+    halt = if east == 350 { stand } else { 0 }
+    for waited in 0..halt by 200 { points.push(point(now + waited, east, 0)) }
+    points.push(point(now + halt, east, 0))
+    now += halt + 20
   }
 
+  points
+}
+
+fn check_buses_counted(hundreds: Hundreds, stands: [Stand; 4], may_thin: Bool) {
   setup = road(hundreds * 100)
-  entries: List<Entry> = points.sorted_by(it => it.1.time).map(((bus, seen)) => :point(bus, seen))
-  (events, c) = (run(setup, entries), setup.map.streets[2])
+  entries = interleaved(stands.map(stand => points_along(hundreds, stand)))
+  (events, c) = (play(setup, entries), setup.map.streets[2])
   var counted = List<Int>()
   for bus, stand in stands {
     // The map's length may be a few centimeters out, which settles a tie. At 5 km/h, each takes 7.2

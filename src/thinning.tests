@@ -1,25 +1,19 @@
 import ./events { Event }
-import ./fleet { Fleet }
 import ./mornings
 import ./points { Point }
+import ./recordings { play_bus }
 import ./routes { Piece }
 import ./stretches { Share }
 import ./towns { Line, fork, outline, point, schedule_at, setup_for, town }
 
-fn run(setup: Setup, points: [Point], may_thin: Bool) -> List<Event> {
-  var fleet = Fleet(setup)
-  events = fleet.add(setup, points.map(point => :point("7", point)), may_thin)
-  events + fleet.finish(setup)
-}
-
 fn thinned(setup: Setup, points: [Point]) -> List<Text> {
-  outline(setup.map, run(setup, points, true))
+  outline(setup.map, play_bus(setup, points, true))
 }
 
 test "a run of points on a lone street becomes one stretch, which keeps its last point" {
   points = List.filled_by(4, i => point(i * 10, i * 90, 0))
   expect thinned(setup_for(fork()), points) == ["7 0-30 stem", "7 0-30 closed by shutdown"]
-  expect run(setup_for(fork()), points, true).last() is some(:trip_closed(trip))
+  expect play_bus(setup_for(fork()), points, true).last() is some(:trip_closed(trip))
     and trip.points == 4
     and trip.thinned == 2
 }
@@ -57,7 +51,7 @@ test "a rest is left out whether or not the points around it are thinned" {
   ])
   setup = Setup { ..setup_for(map), schedule: schedule_at(map, 1050, ["08:00,09:00,,"]) }
   points = List.filled_by(50, i => point(i * 10, max(min(i, 15), i - 12) * 70, 0))
-  expect outline(map, run(setup, points, each(true, false))).last() == "b 0-900 1 in 100s"
+  expect outline(map, play_bus(setup, points, each(true, false))).last() == "b 0-900 1 in 100s"
 }
 
 test "thinning starts after a busy second, and stops after a quiet one" {
@@ -98,8 +92,8 @@ test "thinning changes no travel time" (
     points.push(point(now, 3000 - (driven.floor_mod(6000) - 3000).abs(), aside))
   }
 
-  expect run(setup, points, true).filter(event => event is :travel_time(_) | :gap(_))
-    == run(setup, points, false).filter(event => event is :travel_time(_) | :gap(_))
+  expect play_bus(setup, points, true).filter(event => event is :travel_time(_) | :gap(_))
+    == play_bus(setup, points, false).filter(event => event is :travel_time(_) | :gap(_))
 }
 
 // Returns a share for each time that a bus drove on a street, however many stretches that took.

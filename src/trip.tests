@@ -1,9 +1,9 @@
 // These tests follow one bus past a layover, from its points to the published travel times.
 import random
 import zone { Zone }
-import ./fleet { Fleet }
 import ./geo
 import ./layovers
+import ./recordings { play_bus }
 import ./street_map { StreetMap }
 import ./towns { Line, latitude, link_name, longitude, moment, point, setup_for, town }
 
@@ -49,14 +49,8 @@ fn standing(from: Int, until: Int, east: Int, north: Int = 0) -> List<Point> {
   List.filled_by((until - from) / 30 + 1, i => point(from + i * 30, east, north))
 }
 
-fn run(setup: Setup, points: [Point]) -> List<Event> {
-  var fleet = Fleet(setup)
-  events = fleet.add(setup, points.map(point => :point("7", point)))
-  events + fleet.finish(setup)
-}
-
 fn travel_times(setup: Setup, points: [Point]) -> List<Text> {
-  run(setup, points).filter_map(event => {
+  play_bus(setup, points).filter_map(event => {
     :travel_time(time) = event else return none
     "{link_name(setup.map, time.link)} {(F64(time.total.units) / 1000.0).to_fixed(1)}"
   })
@@ -64,7 +58,7 @@ fn travel_times(setup: Setup, points: [Point]) -> List<Text> {
 
 // Returns the seconds that each stretch leaves out, to the nearest one.
 fn left_out(setup: Setup, points: [Point]) -> List<Int> {
-  run(setup, points).filter_map(event => {
+  play_bus(setup, points).filter_map(event => {
     :stretch(_, stretch) = event else return none
     (stretch.shares.sum(share => share.layover.units) + 500) / 1000
   })
@@ -167,7 +161,7 @@ test "a bus that keeps moving at 10 km/h or more gets the answers that it would 
   }
 
   setup = with_layovers(course.map(), [(layover, 0, "08:00,10:00")])
-  expect run(setup, points) == run(setup_for(setup.map), points)
+  expect play_bus(setup, points) == play_bus(setup_for(setup.map), points)
 }
 
 type Stay = Int where 120 <= it <= 400
@@ -214,7 +208,7 @@ fn check_stay(arrives: Int, stay: Int, gaps: [Gap], opens: Int, open_for: Int, i
   for_window = if is_close_call { 12 } else { 0 }
 
   // A path may stay at a junction for a point that's just past it, and those meters aren't driven.
-  for_path = worst_miss(run(setup, points), true_meters).ceil_div(7)
+  for_path = worst_miss(play_bus(setup, points), true_meters).ceil_div(7)
   expect (left_out(setup, points).sum() - rested).abs()
     <= if is_in_reach { for_window + for_path } else { 0 }
 }
@@ -246,7 +240,7 @@ fn noisy_means(setup: Setup, gap: Int, east_at: fn(F64) -> F64) -> Map<Text, F64
       now += gap
     }
 
-    for event in run(setup, points) {
+    for event in play_bus(setup, points) {
       :travel_time(time) = event else continue
       edit total = totals.get_or_insert(link_name(setup.map, time.link), (0.0, 0.0))
       total = (total.0 + F64(time.total.units) / 1000.0, total.1 + 1.0)
@@ -293,7 +287,8 @@ test "a rest at a closed layover takes no time from an open one that the bus dri
 }
 
 test "a rest's seconds go to the street on which the bus stood" {
-  events = run(layover_on_c(), along([(0, 260)]) + standing(30, 150, 375) + along([(180, 490)]))
+  events =
+    play_bus(layover_on_c(), along([(0, 260)]) + standing(30, 150, 375) + along([(180, 490)]))
   for event in events {
     :stretch(_, stretch) = event else continue
     rested_on = stretch.shares.filter(share => share.layover > 0).map(share => share.piece.link)
@@ -373,7 +368,7 @@ fn into_hairpin(spots: List<(Int, Int)>) -> List<Point> {
 
 // Returns the meters that each stretch covers, to the nearest one.
 fn covered(setup: Setup, points: [Point]) -> List<Int> {
-  run(setup, points).filter_map(event => {
+  play_bus(setup, points).filter_map(event => {
     :stretch(_, stretch) = event else return none
     (stretch.shares.sum(share => share.piece.length()) + 50) / 100
   })
