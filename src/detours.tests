@@ -3,27 +3,11 @@ import ./feed { Entry }
 import ./fleet { Fleet }
 import ./recordings { play }
 import ./street_map { StreetMap }
-import ./towns { Line, outline, point, setup_for, town }
-
-fn road(meters: Int, is_one_way: Bool) -> List<Line> {
-  List.filled_by(6, i => Line {
-    id: ["a", "b", "c", "d", "e", "f"][i],
-    from: (i * meters, 0),
-    to: (i * meters + meters, 0),
-    is_one_way,
-  })
+import ./towns {
+  Line, evenly, one_way_road, outline, point, road_through, road_with_block, setup_for, town,
 }
 
-// A one-way road of 150 m streets, with a way round the block to the north of c.
-fn block() -> StreetMap {
-  town(
-    road(150, is_one_way: true) + [
-      Line { id: "up", from: (300, 0), to: (300, 150), is_one_way: true },
-      Line { id: "over", from: (300, 150), to: (450, 150), is_one_way: true },
-      Line { id: "down", from: (450, 150), to: (450, 0), is_one_way: true },
-    ]
-  )
-}
+fn block() -> StreetMap { town(road_with_block(6)) }
 
 // Each point has its seconds, and its meters east and north.
 fn entries(bus: Str, points: [(Int, Int, Int)]) -> List<Entry> {
@@ -55,7 +39,7 @@ test "a drive round the block at an ordinary speed is timed" {
 test "a turn in mid-street isn't published as a drive to the junction and back" {
   way_out = [(0, 200, 0), (40, 500, 0), (80, 720, 0), (120, 1000, 0), (160, 1350, 0)]
   way_back = [(190, 1100, 0), (230, 900, 0), (260, 700, 0), (300, 500, 0), (340, 300, 0)]
-  expect timed(town(road(400, is_one_way: false)), way_out[..] + way_back) == ["b 65s", "-b 75s"]
+  expect timed(town(road_through(evenly(6, 400))), way_out[..] + way_back) == ["b 65s", "-b 75s"]
 }
 
 // After a and b, a street runs on to `east`, goes 200 m north, and comes back.
@@ -68,7 +52,7 @@ fn hook(east: Int) -> StreetMap {
     is_one_way: true,
   }
 
-  town(road(150, is_one_way: true)[..2] + [bent])
+  town(one_way_road(2, 150) + [bent])
 }
 
 test "the straight line ends where the bus is on a bent street" {

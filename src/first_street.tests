@@ -3,7 +3,7 @@ import ./journeys { Journey, count_breaks, timings }
 import ./points { Point }
 import ./recordings { play_bus }
 import ./setup { Setup }
-import ./towns { link_name, point, road_through, setup_for, town }
+import ./towns { evenly, link_name, point, road_through, setup_for, town }
 
 // The streets a to g are 400 m each. The bus is heard every `gap` seconds, at first `start` meters
 // along d. It stands there for a while, and then covers `step` meters east between points.
@@ -15,7 +15,7 @@ fn streets_timed(
   is_divided: Bool = false,
   is_after_break: Bool = false,
 ) -> List<Text> {
-  setup = setup_for(town(road_through(List.filled_by(8, i => i * 400), is_divided)))
+  setup = setup_for(town(road_through(evenly(7, 400), is_divided)))
   var points = List<Point>(), now = 0, east = 1200 + start
   if is_after_break { points.push(point(-gap, east, 500)) }
   while 0 <= east <= 2800 {

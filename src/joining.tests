@@ -6,7 +6,7 @@ import ./points { Point }
 import ./recordings { entries_of, play_bus }
 import ./setup { Setup }
 import ./stretches { Seconds, Share }
-import ./towns { Line, fork, outline, point, setup_for, town }
+import ./towns { fork, one_way_road, outline, point, setup_for, town }
 
 fn joining_setup(wait: Duration = 2m) -> Setup {
   Setup { ..setup_for(fork()), wait, join_halts: true }
@@ -69,20 +69,15 @@ test "a thinned stretch is joined, and waits from the first point that was thinn
 }
 
 test "a row doesn't wait for a held halt to show that there was no detour" {
-  map = town(List.filled_by(3, i => Line {
-    id: "s{i}",
-    from: (i * 300, 0),
-    to: (i * 300 + 300, 0),
-    is_one_way: true,
-  }))
+  map = town(one_way_road(3, 300))
 
-  // The bus is heard late, when its drive of s1 is already due.
+  // The bus is heard late, when its drive of b is already due.
   setup = Setup { ..setup_for(map), period: 1m, join_halts: each(false, true) }
   others: List<Entry> = ["a", "b", "c"].map(bus => :point(bus, point(1000, 100, 0)))
   points = [point(0, 150, 0), point(30, 450, 0), point(60, 750, 0), point(70, 750, 0)]
   var fleet = Fleet(setup)
   _ = fleet.add(setup, others + entries_of("7", points))
-  expect printed_after(setup, edit fleet, 0).first() == "at 5: s1 0-60 1 in 30s"
+  expect printed_after(setup, edit fleet, 0).first() == "at 5: b 0-60 1 in 30s"
 }
 
 // The rest of these tests compare a drawn morning's output with the option and without it.

@@ -4,18 +4,12 @@ import ./mornings
 import ./points { Point }
 import ./recordings { entries_of, interleaved, play }
 import ./setup { Setup }
-import ./towns { Line, outline, point, schedule_at, setup_for, town }
+import ./towns { outline, point, road_through, schedule_at, setup_for, town }
 
 // The streets a to e are 150 m each, but for c, which begins 300 m along the road.
-fn road(c_meters: Int) -> Setup {
+fn setup_with_c(c_meters: Int) -> Setup {
   ends = [0, 150, 300, 300 + c_meters, 450 + c_meters, 600 + c_meters]
-  map = town(List.filled_by(5, i => Line {
-    id: ["a", "b", "c", "d", "e"][i],
-    from: (ends[i], 0),
-    to: (ends[i + 1], 0),
-    is_one_way: true,
-  }))
-
+  map = town(road_through(ends, is_one_way: true))
   Setup { ..setup_for(map), period: 24h }
 }
 
@@ -36,24 +30,29 @@ fn standing(bus: Str, seconds: Int) -> List<Entry> {
 
 test "a bus that's parked for eight hours isn't timed on that street, but is on its others" {
   others = ["8", "9", "10"].flat_map(bus => standing(bus, 0))
-  expect timed(road(150), others + standing("7", 8 * 3600))
+  expect timed(setup_with_c(150), others + standing("7", 8 * 3600))
     == ["b 4 in 80s", "c 3 in 60s", "d 4 in 80s"]
 }
 
 test "a drive of exactly 20 minutes is timed, and one that's a second longer isn't" {
-  expect timed(road(150), standing("7", 1180)) == ["b 1 in 20s", "c 1 in 1200s", "d 1 in 20s"]
-  expect timed(road(150), standing("7", 1181)) == ["b 1 in 20s", "d 1 in 20s"]
+  expect timed(setup_with_c(150), standing("7", 1180))
+    == ["b 1 in 20s", "c 1 in 1200s", "d 1 in 20s"]
+  expect timed(setup_with_c(150), standing("7", 1181)) == ["b 1 in 20s", "d 1 in 20s"]
 }
 
 test "a long layover isn't parking" {
-  setup = Setup { ..road(150), schedule: schedule_at(road(150).map, 375, ["08:00,10:00,,"]) }
+  setup = Setup {
+    ..setup_with_c(150),
+    schedule: schedule_at(setup_with_c(150).map, 375, ["08:00,10:00,,"]),
+  }
+
   expect timed(setup, standing("7", 1800)) == ["b 1 in 20s", "c 1 in 20s", "d 1 in 20s"]
 }
 
 test "a long street may take over 20 minutes, at 5 km/h or more" {
   (seconds_for_100_m, expected) = each((50, "c 1 in 1500s"), (72, "c 1 in 2160s"), (73, ""))
   points = List.filled_by(32, i => point(i * seconds_for_100_m, 250 + i * 100, 0))
-  expect timed(road(3000), entries_of("7", points)).join("") == expected
+  expect timed(setup_with_c(3000), entries_of("7", points)).join("") == expected
 }
 
 type Hundreds = Int where 2 <= it <= 40
@@ -73,7 +72,7 @@ fn points_along(hundreds: Hundreds, stand: Stand) -> List<Point> {
 }
 
 fn check_buses_counted(hundreds: Hundreds, stands: [Stand; 4], may_thin: Bool) {
-  setup = road(hundreds * 100)
+  setup = setup_with_c(hundreds * 100)
   entries = interleaved(stands.map(stand => points_along(hundreds, stand)))
   (events, c) = (play(setup, entries), setup.map.streets[2])
   var counted = List<Int>()

@@ -4,7 +4,7 @@ import ./points { Point }
 import ./recordings { play_bus }
 import ./routes { Piece }
 import ./stretches { Share }
-import ./towns { Line, fork, outline, point, schedule_at, setup_for, town }
+import ./towns { Line, fork, outline, point, road_through, schedule_at, setup_for, town }
 
 fn thinned(setup: Setup, points: [Point]) -> List<Text> {
   outline(setup.map, play_bus(setup, points, true))
@@ -44,11 +44,7 @@ test "thinning doesn't hold a decision past the waiting limit, or hide a jump" {
 }
 
 test "a rest is left out whether or not the points around it are thinned" {
-  map = town([
-    Line { id: "a", from: (0, 0), to: (700, 0) },
-    Line { id: "b", from: (700, 0), to: (1400, 0) },
-    Line { id: "c", from: (1400, 0), to: (2800, 0) },
-  ])
+  map = town(road_through([0, 700, 1400, 2800]))
   setup = Setup { ..setup_for(map), schedule: schedule_at(map, 1050, ["08:00,09:00,,"]) }
   points = List.filled_by(50, i => point(i * 10, max(min(i, 15), i - 12) * 70, 0))
   expect outline(map, play_bus(setup, points, each(true, false))).last() == "b 0-900 1 in 100s"
@@ -73,14 +69,7 @@ test "thinning changes no travel time" (
   is_one_way: Bool,
   has_layover: Bool,
 ) {
-  ends = [0, 700, 1600, 1750, 3000]
-  map = town(List.filled_by(4, i => Line {
-    id: "s{i}",
-    from: (ends[i], 0),
-    to: (ends[i + 1], 0),
-    is_one_way,
-  }))
-
+  map = town(road_through([0, 700, 1600, 1750, 3000], is_one_way: is_one_way))
   layovers: List<Str> = if has_layover { ["08:01,08:09,,"] } else { [] }
   setup = Setup { ..setup_for(map), schedule: schedule_at(map, 1000, layovers) }
 

@@ -41,7 +41,11 @@ pub fn town(lines: [Line]) -> StreetMap {
 
 // Makes a road that runs east through these junctions. Its streets are a, b, c and so on. If it's
 // divided, each is one-way, and the street that runs back beside it is called -a, -b and so on.
-pub fn road_through(junctions: [Int], is_divided: Bool = false) -> List<Line> {
+pub fn road_through(
+  junctions: [Int],
+  is_divided: Bool = false,
+  is_one_way: Bool = false,
+) -> List<Line> {
   var lines = List<Line>()
   for i in 1..junctions.size {
     id = "abcdefg"[i - 1..i]
@@ -51,10 +55,29 @@ pub fn road_through(junctions: [Int], is_divided: Bool = false) -> List<Line> {
       lines.push(Line { id: "-{id}", from: to, to: from, is_one_way: true })
     }
 
-    lines.push(Line { id, from, to, is_one_way: is_divided })
+    lines.push(Line { id, from, to, is_one_way: is_one_way or is_divided })
   }
 
   lines
+}
+
+// Makes a one-way road that runs east from 0, with this many streets of one length.
+pub fn one_way_road(streets: Int, meters: Int) -> List<Line> {
+  road_through(evenly(streets, meters), is_one_way: true)
+}
+
+// Returns the junctions of this many streets of one length.
+pub fn evenly(streets: Int, meters: Int) -> List<Int> {
+  List.filled_by(streets + 1, i => i * meters)
+}
+
+// A one-way road of 150 m streets, with a way round the block to the north of c.
+pub fn road_with_block(streets: Int) -> List<Line> {
+  one_way_road(streets, 150) + [
+    Line { id: "up", from: (300, 0), to: (300, 150), is_one_way: true },
+    Line { id: "over", from: (300, 150), to: (450, 150), is_one_way: true },
+    Line { id: "down", from: (450, 150), to: (450, 0), is_one_way: true },
+  ]
 }
 
 // Names a link by its street's id, with a minus sign if it's driven backward.

@@ -1,21 +1,15 @@
 // These tests follow one bus past a layover, from its points to the published travel times.
-import random
 import zone { Zone }
-import ./geo
+import ./journeys { Journey, timings }
 import ./layovers
 import ./recordings { play_bus }
 import ./street_map { StreetMap }
-import ./towns { Line, latitude, link_name, longitude, moment, point, setup_for, town }
+import ./towns {
+  Line, latitude, link_name, longitude, moment, one_way_road, point, road_through, setup_for, town,
+}
 
 // Five one-way streets of 150 m in a row, a to e. The middle of c is 375 m east.
-fn row() -> List<Line> {
-  List.filled_by(5, i => Line {
-    id: ["a", "b", "c", "d", "e"][i],
-    from: (i * 150, 0),
-    to: (i * 150 + 150, 0),
-    is_one_way: true,
-  })
-}
+fn row() -> List<Line> { one_way_road(5, 150) }
 
 // A street that leads to a one-way loop, whose two sides are 30 m apart.
 fn terminal_loop() -> StreetMap {
@@ -192,10 +186,7 @@ fn check_stay(arrives: Int, stay: Int, gaps: [Gap], opens: Int, open_for: Int, i
     true_meters.push(east)
   }
 
-  map = town([
-    Line { id: "a", from: (0, 0), to: (350, 0), is_one_way },
-    Line { id: "b", from: (350, 0), to: (1000, 0), is_one_way },
-  ])
+  map = town(road_through([0, 350, 1000], is_one_way: is_one_way))
   closes = opens + open_for + 1
   setup = with_layovers(map, [(375, 0, "08:0{opens},08:{closes.zero_pad(2)}")])
   is_in_reach = (arrives * 7 - 375).abs() <= 120
@@ -228,45 +219,34 @@ test "a rest right on a junction is left out" {
   check_stay(50, 120, [20, 18, 12, 13, 12, 18, 12, 14, 13, 25, 14, 10, 10, 10], 2, 1, false)
 }
 
-// Returns each street's mean seconds for 60 buses on the row, whose points have 20 m of noise.
-// `east_at` gives a bus's true place, some seconds after it set out.
-fn noisy_means(setup: Setup, gap: Int, east_at: fn(F64) -> F64) -> Map<Text, F64> {
-  var rng = random.new(gap), totals = Map<Text, (F64, F64)>()
-  for _ in 0..60 {
-    var points = List<Point>(), now = rng.below(gap)
-    while east_at(F64(now)) <= 750.0 {
-      (east, north) = (east_at(F64(now)) + rng.normal() * 20.0, rng.normal() * 20.0)
-      points.push(point(now, geo.centimeters(east) / 100, geo.centimeters(north) / 100))
-      now += gap
-    }
-
-    for event in play_bus(setup, points) {
-      :travel_time(time) = event else continue
-      edit total = totals.get_or_insert(link_name(setup.map, time.link), (0.0, 0.0))
-      total = (total.0 + F64(time.total.units) / 1000.0, total.1 + 1.0)
-    }
+test "with noise, a jam at 10 km/h is published within a tenth of what it is with no schedule" {
+  jam = Journey {
+    from: (0, 0),
+    steps: [:to(750, 0)],
+    speed: 10.0 / 3.6,
+    gap: each(10, 20, 30),
+    noise: 20.0,
   }
 
-  Map.of_pairs(totals.map((name, (seconds, buses)) => (name, seconds / buses)))
-}
-
-test "with noise, a jam at 10 km/h is published within a tenth of what it is with no schedule" {
-  gap = each(10, 20, 30)
-  means = noisy_means(layover_on_c(), gap, seconds => seconds / 0.36)
-  unscheduled = noisy_means(setup_for(town(row())), gap, seconds => seconds / 0.36)
+  (scheduled, unscheduled) = (layover_on_c(), setup_for(town(row())))
+  found = timings(scheduled, jam.run(scheduled, buses: 60))
+  plain = timings(unscheduled, jam.run(unscheduled, buses: 60))
   for street in ["b", "c", "d"] {
-    expect (means[street] / unscheduled[street] - 1.0).abs() < 0.1
+    expect (found[street].mean() / plain[street].mean() - 1.0).abs() < 0.1
   }
 }
 
 test "with noise, a rest leaves its street under 25 s, against a true 17 s" {
-  (gap, stay) = (each(10, 20, 30), each(120.0, 600.0))
-  means = noisy_means(
-    layover_on_c(),
-    gap,
-    seconds => max(min(seconds * 9.0, 375.0), (seconds - stay) * 9.0),
-  )
-  expect 14.0 < means["c"] < 25.0
+  rest = Journey {
+    from: (0, 0),
+    steps: [:to(375, 0), :stand(each(120, 600)), :to(750, 0)],
+    speed: 9.0,
+    gap: each(10, 20, 30),
+    noise: 20.0,
+  }
+
+  found = timings(layover_on_c(), rest.run(layover_on_c(), buses: 60))
+  expect 14.0 < found["c"].mean() < 25.0
 }
 
 test "a rest takes a minute, in which the bus moves at most 1 m a second and 80 m in all" {
@@ -310,7 +290,7 @@ test "with a short waiting limit, the start of a rest is committed as travel tim
 // Returns how many stretches have been committed once the bus has sent these points. There's only
 // one street, so none of them waits for its path.
 fn committed_after(points: [Point]) -> Size {
-  map = town([Line { id: "a", from: (0, 0), to: (750, 0), is_one_way: true }])
+  map = town(one_way_road(1, 750))
   setup = with_layovers(map, [(375, 0, "08:00,10:00")])
   var trip = Trip(setup, "7", points[0]), events = List<Event>()
   for next in points[1..] { trip.add(setup, next, false, edit events) }
