@@ -2,6 +2,7 @@
 import tasks
 import unix
 import server/scenarios { CommandResult, becomes_true, run_command, start_command }
+import ./towns { Line, block_of, evenly, one_way_road, road_through, road_with_block }
 
 // Three one-way streets in a row, of 1,113 m each. A thousandth of a degree is a tenth of one.
 const streets = """
@@ -201,24 +202,14 @@ test "a schedule with a misspelled column is refused, and the column is named" w
   })
 }
 
-// The corridors' towns are laid out in meters east and north of 45 N, 7 E.
-type Spot = (Int, Int)
-
+// From here on, the towns are laid out in meters east and north of 45 N, 7 E.
 fn latitude(north: Int) -> Text { (45.0 + F64(north) / 111_131.8).to_fixed(7) }
 fn longitude(east: Int) -> Text { (7.0 + F64(east) / 78_846.8).to_fixed(7) }
 
-fn street(id: Str, from: Spot, to: Spot, is_one_way: Bool = true) -> Text {
-  shape = [from, to].map(((east, north)) => "{longitude(east)} {latitude(north)}").join(", ")
-  "{id},{from.0}/{from.1},{to.0}/{to.1},{is_one_way},\"LINESTRING ({shape})\"\n"
-}
-
-// The streets a, b, c and so on run east.
-fn road(count: Int, meters: Int, is_one_way: Bool = true) -> Text {
-  List
-    .filled_by(count, i => {
-      street("abcdefg"[i..i + 1], (i * meters, 0), (i * meters + meters, 0), is_one_way)
-    })
-    .join("")
+fn street_row(line: Line) -> Text {
+  Line { id, from, bends, to, is_one_way } = line
+  shape = ([from] + bends + [to]).map(((east, north)) => "{longitude(east)} {latitude(north)}")
+  "{id},{from.0}/{from.1},{to.0}/{to.1},{is_one_way},\"LINESTRING ({shape.join(", ")})\"\n"
 }
 
 // Each point has its seconds after 08:00 on 2 March 2026, and its meters east and north.
@@ -235,17 +226,18 @@ fn steady_trip(bus: Int, start: Int, gap: Int) -> Text {
   trip(bus, List.filled_by(4, i => (start + i * gap, 100 + i * 200, 0)))
 }
 
-fn write_map(town: Str) {
-  scenarios.write_file("map", "id,from,to,one_way,shape\n{town}")
+fn write_map(town: [Line]) {
+  rows = town.map(line => street_row(line))
+  scenarios.write_file("map", "id,from,to,one_way,shape\n" + rows.join(""))
 }
 
-fn write_corridors(town: Str, corridors: Str) {
+fn write_corridors(town: [Line], corridors: Str) {
   write_map(town)
   scenarios.write_file("corridors", corridors)
 }
 
 // Returns the corridors' lines, and checks that the others are what they are without the option.
-fn corridor_lines(town: Str, corridors: Str, feed: Str, options: Str = "") -> List<Text> {
+fn corridor_lines(town: [Line], corridors: Str, feed: Str, options: Str = "") -> List<Text> {
   write_corridors(town, corridors)
   result = run_command("--map map --thin off{options} --corridors corridors", input: feed)
   expect result.exit_code == 0 and result.stderr == ""
@@ -265,7 +257,8 @@ fn values(lines: [Text]) -> List<Text> {
 }
 
 test "a corridor's line has its runs, and not the bus that joined halfway" with scenarios {
-  town = road(4, 200) + street("side", (400, 300), (400, 0))
+  town =
+    one_way_road(4, 200) + [Line { id: "side", from: (400, 300), to: (400, 0), is_one_way: true }]
   corridors = """
     corridor,street,direction,free_km_per_hour
     High Street east,b,forward,50
@@ -305,7 +298,7 @@ test "corridors that share streets each get their runs, in the period in which t
     """
   feed = trip(7, [(850, 100, 0), (880, 300, 0), (910, 500, 0), (950, 700, 0), (980, 900, 0)])
   with_tool(() => {
-    expect values(corridor_lines(road(5, 200, is_one_way: false), corridors, feed)) == [
+    expect values(corridor_lines(road_through(evenly(5, 200)), corridors, feed)) == [
       "just b 08:00 08:15 199.99 1 30.000 30.000 24.0 30.000 30.000 null null [30.000] false",
       "long 08:15 08:30 599.99 1 100.000 100.000 21.6 100.000 100.000 null null [100.000] false",
       "ends 08:15 08:30 400.00 1 70.000 70.000 20.6 70.000 70.000 null null [70.000] false",
@@ -324,17 +317,14 @@ test "a corridor's time leaves out a layover" with scenarios {
     + trip(7, [(240, 750, 0), (270, 1050, 0), (300, 1350, 0)])
   with_tool(() => {
     scenarios.write_file("rests", "latitude,longitude,radius,from,to\n45,7.0095121,20,08:00,09:00")
-    expect values(corridor_lines(road(5, 300), corridors, feed, " --layovers rests")) == [
+    expect values(corridor_lines(one_way_road(5, 300), corridors, feed, " --layovers rests")) == [
       "through 08:00 08:15 900.00 1 90.000 90.000 36.0 90.000 90.000 81.000 9.000 [90.000] false",
     ]
   })
 }
 
 test "a corridor has no run across a break or an unlikely detour" with scenarios {
-  town = road(7, 150)
-    + street("up", (300, 0), (300, 150))
-    + street("over", (300, 150), (450, 150))
-    + street("down", (450, 150), (450, 0))
+  town = road_with_block(7)
   corridors = """
     corridor,street,direction
     broken,b,forward
@@ -360,10 +350,7 @@ test "a corridor has no run across a break or an unlikely detour" with scenarios
 }
 
 test "a ring's laps are counted from its own first street" with scenarios {
-  town = street("a", (0, 0), (400, 0))
-    + street("b", (400, 0), (400, 400))
-    + street("c", (400, 400), (0, 400))
-    + street("d", (0, 400), (0, 0))
+  town = block_of(["a", "b", "c", "d"], 400, is_one_way: true)
   corridors = "corridor,street,direction\n"
     + ["a", "b", "c", "d"].map(id => "ring,{id},forward\n").join("")
     + ["c", "d", "a", "b"].map(id => "ring from c,{id},forward\n").join("")
@@ -386,7 +373,7 @@ test "a run that's heard of after its period is published gets a late line" with
     [(1500, 50, 0), (1510, 120, 0)].flat_map(point => [2, 3, 4].map(bus => trip(bus, [point])))
   feed = steady_trip(1, 0, 30) + later.join("") + steady_trip(5, 100, 45)
   with_tool(() => {
-    expect values(corridor_lines(road(4, 200), corridors, feed)) == [
+    expect values(corridor_lines(one_way_road(4, 200), corridors, feed)) == [
       "main 08:00 08:15 399.99 1 60.000 60.000 24.0 60.000 60.000 39.999 20.001 [60.000] false",
       "main 08:00 08:15 399.99 1 89.999 89.999 16.0 89.999 89.999 39.999 50.000 [89.999] true",
     ]
@@ -408,7 +395,7 @@ test "a bad corridor file is refused before anything is printed" with scenarios 
     (",free_kmh", "line 1: a corridor file can't have a column called free_kmh"),
   )
   with_tool(() => {
-    write_corridors(road(4, 200), "corridor,street,direction{rest_of_file}")
+    write_corridors(one_way_road(4, 200), "corridor,street,direction{rest_of_file}")
     expect run_command("--map map --corridors corridors", input: steady_trip(1, 0, 30))
       == failure(2, "corridors: {message}")
   })
@@ -416,7 +403,7 @@ test "a bad corridor file is refused before anything is printed" with scenarios 
 
 test "a corridor file with a missing column is refused though it has no rows" with scenarios {
   with_tool(() => {
-    write_corridors(road(4, 200), "corridor,street\n")
+    write_corridors(one_way_road(4, 200), "corridor,street\n")
     result = run_command("--map map --corridors corridors", input: halt_on_b)
     expect result.exit_code == 2 and result.stdout == "" and result.stderr.contains("direction")
   })
@@ -463,7 +450,7 @@ test "a halt is one line with --join-halts, and one for each point without it" w
   ]
   corridors = "corridor,street,direction,free_km_per_hour\nmain,b,forward,40\nmain,c,forward,40"
   with_tool(() => {
-    write_corridors(road(4, 200), corridors)
+    write_corridors(one_way_road(4, 200), corridors)
     expect brief_lines("--corridors corridors --join-halts", halt_on_b)
       == before + joined + after + corridor
     expect brief_lines("", halt_on_b) == before + separate + after
@@ -473,7 +460,7 @@ test "a halt is one line with --join-halts, and one for each point without it" w
 test "a halt that's partly layover is joined" with scenarios {
   feed = eastward([(0, 150)] + List.filled_by(8, i => (30 + i * 30, 450)) + [(270, 750)])
   with_tool(() => {
-    write_map(road(3, 300))
+    write_map(one_way_road(3, 300))
     scenarios.write_file("rests", "latitude,longitude,radius,from,to\n45,7.0057073,20,08:02,09:00")
     expect brief_lines("--wait 10m --layovers rests --join-halts", feed) == [
       "stretch 7 00:00 00:30 a forward 150.00 300.00 15.000 0.000 "
@@ -491,7 +478,7 @@ test "a creep forward ends a halt, and a slip backward doesn't" with scenarios {
   feed = eastward([(0, 100), (10, 95), (20, 100), (30, 103), (40, 103), (50, 103)])
     + eastward([(70, 300), (80, 300), (100, 500)])
   with_tool(() => {
-    write_map(road(4, 200))
+    write_map(one_way_road(4, 200))
     expect brief_lines("--join-halts", feed) == [
       "stretch 7 00:00 00:20 a forward 100.00 100.00 20.000 0.000",
       "stretch 7 00:20 00:30 a forward 100.00 103.00 10.000 0.000",
@@ -509,7 +496,7 @@ test "a creep forward ends a halt, and a slip backward doesn't" with scenarios {
 test "nothing is joined across a break" with scenarios {
   feed = trip(7, List.filled_by(8, i => (i * 10, 100, if i == 3 { 2000 } else { 0 })))
   with_tool(() => {
-    write_map(road(4, 200))
+    write_map(one_way_road(4, 200))
     expect brief_lines("--join-halts", feed) == [
       "stretch 7 00:00 00:20 a forward 100.00 100.00 20.000 0.000",
       "break 7 00:20 00:30 off_map",
@@ -523,7 +510,7 @@ test "nothing is joined across a break" with scenarios {
 test "nothing is joined across the end of a trip" with scenarios {
   feed = eastward([(0, 100), (10, 100), (20, 100), (120, 100), (130, 100), (140, 100), (160, 300)])
   with_tool(() => {
-    write_map(road(4, 200))
+    write_map(one_way_road(4, 200))
     expect brief_lines("--wait 10m --silence 1m --join-halts", feed) == [
       "stretch 7 00:00 00:20 a forward 100.00 100.00 20.000 0.000",
       "trip_closed 7 00:00 00:20 3 0 silence",
@@ -544,7 +531,7 @@ test "another bus's lines and a rejected point don't end a halt" with scenarios 
     + trip(8, [(45, 700, 0)])
     + eastward([(60, 100), (80, 100), (100, 300)])
   with_tool(() => {
-    write_map(road(4, 200))
+    write_map(one_way_road(4, 200))
     expect brief_lines("--join-halts", feed) == [
       "rejected 4 out_of_order",
       "stretch 8 00:05 00:25 b forward 99.99 199.99 10.000 0.000 "
@@ -596,15 +583,6 @@ fn progress(options: Str, feed: Str) -> (Text, List<Text>) {
   })
 
   (stretches.join(", "), lines.filter(line => not line.starts_with("stretch")))
-}
-
-// The streets a, b, c and so on run east through these junctions.
-fn road_through(junctions: [Int], is_one_way: Bool = false) -> Text {
-  List
-    .filled_by(junctions.size - 1, i => {
-      street("abcdefg"[i..i + 1], (junctions[i], 0), (junctions[i + 1], 0), is_one_way)
-    })
-    .join("")
 }
 
 // Bus 7 has a point every `gap` seconds, at these meters east.
@@ -678,16 +656,9 @@ test "a bus that starts west at 4 km/h is shown driving west" with scenarios {
 }
 
 test "a bus that starts slowly on a divided road is put on the right half" with scenarios {
-  ends = [0, 300, 630, 1200]
-  halves = List.filled_by(3, i => {
-    name = "abc"[i..i + 1]
-    street("{name}_west", (ends[i + 1], 0), (ends[i], 0))
-      + street(name, (ends[i], 0), (ends[i + 1], 0))
-  })
-
   feed = passing([15, 35, 55, 75][..] + List.filled_by(12, i => 95 + i * 63))
   with_tool(() => {
-    write_map(halves.join(""))
+    write_map(road_through([0, 300, 630, 1200], is_divided: true))
     (path, others) = progress("--wait 30s", feed)
     expect path
       == "a 35, a 55, a 75, a 95, a 158, a 221, a 284, a 300 in 2.539 b 47 in 7.461, b 110.01, "

@@ -1,15 +1,11 @@
 // These tests follow buses whose points stay in one spot, while their paths may wander.
 import ./journeys { Journey, Step, timings }
 import ./setup { Setup }
-import ./towns { Line, corridors_along, road_through, setup_for, town }
+import ./towns { Line, block_of, corridors_along, road_through, setup_for, town }
 
 // Four two-way streets, with a corridor along two of them and one all the way round.
 fn block(side: Int) -> Setup {
-  corners = [(0, 0), (side, 0), (side, side), (0, side), (0, 0)]
-  map = town(List.filled_by(4, i => {
-    Line { id: ["south", "east", "north", "west"][i], from: corners[i], to: corners[i + 1] }
-  }))
-
+  map = town(block_of(["south", "east", "north", "west"], side))
   corridors = corridors_along(map, ["south east", "south east north west"])
   Setup { ..setup_for(map), corridors }
 }

@@ -80,6 +80,12 @@ pub fn road_with_block(streets: Int) -> List<Line> {
   ]
 }
 
+// Makes the four sides of a square block, which run east, north, west and south in turn.
+pub fn block_of(ids: [Str], side: Int, is_one_way: Bool = false) -> List<Line> {
+  corners = [(0, 0), (side, 0), (side, side), (0, side), (0, 0)]
+  List.filled_by(4, i => Line { id: ids[i], from: corners[i], to: corners[i + 1], is_one_way })
+}
+
 // Names a link by its street's id, with a minus sign if it's driven backward.
 pub fn link_name(map: StreetMap, link: Link) -> Text {
   "{if link.direction is :backward { "-" } else { "" }}{map.names[link.street.number].id}"
