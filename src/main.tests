@@ -236,24 +236,35 @@ fn write_corridors(town: [Line], corridors: Str) {
   scenarios.write_file("corridors", corridors)
 }
 
+// Shortens each line of JSON to its values, with no zero fraction. A time in the hour after 08:00
+// is left as its minutes and seconds.
+fn brief(lines: [Text]) -> List<Text> {
+  lines.map(line => {
+    fields = line.replace(`"path":[`, "").split_text(`,`).map(field => field.cut(':').1 else field)
+    values = fields.map(field => field.trim_chars(ascii_set(`"[]}`)).trim_suffix("Z"))
+    short = values.map(value => value.trim_suffix(".000").trim_suffix(".00")).join(" ")
+    short.replace("2026-03-02T08:", "")
+  })
+}
+
+// Returns a start and an end as `brief` gives them, where `start` is in seconds after 08:00.
+fn span(start: Int, seconds: Int) -> Text {
+  [start, start + seconds].map(it => "{(it / 60).zero_pad(2)}:{(it % 60).zero_pad(2)}").join(" ")
+}
+
+// Returns the lines of a run that succeeds, with no thinning.
+fn output_of(options: Str, feed: Str) -> List<Text> {
+  result = run_command("--map map --thin off {options}".trim(), input: feed)
+  expect result.exit_code == 0 and result.stderr == ""
+  result.stdout.lines().map(line => copy line)
+}
+
 // Returns the corridors' lines, and checks that the others are what they are without the option.
 fn corridor_lines(town: [Line], corridors: Str, feed: Str, options: Str = "") -> List<Text> {
   write_corridors(town, corridors)
-  result = run_command("--map map --thin off{options} --corridors corridors", input: feed)
-  expect result.exit_code == 0 and result.stderr == ""
-
-  lines = result.stdout.lines()
-  expect lines.filter(line => not line.contains("corridor_time"))
-    == run_command("--map map --thin off{options}", input: feed).stdout.lines()
-  lines.filter(line => line.contains("corridor_time")).map(line => copy line)
-}
-
-// Leaves just the values of each line's fields, from the corridor's name on.
-fn values(lines: [Text]) -> List<Text> {
-  lines.map(line => {
-    fields = line.trim_suffix("}").split_text(`,"`).map(field => field.cut(':').1 else "")
-    fields[1..].join(" ").replace(`"`, "").replace("2026-03-02T", "").replace(":00.000Z", "")
-  })
+  lines = output_of("--corridors corridors {options}", feed)
+  expect lines.filter(line => not line.contains("corridor_time")) == output_of(options, feed)
+  lines.filter(line => line.contains("corridor_time"))
 }
 
 test "a corridor's line has its runs, and not the bus that joined halfway" with scenarios {
@@ -298,10 +309,10 @@ test "corridors that share streets each get their runs, in the period in which t
     """
   feed = trip(7, [(850, 100, 0), (880, 300, 0), (910, 500, 0), (950, 700, 0), (980, 900, 0)])
   with_tool(() => {
-    expect values(corridor_lines(road_through(evenly(5, 200)), corridors, feed)) == [
-      "just b 08:00 08:15 199.99 1 30.000 30.000 24.0 30.000 30.000 null null [30.000] false",
-      "long 08:15 08:30 599.99 1 100.000 100.000 21.6 100.000 100.000 null null [100.000] false",
-      "ends 08:15 08:30 400.00 1 70.000 70.000 20.6 70.000 70.000 null null [70.000] false",
+    expect brief(corridor_lines(road_through(evenly(5, 200)), corridors, feed)) == [
+      "corridor_time just b 00:00 15:00 199.99 1 30 30 24.0 30 30 null null 30 false",
+      "corridor_time long 15:00 30:00 599.99 1 100 100 21.6 100 100 null null 100 false",
+      "corridor_time ends 15:00 30:00 400 1 70 70 20.6 70 70 null null 70 false",
     ]
   })
 }
@@ -317,9 +328,8 @@ test "a corridor's time leaves out a layover" with scenarios {
     + trip(7, [(240, 750, 0), (270, 1050, 0), (300, 1350, 0)])
   with_tool(() => {
     scenarios.write_file("rests", "latitude,longitude,radius,from,to\n45,7.0095121,20,08:00,09:00")
-    expect values(corridor_lines(one_way_road(5, 300), corridors, feed, " --layovers rests")) == [
-      "through 08:00 08:15 900.00 1 90.000 90.000 36.0 90.000 90.000 81.000 9.000 [90.000] false",
-    ]
+    expect brief(corridor_lines(one_way_road(5, 300), corridors, feed, "--layovers rests"))
+      == ["corridor_time through 00:00 15:00 900 1 90 90 36.0 90 90 81 9 90 false"]
   })
 }
 
@@ -342,9 +352,11 @@ test "a corridor has no run across a break or an unlikely detour" with scenarios
     + trip(8, [(200, 75, 0), (215, 175, 0), (230, 275, 0), (245, 375, 150), (260, 475, 0)])
     + trip(8, [(275, 575, 0), (290, 675, 0), (310, 825, 0), (330, 975, 0)])
   with_tool(() => {
-    expect values(corridor_lines(town, corridors, feed)) == [
-      "after 08:00 08:15 300.01 1 38.573 38.573 28.0 38.573 38.573 null null [38.573] false",
-      "last 08:00 08:15 300.00 1 41.249 41.249 26.2 41.249 41.249 null null [41.249] false",
+    expect brief(corridor_lines(town, corridors, feed)) == [
+      "corridor_time after 00:00 15:00 300.01 1 38.573 38.573 28.0 38.573 38.573 null null "
+        + "38.573 false",
+      "corridor_time last 00:00 15:00 300 1 41.249 41.249 26.2 41.249 41.249 null null "
+        + "41.249 false",
     ]
   })
 }
@@ -358,11 +370,9 @@ test "a ring's laps are counted from its own first street" with scenarios {
     + trip(7, [(200, 200, 0), (260, 400, 200), (320, 200, 400), (380, 0, 200), (440, 200, 0)])
     + trip(7, [(480, 400, 200)])
   with_tool(() => {
-    expect values(corridor_lines(town, corridors, feed)) == [
-      "ring 08:00 08:15 1599.98 2 390.000 195.000 29.5 160.000 230.000 null null "
-        + "[160.000,230.000] false",
-      "ring from c 08:00 08:15 1599.98 1 190.000 190.000 30.3 190.000 190.000 null null "
-        + "[190.000] false",
+    expect brief(corridor_lines(town, corridors, feed)) == [
+      "corridor_time ring 00:00 15:00 1599.98 2 390 195 29.5 160 230 null null 160 230 false",
+      "corridor_time ring from c 00:00 15:00 1599.98 1 190 190 30.3 190 190 null null 190 false",
     ]
   })
 }
@@ -373,9 +383,10 @@ test "a run that's heard of after its period is published gets a late line" with
     [(1500, 50, 0), (1510, 120, 0)].flat_map(point => [2, 3, 4].map(bus => trip(bus, [point])))
   feed = steady_trip(1, 0, 30) + later.join("") + steady_trip(5, 100, 45)
   with_tool(() => {
-    expect values(corridor_lines(one_way_road(4, 200), corridors, feed)) == [
-      "main 08:00 08:15 399.99 1 60.000 60.000 24.0 60.000 60.000 39.999 20.001 [60.000] false",
-      "main 08:00 08:15 399.99 1 89.999 89.999 16.0 89.999 89.999 39.999 50.000 [89.999] true",
+    expect brief(corridor_lines(one_way_road(4, 200), corridors, feed)) == [
+      "corridor_time main 00:00 15:00 399.99 1 60 60 24.0 60 60 39.999 20.001 60 false",
+      "corridor_time main 00:00 15:00 399.99 1 89.999 89.999 16.0 89.999 89.999 39.999 50 "
+        + "89.999 true",
     ]
   })
 }
@@ -417,43 +428,26 @@ fn eastward(points: [(Int, Int)]) -> Text {
 const halt_on_b =
   eastward([(0, 100), (20, 300), (30, 300), (40, 300), (50, 300), (60, 300), (80, 500), (100, 700)])
 
-// Returns each line's type and values, with the times as minutes and seconds after 08:00.
-fn brief_lines(options: Str, feed: Str) -> List<Text> {
-  result = run_command("--map map --thin off {options}".trim(), input: feed)
-  expect result.exit_code == 0 and result.stderr == ""
-
-  result.stdout.lines().map(line => {
-    fields = line.replace(`"path":[`, "").split_text(`,`).map(field => field.cut(':').1 else field)
-    words = fields.map(field => field.trim_chars(ascii_set(`"[]}`)))
-    words.join(" ").replace("2026-03-02T08:", "").replace(".000Z", "")
-  })
-}
-
 test "a halt is one line with --join-halts, and one for each point without it" with scenarios {
-  before: List<Text> = [
-    "stretch 7 00:00 00:20 a forward 100.00 200.00 10.000 0.000 b forward 0.00 99.99 10.000 0.000",
-  ]
+  before: List<Text> = ["stretch 7 00:00 00:20 a forward 100 200 10 0 b forward 0 99.99 10 0"]
   after: List<Text> = [
-    "stretch 7 01:00 01:20 b forward 99.99 199.99 10.000 0.000 c forward 0.00 100.00 10.000 0.000",
-    "stretch 7 01:20 01:40 c forward 100.00 200.00 10.000 0.000 d forward 0.00 100.00 10.000 0.000",
+    "stretch 7 01:00 01:20 b forward 99.99 199.99 10 0 c forward 0 100 10 0",
+    "stretch 7 01:20 01:40 c forward 100 200 10 0 d forward 0 100 10 0",
     "trip_closed 7 00:00 01:40 8 0 shutdown",
-    "travel_time b  forward 00:00 15:00 199.99 1 60.000 60.000 12.0 false",
-    "travel_time c  forward 00:00 15:00 200.00 1 20.000 20.000 36.0 false",
+    "travel_time b  forward 00:00 15:00 199.99 1 60 60 12.0 false",
+    "travel_time c  forward 00:00 15:00 200 1 20 20 36.0 false",
   ]
-  joined: List<Text> = ["stretch 7 00:20 01:00 b forward 99.99 99.99 40.000 0.000"]
-  separate = ["00:20 00:30", "00:30 00:40", "00:40 00:50", "00:50 01:00"].map(
-    times => "stretch 7 {times} b forward 99.99 99.99 10.000 0.000"
-  )
+  joined: List<Text> = ["stretch 7 00:20 01:00 b forward 99.99 99.99 40 0"]
+  separate = List.filled_by(4, i => "stretch 7 {span(20 + i * 10, 10)} b forward 99.99 99.99 10 0")
   corridor: List<Text> = [
-    "corridor_time main 00:00 15:00 399.99 1 80.000 80.000 18.0 80.000 80.000 35.999 44.001 "
-      + "80.000 false",
+    "corridor_time main 00:00 15:00 399.99 1 80 80 18.0 80 80 35.999 44.001 80 false",
   ]
   corridors = "corridor,street,direction,free_km_per_hour\nmain,b,forward,40\nmain,c,forward,40"
   with_tool(() => {
     write_corridors(one_way_road(4, 200), corridors)
-    expect brief_lines("--corridors corridors --join-halts", halt_on_b)
+    expect brief(output_of("--corridors corridors --join-halts", halt_on_b))
       == before + joined + after + corridor
-    expect brief_lines("", halt_on_b) == before + separate + after
+    expect brief(output_of("", halt_on_b)) == before + separate + after
   })
 }
 
@@ -462,14 +456,12 @@ test "a halt that's partly layover is joined" with scenarios {
   with_tool(() => {
     write_map(one_way_road(3, 300))
     scenarios.write_file("rests", "latitude,longitude,radius,from,to\n45,7.0057073,20,08:02,09:00")
-    expect brief_lines("--wait 10m --layovers rests --join-halts", feed) == [
-      "stretch 7 00:00 00:30 a forward 150.00 300.00 15.000 0.000 "
-        + "b forward 0.00 150.00 15.000 0.000",
-      "stretch 7 00:30 04:00 b forward 150.00 150.00 90.000 120.000",
-      "stretch 7 04:00 04:30 b forward 150.00 300.00 15.000 0.000 "
-        + "c forward 0.00 150.00 15.000 0.000",
+    expect brief(output_of("--wait 10m --layovers rests --join-halts", feed)) == [
+      "stretch 7 00:00 00:30 a forward 150 300 15 0 b forward 0 150 15 0",
+      "stretch 7 00:30 04:00 b forward 150 150 90 120",
+      "stretch 7 04:00 04:30 b forward 150 300 15 0 c forward 0 150 15 0",
       "trip_closed 7 00:00 04:30 10 0 shutdown",
-      "travel_time b  forward 00:00 15:00 300.00 1 120.000 120.000 9.0 false",
+      "travel_time b  forward 00:00 15:00 300 1 120 120 9.0 false",
     ]
   })
 }
@@ -479,14 +471,13 @@ test "a creep forward ends a halt, and a slip backward doesn't" with scenarios {
     + eastward([(70, 300), (80, 300), (100, 500)])
   with_tool(() => {
     write_map(one_way_road(4, 200))
-    expect brief_lines("--join-halts", feed) == [
-      "stretch 7 00:00 00:20 a forward 100.00 100.00 20.000 0.000",
-      "stretch 7 00:20 00:30 a forward 100.00 103.00 10.000 0.000",
-      "stretch 7 00:30 00:50 a forward 103.00 103.00 20.000 0.000",
-      "stretch 7 00:50 01:10 a forward 103.00 200.00 9.848 0.000 b forward 0.00 99.99 10.152 0.000",
-      "stretch 7 01:10 01:20 b forward 99.99 99.99 10.000 0.000",
-      "stretch 7 01:20 01:40 b forward 99.99 199.99 10.000 0.000 "
-        + "c forward 0.00 100.00 10.000 0.000",
+    expect brief(output_of("--join-halts", feed)) == [
+      "stretch 7 00:00 00:20 a forward 100 100 20 0",
+      "stretch 7 00:20 00:30 a forward 100 103 10 0",
+      "stretch 7 00:30 00:50 a forward 103 103 20 0",
+      "stretch 7 00:50 01:10 a forward 103 200 9.848 0 b forward 0 99.99 10.152 0",
+      "stretch 7 01:10 01:20 b forward 99.99 99.99 10 0",
+      "stretch 7 01:20 01:40 b forward 99.99 199.99 10 0 c forward 0 100 10 0",
       "trip_closed 7 00:00 01:40 9 0 shutdown",
       "travel_time b  forward 00:00 15:00 199.99 1 30.152 30.152 23.9 false",
     ]
@@ -497,11 +488,11 @@ test "nothing is joined across a break" with scenarios {
   feed = trip(7, List.filled_by(8, i => (i * 10, 100, if i == 3 { 2000 } else { 0 })))
   with_tool(() => {
     write_map(one_way_road(4, 200))
-    expect brief_lines("--join-halts", feed) == [
-      "stretch 7 00:00 00:20 a forward 100.00 100.00 20.000 0.000",
+    expect brief(output_of("--join-halts", feed)) == [
+      "stretch 7 00:00 00:20 a forward 100 100 20 0",
       "break 7 00:20 00:30 off_map",
       "break 7 00:30 00:40 off_map",
-      "stretch 7 00:40 01:10 a forward 100.00 100.00 30.000 0.000",
+      "stretch 7 00:40 01:10 a forward 100 100 30 0",
       "trip_closed 7 00:00 01:10 8 0 shutdown",
     ]
   })
@@ -511,12 +502,11 @@ test "nothing is joined across the end of a trip" with scenarios {
   feed = eastward([(0, 100), (10, 100), (20, 100), (120, 100), (130, 100), (140, 100), (160, 300)])
   with_tool(() => {
     write_map(one_way_road(4, 200))
-    expect brief_lines("--wait 10m --silence 1m --join-halts", feed) == [
-      "stretch 7 00:00 00:20 a forward 100.00 100.00 20.000 0.000",
+    expect brief(output_of("--wait 10m --silence 1m --join-halts", feed)) == [
+      "stretch 7 00:00 00:20 a forward 100 100 20 0",
       "trip_closed 7 00:00 00:20 3 0 silence",
-      "stretch 7 02:00 02:20 a forward 100.00 100.00 20.000 0.000",
-      "stretch 7 02:20 02:40 a forward 100.00 200.00 10.000 0.000 "
-        + "b forward 0.00 99.99 10.000 0.000",
+      "stretch 7 02:00 02:20 a forward 100 100 20 0",
+      "stretch 7 02:20 02:40 a forward 100 200 10 0 b forward 0 99.99 10 0",
       "trip_closed 7 02:00 02:40 4 0 shutdown",
     ]
   })
@@ -532,18 +522,15 @@ test "another bus's lines and a rejected point don't end a halt" with scenarios 
     + eastward([(60, 100), (80, 100), (100, 300)])
   with_tool(() => {
     write_map(one_way_road(4, 200))
-    expect brief_lines("--join-halts", feed) == [
+    expect brief(output_of("--join-halts", feed)) == [
       "rejected 4 out_of_order",
-      "stretch 8 00:05 00:25 b forward 99.99 199.99 10.000 0.000 "
-        + "c forward 0.00 100.00 10.000 0.000",
-      "stretch 8 00:25 00:45 c forward 100.00 200.00 10.000 0.000 "
-        + "d forward 0.00 100.00 10.000 0.000",
-      "stretch 7 00:00 01:20 a forward 100.00 100.00 80.000 0.000",
-      "stretch 7 01:20 01:40 a forward 100.00 200.00 10.000 0.000 "
-        + "b forward 0.00 99.99 10.000 0.000",
+      "stretch 8 00:05 00:25 b forward 99.99 199.99 10 0 c forward 0 100 10 0",
+      "stretch 8 00:25 00:45 c forward 100 200 10 0 d forward 0 100 10 0",
+      "stretch 7 00:00 01:20 a forward 100 100 80 0",
+      "stretch 7 01:20 01:40 a forward 100 200 10 0 b forward 0 99.99 10 0",
       "trip_closed 8 00:05 00:45 3 0 shutdown",
       "trip_closed 7 00:00 01:40 6 0 shutdown",
-      "travel_time c  forward 00:00 15:00 200.00 1 20.000 20.000 36.0 false",
+      "travel_time c  forward 00:00 15:00 200 1 20 20 36.0 false",
     ]
   })
 }
@@ -567,24 +554,6 @@ test "on a live feed, a halt comes out at the waiting limit or on a request to s
   })
 }
 
-// Returns the meters at which the bus leaves each street of each stretch, and how a stretch's
-// seconds are shared if it has several. The other lines follow, as `brief_lines` gives them.
-fn progress(options: Str, feed: Str) -> (Text, List<Text>) {
-  lines = brief_lines(options, feed)
-  stretches = lines.filter(line => line.starts_with("stretch")).map(line => {
-    words = line.words().list()[4..].map(word => word.trim_suffix(".000").trim_suffix(".00"))
-    List
-      .filled_by(words.size / 6, i => {
-        [name, direction, _, to, seconds, ..] = words[i * 6..] else panic("a street has six values")
-        share = if words.size > 6 { " in {seconds}" } else { "" }
-        "{if direction == "backward" { "-" } else { "" }}{name} {to}{share}"
-      })
-      .join(" ")
-  })
-
-  (stretches.join(", "), lines.filter(line => not line.starts_with("stretch")))
-}
-
 // Bus 7 has a point every `gap` seconds, at these meters east.
 fn passing(meters: [Int], gap: Int = 10) -> Text {
   eastward(List.filled_by(meters.size, i => (i * gap, meters[i])))
@@ -594,14 +563,23 @@ test "a point at the end of a dead end ends the drive in, and each way gets its 
     with scenarios {
   with_tool(() => {
     write_map(road_through([0, 400, 560]))
-    (path, others) = progress("", passing(List.filled_by(13, i => 560 - (i - 6).abs() * 60)))
-    expect path
-      == "a 260, a 320, a 380, a 400 in 3.333 b 40 in 6.667, b 100, b 160, "
-        + "b 160 in 0 -b 60 in 10, -b 120, -b 160 in 6.666 -a 20 in 3.334, -a 80, -a 140, -a 200"
-    expect others == [
+    feed = passing(List.filled_by(13, i => 560 - (i - 6).abs() * 60))
+    expect brief(output_of("", feed)) == [
+      "stretch 7 00:00 00:10 a forward 200 260 10 0",
+      "stretch 7 00:10 00:20 a forward 260 320 10 0",
+      "stretch 7 00:20 00:30 a forward 320 380 10 0",
+      "stretch 7 00:30 00:40 a forward 380 400 3.333 0 b forward 0 40 6.667 0",
+      "stretch 7 00:40 00:50 b forward 40 100 10 0",
+      "stretch 7 00:50 01:00 b forward 100 160 10 0",
+      "stretch 7 01:00 01:10 b forward 160 160 0 0 b backward 0 60 10 0",
+      "stretch 7 01:10 01:20 b backward 60 120 10 0",
+      "stretch 7 01:20 01:30 b backward 120 160 6.666 0 a backward 0 20 3.334 0",
+      "stretch 7 01:30 01:40 a backward 20 80 10 0",
+      "stretch 7 01:40 01:50 a backward 80 140 10 0",
+      "stretch 7 01:50 02:00 a backward 140 200 10 0",
       "trip_closed 7 00:00 02:00 13 0 shutdown",
-      "travel_time b  forward 00:00 15:00 160.00 1 26.667 26.667 21.6 false",
-      "travel_time b  backward 00:00 15:00 160.00 1 26.666 26.666 21.6 false",
+      "travel_time b  forward 00:00 15:00 160 1 26.667 26.667 21.6 false",
+      "travel_time b  backward 00:00 15:00 160 1 26.666 26.666 21.6 false",
     ]
   })
 }
@@ -611,21 +589,35 @@ test "a corridor that begins with a turn at a through junction gets its true tim
     corridors = "corridor,street,direction,free_km_per_hour\nout,c,backward,\nout,b,backward,\n"
     write_corridors(road_through([0, 400, 600, 1000, 1400]), corridors)
     feed = passing(List.filled_by(23, i => 1000 - (i - 11).abs() * 70))
-    (path, others) = progress("--corridors corridors", feed)
-    expect path
-      == "a 300, a 370, a 400 in 4.285 b 40 in 5.715, b 110, b 180, "
-        + "b 200 in 2.857 c 50 in 7.143, c 120, c 190, c 260, c 330, c 400, "
-        + "c 400 in 0 -c 70 in 10, -c 140, -c 210, -c 280, -c 350, "
-        + "-c 400 in 7.142 -b 20 in 2.858, -b 90, -b 160, "
-        + "-b 200 in 5.714 -a 30 in 4.286, -a 100, -a 170"
-    expect others == [
+    expect brief(output_of("--corridors corridors", feed)) == [
+      "stretch 7 00:00 00:10 a forward 230 300 10 0",
+      "stretch 7 00:10 00:20 a forward 300 370 10 0",
+      "stretch 7 00:20 00:30 a forward 370 400 4.285 0 b forward 0 40 5.715 0",
+      "stretch 7 00:30 00:40 b forward 40 110 10 0",
+      "stretch 7 00:40 00:50 b forward 110 180 10 0",
+      "stretch 7 00:50 01:00 b forward 180 200 2.857 0 c forward 0 50 7.143 0",
+      "stretch 7 01:00 01:10 c forward 50 120 10 0",
+      "stretch 7 01:10 01:20 c forward 120 190 10 0",
+      "stretch 7 01:20 01:30 c forward 190 260 10 0",
+      "stretch 7 01:30 01:40 c forward 260 330 10 0",
+      "stretch 7 01:40 01:50 c forward 330 400 10 0",
+      "stretch 7 01:50 02:00 c forward 400 400 0 0 c backward 0 70 10 0",
+      "stretch 7 02:00 02:10 c backward 70 140 10 0",
+      "stretch 7 02:10 02:20 c backward 140 210 10 0",
+      "stretch 7 02:20 02:30 c backward 210 280 10 0",
+      "stretch 7 02:30 02:40 c backward 280 350 10 0",
+      "stretch 7 02:40 02:50 c backward 350 400 7.142 0 b backward 0 20 2.858 0",
+      "stretch 7 02:50 03:00 b backward 20 90 10 0",
+      "stretch 7 03:00 03:10 b backward 90 160 10 0",
+      "stretch 7 03:10 03:20 b backward 160 200 5.714 0 a backward 0 30 4.286 0",
+      "stretch 7 03:20 03:30 a backward 30 100 10 0",
+      "stretch 7 03:30 03:40 a backward 100 170 10 0",
       "trip_closed 7 00:00 03:40 23 0 shutdown",
-      "travel_time b  forward 00:00 15:00 200.00 1 28.572 28.572 25.2 false",
-      "travel_time b  backward 00:00 15:00 200.00 1 28.572 28.572 25.2 false",
-      "travel_time c  forward 00:00 15:00 400.00 1 57.143 57.143 25.2 false",
-      "travel_time c  backward 00:00 15:00 400.00 1 57.142 57.142 25.2 false",
-      "corridor_time out 00:00 15:00 600.00 1 85.714 85.714 25.2 85.714 85.714 null null "
-        + "85.714 false",
+      "travel_time b  forward 00:00 15:00 200 1 28.572 28.572 25.2 false",
+      "travel_time b  backward 00:00 15:00 200 1 28.572 28.572 25.2 false",
+      "travel_time c  forward 00:00 15:00 400 1 57.143 57.143 25.2 false",
+      "travel_time c  backward 00:00 15:00 400 1 57.142 57.142 25.2 false",
+      "corridor_time out 00:00 15:00 600 1 85.714 85.714 25.2 85.714 85.714 null null 85.714 false",
     ]
   })
 }
@@ -633,14 +625,30 @@ test "a corridor that begins with a turn at a through junction gets its true tim
 test "a bus that starts at 14 km/h is shown driving, though the wait is short" with scenarios {
   with_tool(() => {
     write_map(road_through([0, 1000, 1150, 2000]))
-    (path, others) = progress("--wait 30s", passing(List.filled_by(21, i => 500 + i * 40)))
-    expect path
-      == "a 540, a 580, a 620.01, a 660, a 700, a 740, a 780, a 820, a 860, a 900, a 940.01, "
-        + "a 980, a 1000 in 5 b 20 in 5, b 60, b 100, b 140, b 150 in 2.500 c 30 in 7.500, "
-        + "c 70, c 110.01, c 150.01"
-    expect others == [
+    feed = passing(List.filled_by(21, i => 500 + i * 40))
+    expect brief(output_of("--wait 30s", feed)) == [
+      "stretch 7 00:00 00:10 a forward 500 540 10 0",
+      "stretch 7 00:10 00:20 a forward 540 580 10 0",
+      "stretch 7 00:20 00:30 a forward 580 620.01 10 0",
+      "stretch 7 00:30 00:40 a forward 620.01 660 10 0",
+      "stretch 7 00:40 00:50 a forward 660 700 10 0",
+      "stretch 7 00:50 01:00 a forward 700 740 10 0",
+      "stretch 7 01:00 01:10 a forward 740 780 10 0",
+      "stretch 7 01:10 01:20 a forward 780 820 10 0",
+      "stretch 7 01:20 01:30 a forward 820 860 10 0",
+      "stretch 7 01:30 01:40 a forward 860 900 10 0",
+      "stretch 7 01:40 01:50 a forward 900 940.01 10 0",
+      "stretch 7 01:50 02:00 a forward 940.01 980 10 0",
+      "stretch 7 02:00 02:10 a forward 980 1000 5 0 b forward 0 20 5 0",
+      "stretch 7 02:10 02:20 b forward 20 60 10 0",
+      "stretch 7 02:20 02:30 b forward 60 100 10 0",
+      "stretch 7 02:30 02:40 b forward 100 140 10 0",
+      "stretch 7 02:40 02:50 b forward 140 150 2.500 0 c forward 0 30 7.500 0",
+      "stretch 7 02:50 03:00 c forward 30 70 10 0",
+      "stretch 7 03:00 03:10 c forward 70 110.01 10 0",
+      "stretch 7 03:10 03:20 c forward 110.01 150.01 10 0",
       "trip_closed 7 00:00 03:20 21 0 shutdown",
-      "travel_time b  forward 00:00 15:00 150.00 1 37.500 37.500 14.4 false",
+      "travel_time b  forward 00:00 15:00 150 1 37.500 37.500 14.4 false",
     ]
   })
 }
@@ -648,10 +656,13 @@ test "a bus that starts at 14 km/h is shown driving, though the wait is short" w
 test "a bus that starts west at 4 km/h is shown driving west" with scenarios {
   with_tool(() => {
     write_map(road_through([0, 2000]))
-    (path, others) = progress("", passing(List.filled_by(21, i => 1000 - i * 12)))
-    expect path.replace("1059.99", "1060")
-      == List.filled_by(20, i => "-a {1012 + i * 12}").join(", ")
-    expect others == ["trip_closed 7 00:00 03:20 21 0 shutdown"]
+    feed = passing(List.filled_by(21, i => 1000 - i * 12))
+    stretches = List.filled_by(20, i => {
+      "stretch 7 {span(i * 10, 10)} a backward {1000 + i * 12} {1012 + i * 12} 10 0"
+    })
+
+    expect brief(output_of("", feed)).map(line => line.replace("1059.99", "1060"))
+      == stretches + ["trip_closed 7 00:00 03:20 21 0 shutdown"]
   })
 }
 
@@ -659,13 +670,24 @@ test "a bus that starts slowly on a divided road is put on the right half" with 
   feed = passing([15, 35, 55, 75][..] + List.filled_by(12, i => 95 + i * 63))
   with_tool(() => {
     write_map(road_through([0, 300, 630, 1200], is_divided: true))
-    (path, others) = progress("--wait 30s", feed)
-    expect path
-      == "a 35, a 55, a 75, a 95, a 158, a 221, a 284, a 300 in 2.539 b 47 in 7.461, b 110.01, "
-        + "b 173, b 236, b 299, b 330 in 4.920 c 32 in 5.080, c 94.99, c 158"
-    expect others == [
+    expect brief(output_of("--wait 30s", feed)) == [
+      "stretch 7 00:00 00:10 a forward 15 35 10 0",
+      "stretch 7 00:10 00:20 a forward 35 55 10 0",
+      "stretch 7 00:20 00:30 a forward 55 75 10 0",
+      "stretch 7 00:30 00:40 a forward 75 95 10 0",
+      "stretch 7 00:40 00:50 a forward 95 158 10 0",
+      "stretch 7 00:50 01:00 a forward 158 221 10 0",
+      "stretch 7 01:00 01:10 a forward 221 284 10 0",
+      "stretch 7 01:10 01:20 a forward 284 300 2.539 0 b forward 0 47 7.461 0",
+      "stretch 7 01:20 01:30 b forward 47 110.01 10 0",
+      "stretch 7 01:30 01:40 b forward 110.01 173 10 0",
+      "stretch 7 01:40 01:50 b forward 173 236 10 0",
+      "stretch 7 01:50 02:00 b forward 236 299 10 0",
+      "stretch 7 02:00 02:10 b forward 299 330 4.920 0 c forward 0 32 5.080 0",
+      "stretch 7 02:10 02:20 c forward 32 94.99 10 0",
+      "stretch 7 02:20 02:30 c forward 94.99 158 10 0",
       "trip_closed 7 00:00 02:30 16 0 shutdown",
-      "travel_time b  forward 00:00 15:00 330.00 1 52.381 52.381 22.7 false",
+      "travel_time b  forward 00:00 15:00 330 1 52.381 52.381 22.7 false",
     ]
   })
 }
@@ -673,15 +695,24 @@ test "a bus that starts slowly on a divided road is put on the right half" with 
 test "a bus at 4 km/h is timed on each short street" with scenarios {
   with_tool(() => {
     write_map(road_through([0, 600, 700, 800, 1400], is_one_way: true))
-    (path, others) = progress("", passing(List.filled_by(14, i => 474 + i * 36), gap: 30))
-    expect path
-      == "a 510, a 546, a 582, a 600 in 15 b 18 in 15, b 54, b 89.99, "
-        + "b 100 in 8.339 c 26 in 21.661, c 62, c 98, c 100 in 1.666 d 34 in 28.334, "
-        + "d 70, d 105.99, d 142"
-    expect others == [
+    feed = passing(List.filled_by(14, i => 474 + i * 36), gap: 30)
+    expect brief(output_of("", feed)) == [
+      "stretch 7 00:00 00:30 a forward 474 510 30 0",
+      "stretch 7 00:30 01:00 a forward 510 546 30 0",
+      "stretch 7 01:00 01:30 a forward 546 582 30 0",
+      "stretch 7 01:30 02:00 a forward 582 600 15 0 b forward 0 18 15 0",
+      "stretch 7 02:00 02:30 b forward 18 54 30 0",
+      "stretch 7 02:30 03:00 b forward 54 89.99 30 0",
+      "stretch 7 03:00 03:30 b forward 89.99 100 8.339 0 c forward 0 26 21.661 0",
+      "stretch 7 03:30 04:00 c forward 26 62 30 0",
+      "stretch 7 04:00 04:30 c forward 62 98 30 0",
+      "stretch 7 04:30 05:00 c forward 98 100 1.666 0 d forward 0 34 28.334 0",
+      "stretch 7 05:00 05:30 d forward 34 70 30 0",
+      "stretch 7 05:30 06:00 d forward 70 105.99 30 0",
+      "stretch 7 06:00 06:30 d forward 105.99 142 30 0",
       "trip_closed 7 00:00 06:30 14 0 shutdown",
-      "travel_time b  forward 00:00 15:00 100.00 1 83.339 83.339 4.3 false",
-      "travel_time c  forward 00:00 15:00 100.00 1 83.327 83.327 4.3 false",
+      "travel_time b  forward 00:00 15:00 100 1 83.339 83.339 4.3 false",
+      "travel_time c  forward 00:00 15:00 100 1 83.327 83.327 4.3 false",
     ]
   })
 }
@@ -690,14 +721,20 @@ test "a bus that halts for ten minutes is timed on that street and the next" wit
   feed = passing([290, 470][..] + List.filled(21, 650) + [830, 1010, 1190], gap: 30)
   with_tool(() => {
     write_map(road_through([0, 600, 700, 800, 1400], is_one_way: true))
-    (path, others) = progress("", feed)
-    expect path
-      == "a 470, a 600 in 21.666 b 50 in 8.334, {"b 50, ".repeat(20)}"
-        + "b 100 in 8.333 c 100 in 16.668 d 29.99 in 4.999, d 210, d 390"
-    expect others == [
-      "trip_closed 7 00:00 12:30 26 0 shutdown",
-      "travel_time b  forward 00:00 15:00 100.00 1 616.667 616.667 0.6 false",
-      "travel_time c  forward 00:00 15:00 100.00 1 16.668 16.668 21.6 false",
+    before: List<Text> = [
+      "stretch 7 00:00 00:30 a forward 290 470 30 0",
+      "stretch 7 00:30 01:00 a forward 470 600 21.666 0 b forward 0 50 8.334 0",
     ]
+    halt = List.filled_by(20, i => "stretch 7 {span(60 + i * 30, 30)} b forward 50 50 30 0")
+    after: List<Text> = [
+      "stretch 7 11:00 11:30 b forward 50 100 8.333 0 c forward 0 100 16.668 0 "
+        + "d forward 0 29.99 4.999 0",
+      "stretch 7 11:30 12:00 d forward 29.99 210 30 0",
+      "stretch 7 12:00 12:30 d forward 210 390 30 0",
+      "trip_closed 7 00:00 12:30 26 0 shutdown",
+      "travel_time b  forward 00:00 15:00 100 1 616.667 616.667 0.6 false",
+      "travel_time c  forward 00:00 15:00 100 1 16.668 16.668 21.6 false",
+    ]
+    expect brief(output_of("", feed)) == before + halt + after
   })
 }
