@@ -252,9 +252,9 @@ fn span(start: Int, seconds: Int) -> Text {
   [start, start + seconds].map(it => "{(it / 60).zero_pad(2)}:{(it % 60).zero_pad(2)}").join(" ")
 }
 
-// Returns the lines of a run that succeeds, with no thinning.
-fn output_of(options: Str, feed: Str) -> List<Text> {
-  result = run_command("--map map --thin off {options}".trim(), input: feed)
+// Returns the lines of a run that succeeds.
+fn output_of(options: Str, feed: Str, thin: Str = "off") -> List<Text> {
+  result = run_command("--map map --thin {thin} {options}".trim(), input: feed)
   expect result.exit_code == 0 and result.stderr == ""
   result.stdout.lines().map(line => copy line)
 }
@@ -736,5 +736,152 @@ test "a bus that halts for ten minutes is timed on that street and the next" wit
       "travel_time c  forward 00:00 15:00 100 1 16.668 16.668 21.6 false",
     ]
     expect brief(output_of("", feed)) == before + halt + after
+  })
+}
+
+test "of real laps round a 60 m block, only the unfinished last one is timed" with scenarios {
+  sides = ["south", "east", "north", "west"]
+  corridors = "corridor,street,direction\n"
+    + sides.map(id => "ring,{id},forward\n").join("")
+    + "half,south,forward\nhalf,east,forward\n"
+  lap = [(15, 0), (45, 0), (60, 15), (60, 45), (45, 60), (15, 60), (0, 45), (0, 15)]
+  feed = trip(7, List.filled_by(22, i => (i * 10, lap[i % 8].0, lap[i % 8].1)))
+  stretches = List.filled_by(21, i => {
+    (side, next) = (sides[i / 2 % 4], sides[(i / 2 + 1) % 4])
+    path = if i % 2 == 0 { "15 45 10 0" } else { "45 60 5 0 {next} forward 0 15 5 0" }
+    "stretch 7 {span(i * 10, 10)} {side} forward {path}"
+  })
+
+  day = "2026-03-02T00:00:00 2026-03-03T00:00:00"
+  with_tool(() => {
+    write_corridors(block_of(sides, 60, is_one_way: true), corridors)
+    expect brief(output_of("--period 24h --corridors corridors", feed))
+      == stretches + [
+        "trip_closed 7 00:00 03:30 22 0 shutdown",
+        "travel_time south  forward {day} 60 1 20 20 10.8 false",
+        "travel_time east  forward {day} 60 1 20 20 10.8 false",
+        "corridor_time half {day} 120 1 40 40 10.8 40 40 null null 40 false",
+      ]
+  })
+}
+
+test "points in the middle of a long street are thinned, even one that slips back" with scenarios {
+  feed = passing([280, 400, 520, 640, 760, 740, 760, 880, 1040, 1160, 1280, 1400, 1520])
+  with_tool(() => {
+    write_map(road_through([0, 400, 1400, 1800], is_one_way: true))
+    expect brief(output_of("", feed, thin: "always")) == [
+      "stretch 7 00:00 00:10 a forward 280 400 10 0 b forward 0 0 0 0",
+      "stretch 7 00:10 00:20 b forward 0 120.01 10 0",
+      "stretch 7 00:20 01:30 b forward 120.01 760.01 70 0",
+      "stretch 7 01:30 01:40 b forward 760.01 880.01 10 0",
+      "stretch 7 01:40 01:50 b forward 880.01 1000.02 10 0 c forward 0 0 0 0",
+      "stretch 7 01:50 02:00 c forward 0 120 10 0",
+      "trip_closed 7 00:00 02:00 13 6 shutdown",
+      "travel_time b  forward 00:00 15:00 1000.02 1 100 100 36.0 false",
+    ]
+  })
+}
+
+test "each bad line is rejected with its reason, and the trip goes on" with scenarios {
+  feed = """
+    vehicle,time,latitude,longitude
+    7,1772438400,45.0000000,7.0012683
+    7,45,7
+    7,noon,45,7
+
+    7,2026-03-02T09:00:20+01:00,45.0000000,7.0038048
+    7,2200-01-01T00:00:00Z,45,7
+    7,1772438430,91,7
+    7,1772438440,45.0000000,7.0063414
+    """
+  with_tool(() => {
+    write_map(one_way_road(3, 200))
+    expect brief(output_of("", feed)) == [
+      "rejected 3 bad_line",
+      "rejected 4 bad_time",
+      "stretch 7 00:00 00:20 a forward 100 200 10 0 b forward 0 99.99 10 0",
+      "rejected 7 future_time",
+      "rejected 8 bad_position",
+      "stretch 7 00:20 00:40 b forward 99.99 199.99 10 0 c forward 0 100 10 0",
+      "trip_closed 7 00:00 00:40 3 0 shutdown",
+      "travel_time b  forward 00:00 15:00 199.99 1 20 20 36.0 false",
+    ]
+  })
+}
+
+test "a jump back along a one-way street is a break, and that street isn't timed" with scenarios {
+  feed = passing([250, 550, 850, 550, 850, 1150, 1550], gap: 40)
+  with_tool(() => {
+    write_map(road_through([0, 400, 1000, 1400, 1800], is_one_way: true))
+    expect brief(output_of("", feed)) == [
+      "stretch 7 00:00 00:40 a forward 250 400 19.999 0 b forward 0 150.01 20.001 0",
+      "stretch 7 00:40 01:20 b forward 150.01 450 40 0",
+      "break 7 01:20 02:00 no_route",
+      "stretch 7 02:00 02:40 b forward 150.01 450 40 0",
+      "stretch 7 02:40 03:20 b forward 450 600 20 0 c forward 0 150 20 0",
+      "stretch 7 03:20 04:00 c forward 150 400.02 25 0 d forward 0 150 15 0",
+      "trip_closed 7 00:00 04:00 7 0 shutdown",
+      "travel_time c  forward 00:00 15:00 400.02 1 45 45 32.0 false",
+    ]
+  })
+}
+
+test "a halt that outlasts the wait takes a line for each 130 s" with scenarios {
+  with_tool(() => {
+    write_map(one_way_road(1, 300))
+    expect brief(output_of("--join-halts", passing(List.filled(31, 100)))) == [
+      "stretch 7 00:00 02:10 a forward 100 100 130 0",
+      "stretch 7 02:10 04:20 a forward 100 100 130 0",
+      "stretch 7 04:20 05:00 a forward 100 100 40 0",
+      "trip_closed 7 00:00 05:00 31 0 shutdown",
+    ]
+  })
+}
+
+test "a layover that's for one bus, or for another day, is travel time to the rest" with scenarios {
+  schedule = """
+    latitude,longitude,radius,from,to,days,vehicle
+    45.0000000,7.0057073,20,09:00,10:00,mon,7
+    45.0000000,7.0057073,20,09:00,10:00,sun,
+    """
+  feed = List.filled_by(7, i => {
+    east = if i == 0 { 150 } else if i < 6 { 450 } else { 750 }
+    trip(7, [(i * 30, east, 0)]) + trip(8, [(i * 30 + 5, east, 0)])
+  })
+
+  with_tool(() => {
+    write_map(one_way_road(3, 300))
+    scenarios.write_file("rests", schedule)
+    expect brief(output_of("--zone Europe/Rome --layovers rests", feed.join(""))) == [
+      "stretch 7 00:00 00:30 a forward 150 300 15 0 b forward 0 150 15 0",
+      "stretch 8 00:05 00:35 a forward 150 300 15 0 b forward 0 150 15 0",
+      "stretch 8 00:35 01:05 b forward 150 150 30 0",
+      "stretch 7 00:30 01:00 b forward 150 150 0 30",
+      "stretch 7 01:00 01:30 b forward 150 150 0 30",
+      "stretch 8 01:05 01:35 b forward 150 150 30 0",
+      "stretch 7 01:30 02:00 b forward 150 150 0 30",
+      "stretch 8 01:35 02:05 b forward 150 150 30 0",
+      "stretch 7 02:00 02:30 b forward 150 150 0 30",
+      "stretch 8 02:05 02:35 b forward 150 150 30 0",
+      "stretch 7 02:30 03:00 b forward 150 300 15 0 c forward 0 150 15 0",
+      "stretch 8 02:35 03:05 b forward 150 300 15 0 c forward 0 150 15 0",
+      "trip_closed 8 00:05 03:05 7 0 shutdown",
+      "trip_closed 7 00:00 03:00 7 0 shutdown",
+      "travel_time b  forward 00:00 15:00 300 2 180 90 12.0 false",
+    ]
+  })
+}
+
+test "a map whose streets draw a junction 15 m apart is refused" with scenarios {
+  map = """
+    id,from,to,one_way,shape
+    a,0,1,false,"LINESTRING (7.0000000 45.0000000, 7.0025366 45.0000000)"
+    b,1,2,false,"LINESTRING (7.0027268 45.0000000, 7.0050731 45.0000000)"
+    """
+  problem = "the shape doesn't run from the junction `from` to the junction `to`"
+  with_tool(() => {
+    scenarios.write_file("map", map)
+    expect run_command("--map map", input: passing([100, 300]))
+      == failure(2, "map: line 3: {problem}")
   })
 }
