@@ -1,12 +1,16 @@
 // These tests follow one bus past a layover, from its points to the published travel times.
 import zone { Zone }
+import ./events { Event }
 import ./journeys { Journey, timings }
 import ./layovers
+import ./points { Point }
 import ./recordings { play_bus }
+import ./setup { Setup }
 import ./street_map { StreetMap }
 import ./towns {
   Line, latitude, link_name, longitude, moment, one_way_road, point, road_through, setup_for, town,
 }
+import ./trip { Trip }
 
 // Five one-way streets of 150 m in a row, a to e. The middle of c is 375 m east.
 fn row() -> List<Line> { one_way_road(5, 150) }
@@ -87,8 +91,8 @@ test "a bus that crawls past a side street with a layover isn't resting" {
   expect left_out(setup, points).sum() == 0
 }
 
-fn with_stay_on_c(stay: List<Point>) -> List<Point> {
-  along([(0, 15), (20, 195)]) + stay + along([(300, 555), (320, 735)])
+fn with_rest_on_c(rest: List<Point>) -> List<Point> {
+  along([(0, 15), (20, 195)]) + rest + along([(300, 555), (320, 735)])
 }
 
 test "a rest is left out from its beginning, though its points are scattered" {
@@ -103,14 +107,14 @@ test "a rest is left out from its beginning, though its points are scattered" {
     (360, -15),
     (375, 0),
   ]
-  points = with_stay_on_c(List.filled_by(9, i => point(40 + i * 30, spots[i].0, spots[i].1)))
+  points = with_rest_on_c(List.filled_by(9, i => point(40 + i * 30, spots[i].0, spots[i].1)))
   expect travel_times(layover_on_c(), points) == ["b 16.7", "c 16.7", "d 16.7"]
   expect left_out(layover_on_c(), points) == [0, 0] + List.filled(8, 30) + [0, 0]
 }
 
 test "a rest is only left out until its window closes" {
   setup = with_layovers(town(row()), [(375, 0, "08:00,08:04")])
-  points = with_stay_on_c(standing(40, 280, 375))
+  points = with_rest_on_c(standing(40, 280, 375))
   expect travel_times(setup, points) == ["b 16.7", "c 56.7", "d 16.7"]
   expect left_out(setup, points) == [0, 0, 30, 30, 30, 30, 30, 30, 20, 0, 0, 0]
 }
@@ -158,7 +162,7 @@ test "a bus that keeps moving at 10 km/h or more gets the answers that it would 
   expect play_bus(setup, points) == play_bus(setup_for(setup.map), points)
 }
 
-type Stay = Int where 120 <= it <= 400
+type Stand = Int where 120 <= it <= 400
 type Arrival = Int where 20 <= it <= 90
 type Minute = Int where 0 <= it <= 9
 
@@ -174,9 +178,9 @@ fn worst_miss(events: [Event], true_meters: [Int]) -> Int {
   List.filled_by(matched.size, i => (matched[i] - true_meters[i]).abs()).max() else 0
 }
 
-fn check_stay(arrives: Int, stay: Int, gaps: [Gap], opens: Int, open_for: Int, is_one_way: Bool) {
+fn check_stand(arrives: Int, stand: Int, gaps: [Gap], opens: Int, open_for: Int, is_one_way: Bool) {
   // The bus drives at 7 m/s, which is just what it's taken to do between points.
-  leaves = arrives + stay
+  leaves = arrives + stand
   var points = along([(0, 0)]), true_meters = List<Int>(), now = 0
   for gap in gaps {
     now += gap
@@ -206,17 +210,17 @@ fn check_stay(arrives: Int, stay: Int, gaps: [Gap], opens: Int, open_for: Int, i
 
 test "the time that's left out is the time that a bus stood within a layover's reach and window" (
   arrives: Arrival,
-  stay: Stay,
+  stand: Stand,
   gaps: [Gap; 52],
   opens: Minute,
   open_for: Minute,
   is_one_way: Bool,
 ) {
-  check_stay(arrives, stay, gaps, opens, open_for, is_one_way)
+  check_stand(arrives, stand, gaps, opens, open_for, is_one_way)
 }
 
 test "a rest right on a junction is left out" {
-  check_stay(50, 120, [20, 18, 12, 13, 12, 18, 12, 14, 13, 25, 14, 10, 10, 10], 2, 1, false)
+  check_stand(50, 120, [20, 18, 12, 13, 12, 18, 12, 14, 13, 25, 14, 10, 10, 10], 2, 1, false)
 }
 
 test "with noise, a jam at 10 km/h is published within a tenth of what it is with no schedule" {
