@@ -69,7 +69,7 @@ test "a bus that drives a bent street once is counted once, with no break" (
   lines = bent_street(length, width, is_loop)
   map = town(lines)
   events = play_bus(setup_for(map), points)
-  [stretches] = mornings.unbroken_runs(events, "7") else panic("there's a break")
+  [stretches] = mornings.unbroken_paths(events, "7") else panic("there's a break")
   entered = stretches.flat_map(stretch => stretch.shares[1..].map(share => share.piece.link))
   expect entered.map(link => link_name(map, link)) == ["bent", "out"]
 

@@ -3,10 +3,10 @@ import ./geo { Position }
 import ./links { Link }
 import ./stretches { Stretch }
 
-// Returns whether `run[at]` is in an unlikely detour. The run is one bus's, and has no break.
-pub fn is_in_detour(run: [Stretch], at: Int, position_of: fn(Link, Int) -> Position) -> Bool {
+// Returns whether `path[at]` is in an unlikely detour. The path is one bus's, and has no break.
+pub fn is_in_detour(path: [Stretch], at: Int, position_of: fn(Link, Int) -> Position) -> Bool {
   [(at, at + 1), (at - 1, at + 1), (at, at + 2)].any(((from, to)) => {
-    0 <= from and to <= run.size and is_unlikely_detour(run[from..to], position_of)
+    0 <= from and to <= path.size and is_unlikely_detour(path[from..to], position_of)
   })
 }
 

@@ -192,19 +192,19 @@ pub fn Morning.feed_times(self) -> List<Moment> {
   times
 }
 
-// Returns a bus's stretches, in runs that have no break and no end of a trip.
-pub fn unbroken_runs(events: [Event], bus: Str) -> List<List<Stretch>> {
-  var runs: List<List<Stretch>> = [[]]
+// Returns a bus's stretches, divided at each break and at each end of a trip.
+pub fn unbroken_paths(events: [Event], bus: Str) -> List<List<Stretch>> {
+  var paths: List<List<Stretch>> = [[]]
   for event in events {
     match event {
-      :stretch(vehicle, stretch) if vehicle == bus => runs[runs.size - 1].push(stretch)
-      :gap(gap) if gap.vehicle == bus => runs.push([])
-      :trip_closed(trip) if trip.vehicle == bus => runs.push([])
+      :stretch(vehicle, stretch) if vehicle == bus => paths[paths.size - 1].push(stretch)
+      :gap(gap) if gap.vehicle == bus => paths.push([])
+      :trip_closed(trip) if trip.vehicle == bus => paths.push([])
       else => {}
     }
   }
 
-  runs.filter(run => not run.is_empty())
+  paths.filter(path => not path.is_empty())
 }
 
 fn kinds_of(event: Event) -> List<Text> {

@@ -79,7 +79,7 @@ fn check_buses_counted(hundreds: Hundreds, stands: [Stand; 4], may_thin: Bool) {
   for bus, stand in stands {
     // The map's length may be a few centimeters out, which settles a tie. At 5 km/h, each takes 7.2
     // ms.
-    shares = mornings.unbroken_runs(events, "{bus}")[0].flat_map(stretch => stretch.shares)
+    shares = mornings.unbroken_paths(events, "{bus}")[0].flat_map(stretch => stretch.shares)
     ms = shares.filter(share => share.piece.link.street == c).sum(share => share.driving.units)
     if ms <= 1_200_000 or ms * 10 <= c.length * 72 { counted.push(hundreds * 20 + stand) }
   }

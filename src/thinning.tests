@@ -87,9 +87,9 @@ test "thinning changes no travel time" (
 
 // Returns a share for each time that a bus drove on a street, however many stretches that took.
 fn streets_driven(events: [Event], bus: Str) -> List<List<Share>> {
-  mornings.unbroken_runs(events, bus).map(run => {
+  mornings.unbroken_paths(events, bus).map(path => {
     var visits = List<Share>()
-    for stretch in run {
+    for stretch in path {
       for number, share in stretch.shares {
         if number == 0 and edit visits.last() is some(visit) {
           visit.piece = Piece { ..visit.piece, to: share.piece.to }
