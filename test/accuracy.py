@@ -6,7 +6,8 @@ import subprocess
 from collections import Counter, defaultdict
 from statistics import mean
 
-from city import City, check_rules
+from checks import check_rules
+from city import City
 
 SECONDS = 1800
 

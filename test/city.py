@@ -1,9 +1,6 @@
 """Makes up a city and its buses, and keeps the truth about where they drove. It isn't a test."""
 import math
 import random
-from collections import Counter, defaultdict
-from datetime import datetime
-from functools import cache
 
 START = 1_583_136_000  # 08:00 UTC on 2 March 2020
 LATITUDE, LONGITUDE = 45.0, 7.0
@@ -105,137 +102,3 @@ class City:
         with open(path, "w") as file:
             file.writelines(f"bus{bus},{now},{lat:.6f},{lon:.6f}\n" for now, bus, lat, lon in sorted(points))
         return truth
-
-
-def seconds_of(timestamp):
-    return datetime.fromisoformat(timestamp.replace("Z", "+00:00")).timestamp() - START
-
-
-def check_rules(city, events):
-    """Checks the printed paths against the city: no jump, no wrong way, and no second lost."""
-    ends = {}
-    for event in events:
-        if event["type"] == "trip_closed":
-            assert ends.pop(event["vehicle"], (event["start"],))[0] == event["end"], event
-        if event["type"] not in ("stretch", "break"):
-            continue
-        time, place = ends.get(event["vehicle"], (event["start"], None))
-        assert time == event["start"], event
-        path = event.get("path", [])
-        links = [(item["street"], item["direction"]) for item in path]
-        assert all(link in city.links for link in links), event
-        assert all(city.links[a][1] == city.links[b][0] for a, b in zip(links, links[1:])), event
-        if path:
-            assert place in (None, (links[0], path[0]["from_meters"])), event
-            shared = sum(item["seconds"] + item["layover_seconds"] for item in path)
-            assert abs(shared - (seconds_of(event["end"]) - seconds_of(time))) < 1e-5, event
-        ends[event["vehicle"]] = event["end"], (links[-1], path[-1]["to_meters"]) if path else None
-    assert not ends, "every trip is closed"
-
-
-def unbroken_runs(events):
-    """Returns each run of one bus's stretches that has no break and no end of a trip."""
-    runs, current = [], defaultdict(list)
-    for event in events:
-        if event["type"] == "stretch":
-            current[event["vehicle"]].append(event)
-        elif event["type"] in ("break", "trip_closed") and event["vehicle"] in current:
-            runs.append(current.pop(event["vehicle"]))
-    return runs
-
-
-def is_unlikely_detour(city, stretches):
-    path = [item for stretch in stretches for item in stretch["path"]]
-    seconds = seconds_of(stretches[-1]["end"]) - seconds_of(stretches[0]["start"])
-    meters = round(sum(item["to_meters"] - item["from_meters"] for item in path), 2)
-    return (
-        (len(stretches) == 1 or seconds <= 120)
-        and all(len(stretch["path"]) > 1 for stretch in stretches)
-        and meters * 3600 > 50_000 * seconds
-        and meters > 1.5 * math.dist(city.spot(path[0], "from_meters"), city.spot(path[-1], "to_meters"))
-    )
-
-
-@cache
-def stay_starts(path="feed.csv", noise=20):
-    """Returns when the stay began, for each bus and each second at which it has a point."""
-    starts, stays = {}, defaultdict(list)
-    with open(path) as file:
-        for bus, time, latitude, longitude in (line.split(",") for line in file):
-            now, spot, stay = int(time) - START, on_earth(float(latitude), float(longitude)), stays[bus]
-            spots = [it for _, it in stay] + [spot]
-            if stay and (math.dist(center_of(spots[:-1]), spot) > 4.5 * noise or spread_of(spots) > 2 * noise):
-                stay.clear()
-            stay.append((now, spot))
-            starts[bus, now] = stay[0][0]
-    return starts
-
-
-def center_of(spots):
-    return [sum(axis) / len(spots) for axis in zip(*spots)]
-
-
-def spread_of(spots):
-    center = center_of(spots)
-    return math.sqrt(sum(math.dist(center, spot) ** 2 for spot in spots) / len(spots))
-
-
-def drives_in(city, run):
-    """Returns (link, milliseconds, when it left) for each street that's left. Milliseconds are None
-    if the drive isn't timed. The made-up halts are too short for a row to fall due during a loop."""
-    in_detours = set()
-    for start in range(len(run)):
-        for end in (start + 1, start + 2):
-            if is_unlikely_detour(city, run[start:end]):
-                in_detours.update(range(start, end))
-
-    drives = []
-    clock, driven, entered_in = round(seconds_of(run[0]["start"]) * 1000), None, 0
-    first_street = run[0]["path"][0]["street"]
-    in_stays = defaultdict(list)  # the numbers of each stay's drives, but for those in loops
-    for at, stretch in enumerate(run):
-        start = round(seconds_of(stretch["start"]))
-        stay_start = stay_starts()[stretch["vehicle"], start]
-        for item, following in zip(stretch["path"], stretch["path"][1:] + [None]):
-            clock += round((item["seconds"] + item["layover_seconds"]) * 1000)
-            if driven is not None:
-                driven += round(item["seconds"] * 1000)
-            if following is None:
-                break
-            is_timed = driven is not None and in_detours.isdisjoint(range(entered_in, at + 1))
-            is_parked = is_timed and driven > 1_200_000 and 3600 * item["to_meters"] / driven < 5
-            link = item["street"], item["direction"]
-            drives.append((link, driven if is_timed and not is_parked else None, clock // 1000))
-
-            stay = in_stays[stay_start]
-            stay.append(len(drives) - 1)
-            entered = following["street"], following["direction"]
-            while start - stay_start >= 30 and any(drives[number][0] == entered for number in stay):
-                number = stay.pop()
-                drives[number] = drives[number][0], None, drives[number][2]
-
-            if driven is not None or following["street"] != first_street:
-                driven, entered_in = 0, at
-    return drives
-
-
-def check_travel_times(city, events, period=900):
-    """Checks that the printed travel times add up the printed stretches, to the millisecond."""
-    buses, totals = Counter(), Counter()
-    for run in unbroken_runs(events):
-        for link, driven, left in drives_in(city, run):
-            if driven is not None:
-                key = *link, left // period * period
-                buses[key] += 1
-                totals[key] += driven
-
-    for row in (event for event in events if event["type"] == "travel_time"):
-        key = row["street"], row["direction"], seconds_of(row["start"])
-        assert seconds_of(row["end"]) == key[2] + period, row
-        buses[key] -= row["buses"]
-        totals[key] -= round(row["total_seconds"] * 1000)
-        assert abs(row["mean_seconds"] - row["total_seconds"] / row["buses"]) < 0.00051, row
-        if row["total_seconds"]:
-            speed = 3.6 * row["meters"] * row["buses"] / row["total_seconds"]
-            assert abs(row["km_per_hour"] - speed) < 0.051, row
-    assert not any(buses.values()) and not any(totals.values()), "every drive is counted once"

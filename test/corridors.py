@@ -6,7 +6,9 @@ import subprocess
 from collections import defaultdict
 from fractions import Fraction
 
-from city import City, check_travel_times, drives_in, seconds_of, unbroken_runs
+from checks import check_travel_times
+from city import City
+from model import drives_in, find_stay_starts, seconds_of, unbroken_paths
 
 PERIOD = 900
 
@@ -56,13 +58,14 @@ assert [line for line in lines if b'"corridor_time"' not in line] == run("--thin
 assert corridor_lines(run("--thin", "always", "--corridors", "corridors.csv")) == corridor_lines(lines)
 
 events = [json.loads(line) for line in lines]
-check_travel_times(city, events)
+stay_starts = find_stay_starts("feed.csv", noise=20)  # the default --noise
+check_travel_times(city, events, stay_starts)
 
 starting_on, runs = defaultdict(list), defaultdict(list)
 for name, links in corridors.items():
     starting_on[links[0]].append(name)
-for stretches in unbroken_runs(events):
-    drives = drives_in(city, stretches)
+for stretches in unbroken_paths(events):
+    drives = drives_in(city, stretches, stay_starts)
     for first, (link, _, _) in enumerate(drives):
         for name in starting_on[link]:
             links, times, left = zip(*drives[first : first + len(corridors[name])])

@@ -5,7 +5,9 @@ import os
 import subprocess
 from collections import Counter
 
-from city import City, check_rules, check_travel_times, degrees, seconds_of
+from checks import check_rules, check_travel_times
+from city import City, degrees
+from model import find_stay_starts, seconds_of
 
 INTERVAL = 10
 
@@ -38,10 +40,11 @@ def milliseconds(events):
     return totals
 
 
+stay_starts = find_stay_starts("feed.csv", noise=20)  # the default --noise
 for thin in ["off", "always"]:
     plain, joined = run("--thin", thin), run("--thin", thin, "--join-halts")
     check_rules(city, joined)
-    check_travel_times(city, joined)
+    check_travel_times(city, joined, stay_starts)
     assert [e for e in joined if not is_still(e)] == [e for e in plain if not is_still(e)]
     assert milliseconds(joined) == milliseconds(plain), "no second is lost or moved"
 

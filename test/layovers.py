@@ -5,7 +5,9 @@ import os
 import subprocess
 from itertools import accumulate
 
-from city import City, check_rules, check_travel_times, degrees, seconds_of, unbroken_runs
+from checks import check_rules, check_travel_times
+from city import City, degrees
+from model import find_stay_starts, seconds_of, unbroken_paths
 
 # Short blocks leave a choice of paths, and there's a layover at every other junction.
 city = City(20, [60, 100, 150, 250], longest_stop=240)
@@ -18,10 +20,10 @@ with open("layovers.csv", "w") as file:
             file.write("{:.7f},{:.7f},30,08:05,08:40\n".format(*degrees(*spot)))
 
 
-def check_layovers(run):
+def check_layovers(stretches):
     """Checks that each layover is in the window and touches a rest, and returns their number."""
-    times = [seconds_of(run[0]["start"])] + [seconds_of(stretch["end"]) for stretch in run]
-    meters = (sum(i["to_meters"] - i["from_meters"] for i in stretch["path"]) for stretch in run)
+    times = [seconds_of(stretches[0]["start"])] + [seconds_of(stretch["end"]) for stretch in stretches]
+    meters = (sum(i["to_meters"] - i["from_meters"] for i in stretch["path"]) for stretch in stretches)
     driven = list(accumulate(meters, initial=0))
 
     def is_rest(a, b):
@@ -29,7 +31,7 @@ def check_layovers(run):
         return seconds >= 60 and driven[b] - driven[a] <= min(seconds, 80) + 1e-6
 
     count = 0
-    for at, stretch in enumerate(run):
+    for at, stretch in enumerate(stretches):
         if left_out := sum(item["layover_seconds"] for item in stretch["path"]):
             assert left_out <= min(times[at + 1], 2400) - max(times[at], 300), stretch
             assert any(is_rest(a, b) for a in range(at + 1, -1, -1) for b in range(at, len(times))), stretch
@@ -37,10 +39,11 @@ def check_layovers(run):
     return count
 
 
+stay_starts = find_stay_starts("feed.csv", noise=20)  # the default --noise
 for wait in ["1m", "2m"]:
     options = ["--map", "map.csv", "--layovers", "layovers.csv", "--wait", wait, "--period", "5m"]
     output = subprocess.check_output([os.environ["PROGRAM"], *options, "feed.csv"])
     events = [json.loads(line) for line in output.splitlines()]
     check_rules(city, events)
-    check_travel_times(city, events, period=300)
-    assert sum(check_layovers(run) for run in unbroken_runs(events)) > 5000, "the buses do rest"
+    check_travel_times(city, events, stay_starts, period=300)
+    assert sum(check_layovers(stretches) for stretches in unbroken_paths(events)) > 5000, "the buses do rest"

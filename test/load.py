@@ -5,7 +5,9 @@ import os
 import subprocess
 import time
 
-from city import City, check_rules, check_travel_times
+from checks import check_rules, check_travel_times
+from city import City
+from model import find_stay_starts
 
 city = City(100, [100, 250, 900, 2000])
 city.write_map("map.csv")
@@ -36,7 +38,8 @@ assert run("--thin", "off", STET_CORES="1") == whole, "the number of cores chang
 under_load = run(stall=4)
 events = [json.loads(line) for line in under_load]
 check_rules(city, events)
-check_travel_times(city, events)
+stay_starts = find_stay_starts("feed.csv", noise=20)  # the default --noise
+check_travel_times(city, events, stay_starts)
 assert total(events, "points") == 200_000, "no point is lost"
 assert total(events, "thinned") > 0, "load turns thinning on"
 assert len(travel_times(whole)) > 1000
