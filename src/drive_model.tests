@@ -97,8 +97,8 @@ fn drives_along(map: StreetMap, bus: Str, path: [Stretch]) -> List<Drive> {
     for number, share in stretch.shares {
       // A stretch's first street is the one on which the last stretch ended.
       if number > 0 {
-        drives[drives.size - 1].stay_start = stretch.start - stretch.stayed
-        if stretch.stayed >= 30s { mark_loop(edit drives, share.piece.link) }
+        drives[drives.size - 1].stay_start = stretch.stay_start
+        if stretch.start - stretch.stay_start >= 30s { mark_loop(edit drives, share.piece.link) }
       }
 
       if drives.is_empty() or number > 0 {

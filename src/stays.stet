@@ -1,4 +1,4 @@
-// Tells how long a bus has stayed put. That goes by its points alone, since its path may wander.
+// Tells since when a bus has stayed put. That goes by its points alone, as its path may wander.
 import ./geo { Position }
 import ./matcher { Noise }
 import ./points { Point }
@@ -32,8 +32,8 @@ pub fn Stays.add(edit self, noise: Noise, point: Point) {
   }
 }
 
-// Returns how long the bus had stayed put at one of its points, and forgets the earlier stays.
-pub fn Stays.length_at(edit self, time: Moment) -> Duration {
+// Returns the start of the stay that one of the bus's points is in, and forgets the earlier stays.
+pub fn Stays.start_at(edit self, time: Moment) -> Moment {
   while @starts.get(1) is some(next) and next <= time { @starts.pop_front() }
-  time - @starts[0]
+  @starts[0]
 }

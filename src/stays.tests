@@ -18,7 +18,7 @@ test "a stay ends with a point that's too far from its center, or would spread i
     spread = (squares.sum() / F64(members.size)).sqrt()
     if is_far or spread > 2.0 * noise { members = [at(east, north)] }
 
-    expect stays.length_at(moment(number + 1)) == (members.size - 1) * 1s
+    expect stays.start_at(moment(number + 1)) == moment(number + 1) - (members.size - 1) * 1s
   }
 }
 
@@ -31,7 +31,7 @@ fn center_of(positions: [Position]) -> Position {
 test "an earlier point's stay is still known after the bus has moved on" {
   var stays = Stays(point(0, 0, 0))
   for seconds, east in [10, 0, 200, 210, 400] { stays.add(noise, point(seconds + 1, east, 0)) }
-  var lengths = List<Duration>()
-  for seconds in 0..=5 { lengths.push(stays.length_at(moment(seconds))) }
-  expect lengths == [0s, 1s, 2s, 0s, 1s, 0s]
+  var starts = List<Moment>()
+  for seconds in 0..=5 { starts.push(stays.start_at(moment(seconds))) }
+  expect starts == [0, 0, 0, 3, 3, 5].map(seconds => moment(seconds))
 }

@@ -18,7 +18,7 @@ pub type Stretch {
   pub readonly start: Moment,
   pub readonly end: Moment,
   pub readonly shares: List<Share>,
-  pub readonly stayed: Duration,  // how long the bus had stayed put at `start`
+  pub readonly stay_start: Moment,  // of the stay that its first point is in
 }
   claim @start < @end
 
@@ -33,7 +33,7 @@ pub fn Stretch.new(
   start: Moment,
   end: Moment,
   rest: Rest?,
-  stayed: Duration = 0s,
+  stay_start: Moment? = none,  // none if its first point begins a stay
 ) -> Stretch {
   require start < end
   require if rest is some(it) { it.piece < route.links.size and it.length >= 0s }
@@ -64,7 +64,7 @@ pub fn Stretch.new(
   }
 
   if rest is some(it) { shares[it.piece].layover = Seconds.units(layover) }
-  Stretch { start, end, shares, stayed }
+  Stretch { start, end, shares, stay_start: stay_start else start }
 }
 
 // The bus stayed at one place on one link.

@@ -40,7 +40,7 @@ type HeldDrive {
 type Stay { start: Moment, links: List<Link>, looped_from: Size? = none }
 
 fn Stay.new(stretch: Stretch) -> Stay {
-  Stay { start: stretch.start - stretch.stayed, links: [stretch.shares[0].piece.link] }
+  Stay { start: stretch.stay_start, links: [stretch.shares[0].piece.link] }
 }
 
 // What's known of a bus since its trip's start or its last break.
@@ -99,7 +99,7 @@ fn TravelTimes.follow(edit self, setup: Setup, vehicle: Str, stretch: Stretch) {
   if is_detour { bus.is_in_detour = true }
 
   // Thinning and joining change the other stretches, so those mustn't decide anything.
-  if passage is not none and stretch.start - stretch.stayed != bus.stay.start {
+  if passage is not none and stretch.stay_start != bus.stay.start {
     bus.count(edit @periods, _ => true)
     bus.stay = Stay(stretch)
   }
@@ -134,7 +134,7 @@ fn TravelTimes.follow(edit self, setup: Setup, vehicle: Str, stretch: Stretch) {
       may_be_put_right = bus.driven is none and next_link.is_reverse_of(link)
       bus.driven = if may_be_put_right { none } else { 0 }
       bus.is_in_detour = is_detour
-      if stretch.stayed >= min_stay { bus.drop_loop(edit @periods, next_link) }
+      if stretch.start - stretch.stay_start >= min_stay { bus.drop_loop(edit @periods, next_link) }
       bus.stay.links.push(next_link)
     }
   }

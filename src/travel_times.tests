@@ -11,11 +11,11 @@ fn drive(
   start: Int,
   end: Int,
   rest: Rest? = none,
-  stayed: Int = 0,
+  stay_start: Int? = none,
 ) -> Event {
   map = grid([])
   route = Route(names.words().map(name => place(map, name, 0).link), 100_00, 100_00)
-  :stretch(vehicle, Stretch(route, moment(start), moment(end), rest, stayed * 1s))
+  :stretch(vehicle, Stretch(route, moment(start), moment(end), rest, moment(stay_start else start)))
 }
 
 fn TravelTimes.after(edit self, events: [Event], until: Int, corridors: [Text] = []) -> List<Text> {
@@ -184,14 +184,14 @@ test "the drives on either side of a detour aren't joined into a run" {
 // The bus stays put from 08:00 on. Its path takes 200 s over e10, and then goes round a block.
 fn round_the_block(start: Int) -> List<Event> {
   [
-    drive("7", "e00 e10 e20", start, start + 400, stayed: start),
-    drive("7", "e20 n30 -e21", start + 400, start + 600, stayed: start + 400),
-    drive("7", "-e21 -n20 e20", start + 600, start + 800, stayed: start + 600),
+    drive("7", "e00 e10 e20", start, start + 400, stay_start: 0),
+    drive("7", "e20 n30 -e21", start + 400, start + 600, stay_start: 0),
+    drive("7", "-e21 -n20 e20", start + 600, start + 800, stay_start: 0),
   ]
 }
 
 test "a loop in a stay isn't timed, nor any run in it, but the drives before and after it are" {
-  onward = drive("7", "e20 n30 n31", 800, 880, stayed: 800)
+  onward = drive("7", "e20 n30 n31", 800, 880, stay_start: 0)
   expect published(round_the_block(0) + [onward, drive("7", "n31 n32", 880, 900)], [
     "e10 e20", "-n20 e20", "e20 n30",
   ])
@@ -206,10 +206,10 @@ test "a loop in a stay isn't timed, nor any run in it, but the drives before and
 
 test "a loop is timed if the bus has stayed put for under 30 s, or has moved on since it began" {
   lap = "e20 n30 -e21 -n20 e20"
-  expect published([drive("7", lap, 100, 300, stayed: 29)]).size == 3
-  expect published([drive("7", lap, 100, 300, stayed: 30)]) == []
+  expect published([drive("7", lap, 100, 300, stay_start: 71)]).size == 3
+  expect published([drive("7", lap, 100, 300, stay_start: 70)]) == []
 
-  moved_on = drive("7", "-e21 -n20 e20", 600, 800, stayed: 100)
+  moved_on = drive("7", "-e21 -n20 e20", 600, 800, stay_start: 500)
   expect published(round_the_block(0)[..2] + [moved_on]).size == 5
 }
 
@@ -217,7 +217,7 @@ test "no row waits for a loop to close, and once one has, later drives go as the
   var times = TravelTimes(15m)
   events = round_the_block(400)
   expect times.after(events[..2], 900) == ["e10 0-900 1 in 200s", "e20 0-900 1 in 150s"]
-  expect times.after(events[2..] + [drive("7", "e20 n30", 1200, 1300, stayed: 1200)], 1800) == []
-  expect published(round_the_block(0) + [drive("7", "e20 n30", 800, 880, stayed: 800)])
+  expect times.after(events[2..] + [drive("7", "e20 n30", 1200, 1300, stay_start: 0)], 1800) == []
+  expect published(round_the_block(0) + [drive("7", "e20 n30", 800, 880, stay_start: 0)])
     == ["e10 0-900 1 in 200s"]
 }

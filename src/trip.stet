@@ -183,7 +183,7 @@ fn Trip.commit_next(edit self, setup: Setup, deadline: Moment, edit events: List
   }
 
   @trail.add(setup.schedule, leg)
-  event = event_for(@vehicle, leg, finding.rest, @stays.length_at(leg.start))
+  event = event_for(@vehicle, leg, finding.rest, @stays.start_at(leg.start))
   @joiner.add(setup.wait, event, leg.first_point(), edit events)
   true
 }
@@ -250,12 +250,12 @@ pub fn Trip.close(take self, setup: Setup, reason: CloseReason, edit events: Lis
   events.push(:trip_closed(closed))
 }
 
-fn event_for(vehicle: Str, leg: Leg, rest: Rest?, stayed: Duration) -> Event {
+fn event_for(vehicle: Str, leg: Leg, rest: Rest?, stay_start: Moment) -> Event {
   claim reports(result, vehicle, leg)
   claim rest is not none or not has_layover(result)
 
   match leg.course {
-    :drive(route) => :stretch(vehicle, Stretch(route, leg.start, leg.end, rest, stayed))
+    :drive(route) => :stretch(vehicle, Stretch(route, leg.start, leg.end, rest, stay_start))
     :broken(reason) => :gap(Break { vehicle, start: leg.start, end: leg.end, reason })
   }
 }
