@@ -5,18 +5,34 @@ import ./links { Link }
 import ./runs { Run, Streak }
 import ./setup { Setup }
 import ./stretches { Seconds, Stretch }
+import ./tallies { Figures, Tallies }
 
 // A loop is only taken for noise once the bus has stayed put this long. Any one point is a stay.
 const min_stay = 30s
 
-// A row that hasn't been published. It waits for its `undecided` drives, so they don't become late.
-type Tally { is_late: Bool, buses: Size = 0, total: Seconds = 0, undecided: Size = 0 }
+// A street's row adds up its drives, and a corridor's keeps each run's time.
+type Totals { buses: Size = 0, seconds: Seconds = 0 }
+type RunTimes { runs: List<Seconds> = [] }
 
-// The same for a corridor, whose row keeps each run's time.
-type RunTally { is_late: Bool, runs: List<Seconds> = [], undecided: Size = 0 }
+Totals is Figures {
+  fn add(edit self, seconds: Seconds) {
+    @buses += 1
+    @seconds += seconds
+  }
+}
 
-type Period { tallies: Map<Link, Tally> = Map(), corridors: Map<Size, RunTally> = Map() }
-  claim every link, tally in @tallies { is_believable(link, tally.buses, tally.total) }
+RunTimes is Figures {
+  fn add(edit self, seconds: Seconds) { @runs.push(seconds) }
+}
+
+type Period { streets: Tallies<Link, Totals>, corridors: Tallies<Size, RunTimes> }
+  claim every link, tally in @streets.rows {
+    is_believable(link, tally.figures.buses, tally.figures.seconds)
+  }
+
+fn Period.new() -> Period {
+  Period { streets: Tallies(Totals {}), corridors: Tallies(RunTimes {}) }
+}
 
 // The buses' mean time is at most 20 minutes, or else at most 7.2 ms a centimeter, which is 5 km/h.
 spec fn is_believable(link: Link, buses: Int, total: Seconds) -> Bool {
@@ -149,12 +165,9 @@ fn Bus.drop_loop(edit self, edit periods: Map<Moment, Period>, entered: Link) {
 }
 
 fn Bus.hold(edit self, edit periods: Map<Moment, Period>, take drive: HeldDrive, is_late: Bool) {
-  edit period = periods.get_or_insert(drive.period_start, Period {})
-  period.tallies.get_or_insert(drive.link, Tally { is_late }).undecided += 1
-  for run in drive.runs {
-    period.corridors.get_or_insert(run.corridor, RunTally { is_late }).undecided += 1
-  }
-
+  edit period = periods.get_or_insert_by(drive.period_start, () => Period.new())
+  period.streets.hold(drive.link, is_late)
+  for run in drive.runs { period.corridors.hold(run.corridor, is_late) }
   @undecided.push(drive)
 }
 
@@ -175,18 +188,8 @@ fn Bus.drop(edit self, edit periods: Map<Moment, Period>, passes: fn(HeldDrive) 
 
 fn HeldDrive.decide(self, edit periods: Map<Moment, Period>, is_timed: Bool) {
   edit period = periods[@period_start]
-  edit tally = period.tallies[@link]
-  tally.undecided -= 1
-  if is_timed {
-    tally.buses += 1
-    tally.total += @seconds
-  }
-
-  for run in @runs {
-    edit run_tally = period.corridors[run.corridor]
-    run_tally.undecided -= 1
-    if is_timed { run_tally.runs.push(run.seconds) }
-  }
+  period.streets.decide(@link, @seconds, is_timed)
+  for run in @runs { period.corridors.decide(run.corridor, run.seconds, is_timed) }
 }
 
 // The drive took over 20 minutes, and was slower than 5 km/h. 1 cm/ms is 36 km/h.
@@ -229,28 +232,24 @@ pub fn TravelTimes.publish(edit self, until: Moment, edit events: List<Event>) {
   }
 
   for start in @periods.keys().filter(start => start + @period <= until).sorted() {
-    Period { tallies, corridors } = @periods.swap_remove(start) else panic("it was just listed")
+    var period = @periods.swap_remove(start) else panic("it was just listed")
     end = start + @period
     @mark_due(end)
-    for entry in tallies.entry_list().sorted_by(entry => entry.key.id()) {
-      link = entry.key
-      Tally { is_late, buses, total, undecided } = entry.value
-      if undecided > 0 {
-        @periods.get_or_insert(start, Period {}).tallies[link] = entry.value
-      } else if buses > 0 {
+    for (link, tally) in period.streets.take_decided(link => link.id()) {
+      (buses, total, is_late) = (tally.figures.buses, tally.figures.seconds, tally.is_late)
+      if buses > 0 {
         events.push(:travel_time(TravelTime { link, start, end, buses, total, is_late }))
       }
     }
 
-    for corridor in corridors.keys().sorted() {
-      tally = corridors[corridor]
-      if tally.undecided > 0 {
-        @periods.get_or_insert(start, Period {}).corridors[corridor] = tally
-      } else if tally.runs.size > 0 {
-        (runs, is_late) = (tally.runs.sorted(), tally.is_late)
+    for (corridor, tally) in period.corridors.take_decided(number => number) {
+      (runs, is_late) = (tally.figures.runs.sorted(), tally.is_late)
+      if runs.size > 0 {
         events.push(:corridor_time(CorridorTime { corridor, start, end, runs, is_late }))
       }
     }
+
+    if period.streets.rows.size + period.corridors.rows.size > 0 { @periods[start] = period }
   }
 }
 
