@@ -1,6 +1,7 @@
 // The worker's whole state. It divides the buses into lanes, which are matched on all cores, and
 // gives the same events in the same order however many cores there are.
 import fnv
+import ./drives { Drives }
 import ./events { Event }
 import ./feed { Entry }
 import ./feed_clock { FeedClock }
@@ -29,6 +30,7 @@ fn lane_of(vehicle: Str) -> Int { Int(fnv.hash_32(vehicle)) % lane_count }
 pub type Fleet {
   lanes: List<Lane>,
   clock: FeedClock,
+  drives: Drives = Drives.new(),
   travel_times: TravelTimes,
   lines_read: Size = 0,
   last_sweep: Moment = Moment.epoch(),
@@ -111,7 +113,7 @@ fn Fleet.sweep_if_due(edit self, setup: Setup, edit events: List<Event>) {
 
   // The point that shows a bus to have left a street can follow a silence, and then has its wait.
   due = now - setup.silence - setup.wait
-  @travel_times.settle(due, (vehicle, deadline) => {
+  @drives.settle(due, edit @travel_times, (vehicle, deadline) => {
     @lanes[lane_of(vehicle)].tracker.may_pass_junction_by(vehicle, deadline)
   })
 
@@ -142,7 +144,7 @@ fn Fleet.run_lanes(
   for edit lane in @lanes { numbered.append(replace(edit lane.events, [])) }
   numbered.sort_by_int(((line, _)) => line)
   for (_, event) in take numbered {
-    @travel_times.record(setup, event)
+    @drives.record(setup, event, edit @travel_times)
     events.push(event)
   }
 }

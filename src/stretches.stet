@@ -67,6 +67,8 @@ pub fn Stretch.new(
   Stretch { start, end, shares, stay_start: stay_start else start }
 }
 
+pub fn Stretch.passes_junction(self) -> Bool { @shares.size > 1 }
+
 // The bus stayed at one place on one link.
 pub fn Stretch.is_still(self) -> Bool { @shares is [only] and only.piece.from == only.piece.to }
 

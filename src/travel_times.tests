@@ -1,7 +1,9 @@
 // These tests time a few stretches that are written by hand. drawn_rows.tests has whole mornings.
+import ./drives { Drives }
 import ./events { Break, ClosedTrip }
 import ./routes { Route }
-import ./stretches { Rest }
+import ./setup { Setup }
+import ./stretches { Rest, Stretch }
 import ./towns { corridors_along, grid, moment, outline, place, setup_for }
 
 // A drive from the middle of the first link to the middle of the last. Each is 200 m long.
@@ -18,18 +20,21 @@ fn drive(
   :stretch(vehicle, Stretch(route, moment(start), moment(end), rest, moment(stay_start else start)))
 }
 
-fn TravelTimes.after(edit self, events: [Event], until: Int, corridors: [Text] = []) -> List<Text> {
+type Timer { drives: Drives = Drives.new(), times: TravelTimes = TravelTimes(15m) }
+
+// Records the events, and returns the rows of the periods that ended by `until`.
+fn Timer.after(edit self, events: [Event], until: Int, corridors: [Text] = []) -> List<Text> {
   setup = Setup { ..setup_for(grid([])), corridors: corridors_along(grid([]), corridors) }
-  for event in events { @record(setup, event) }
-  @settle(moment(until), (_, _) => false)
+  for event in events { @drives.record(setup, event, edit @times) }
+  @drives.settle(moment(until), edit @times, (_, _) => false)
   var published = List<Event>()
-  @publish(moment(until), edit published)
+  @times.publish(moment(until), edit published)
   outline(grid([]), published)
 }
 
 fn published(events: [Event], corridors: [Text] = []) -> List<Text> {
-  var times = TravelTimes(15m)
-  times.after(events, 9000, corridors)
+  var timer = Timer {}
+  timer.after(events, 9000, corridors)
 }
 
 test "a link counts once a bus has driven all of it, however many stretches that took" {
@@ -78,11 +83,11 @@ test "a link isn't counted across a break or the end of a trip" {
 }
 
 test "a period is published once, and a bus that's heard of later is marked late" {
-  var times = TravelTimes(15m)
-  expect times.after([drive("7", "e00 e10 e20", 0, 40)], 899) == []
-  expect times.after([], 900) == ["e10 0-900 1 in 20s"]
-  expect times.after([], 901) == []
-  expect times.after([drive("8", "e00 e10 e20", 0, 60)], 902) == ["e10 0-900 1 in 30s late"]
+  var timer = Timer {}
+  expect timer.after([drive("7", "e00 e10 e20", 0, 40)], 899) == []
+  expect timer.after([], 900) == ["e10 0-900 1 in 20s"]
+  expect timer.after([], 901) == []
+  expect timer.after([drive("8", "e00 e10 e20", 0, 60)], 902) == ["e10 0-900 1 in 30s late"]
 }
 
 // Returns the streets that are timed, of a bus that sets out slowly along e00 and e10.
@@ -145,9 +150,9 @@ test "a run is in the period in which it ended, after its streets and in the fil
 }
 
 test "a late row has only its own runs" {
-  var times = TravelTimes(15m)
-  expect times.after([drive("7", "e00 e10 e20", 0, 40)], 900, ["e10"]).last() == "#0 0-900 20s"
-  expect times.after([drive("8", "e00 e10 e20", 0, 60)], 901, ["e10"]).last() == "#0 0-900 30s late"
+  var timer = Timer {}
+  expect timer.after([drive("7", "e00 e10 e20", 0, 40)], 900, ["e10"]).last() == "#0 0-900 20s"
+  expect timer.after([drive("8", "e00 e10 e20", 0, 60)], 901, ["e10"]).last() == "#0 0-900 30s late"
 }
 
 // Returns the corridor's rows, for a bus that has just driven e10 in 20 s and is halfway along e20.
@@ -214,10 +219,10 @@ test "a loop is timed if the bus has stayed put for under 30 s, or has moved on 
 }
 
 test "no row waits for a loop to close, and once one has, later drives go as they fall due" {
-  var times = TravelTimes(15m)
+  var timer = Timer {}
   events = round_the_block(400)
-  expect times.after(events[..2], 900) == ["e10 0-900 1 in 200s", "e20 0-900 1 in 150s"]
-  expect times.after(events[2..] + [drive("7", "e20 n30", 1200, 1300, stay_start: 0)], 1800) == []
+  expect timer.after(events[..2], 900) == ["e10 0-900 1 in 200s", "e20 0-900 1 in 150s"]
+  expect timer.after(events[2..] + [drive("7", "e20 n30", 1200, 1300, stay_start: 0)], 1800) == []
   expect published(round_the_block(0) + [drive("7", "e20 n30", 800, 880, stay_start: 0)])
     == ["e10 0-900 1 in 200s"]
 }
