@@ -9,9 +9,10 @@ import ./geo { Position }
 import ./links { Place }
 import ./points { Point }
 import ./routes { Route }
-import ./search { Arrival, CostedPlace, Query }
-import ./slips
+import ./search { Arrival, Origin, Query, Target }
+import ./slips { Slips }
 import ./street_map { Nearby, StreetMap }
+import ./turns
 
 // No path is faster than this, in meters a second. It's 126 km/h.
 const max_speed = 35.0
@@ -19,10 +20,6 @@ const max_speed = 35.0
 // How much a point's distance from a path counts against the path's length. With more, noise is
 // explained by detours, and with less, real corners are cut. test/accuracy.py measures both.
 const miss_weight = 0.6
-
-// A point at a turn fits the way in and the way out equally well. This breaks the tie, in
-// centimeters, so that a bus turns as late as it can.
-const early_turn_cost = 1_00
 
 // The usual error of a position, in meters along each axis.
 pub type Noise = F64 where 1.0 <= it <= 200.0, "must be 1 to 200 meters"
@@ -107,8 +104,7 @@ pub type Path {
   pub readonly legs: List<Frozen<Leg>>,
   end: Place?,
   cost: Size,
-  debt: Size = 0,
-  slack: Size = 0,
+  slips: Slips = Slips {},
 }
 
 spec fn Path.runs(self, from: Mark, until: Moment) -> Bool {
@@ -172,7 +168,7 @@ pub fn Matcher.settled_place(self) -> Place? {
 }
 
 // The slack of the cheapest path.
-pub fn Matcher.slack(self) -> Size { @paths[0].slack }
+pub fn Matcher.slack(self) -> Size { @paths[0].slips.slack }
 
 // Returns the legs of the cheapest path that aren't committed yet. The first is the next to be.
 pub fn Matcher.pending(self) -> [Frozen<Leg>] { @paths[0].legs }
@@ -202,7 +198,7 @@ pub fn Matcher.coast(edit self, held_from: Moment, time: Moment, to: Place, slac
   from = @settled_place() else panic("the bus is settled")
   course: Course = :drive(Route([to.link], from.offset, to.offset))
   leg = Leg { start: @latest, end: time, course, held_from }
-  @paths = [Path { legs: [Frozen.of(leg)], end: to, cost: 0, slack }]
+  @paths = [Path { legs: [Frozen.of(leg)], end: to, cost: 0, slips: Slips { slack } }]
   @latest = time
 }
 
@@ -247,16 +243,12 @@ pub fn Matcher.commit(edit self, deadline: Moment) -> Leg? {
 
 fn Path.begins_with(self, leg: Frozen<Leg>) -> Bool { @legs.size > 0 and @legs[0] == leg }
 
-fn Path.has_just_turned(self) -> Bool {
-  @legs.last() is some(leg) and leg.course is :drive(route) and route.turns_around()
-}
-
-fn targets_for(noise: Noise, point: Sighting) -> List<CostedPlace> {
-  point.nearby.map(near => CostedPlace { place: near.place, cost: miss_cost(near.meters, noise) })
+fn targets_for(noise: Noise, point: Sighting) -> List<Target> {
+  point.nearby.map(near => Target { place: near.place, cost: miss_cost(near.meters, noise) })
 }
 
 // Returns paths that start over at the targets after these legs.
-fn fresh_paths(legs: List<Frozen<Leg>>, targets: List<CostedPlace>) -> List<Path> {
+fn fresh_paths(legs: List<Frozen<Leg>>, targets: List<Target>) -> List<Path> {
   claim result.size > 0 and every path in result { path.legs == legs }
 
   if targets.is_empty() { return [Path { legs, end: none, cost: 0 }] }
@@ -271,18 +263,14 @@ fn Matcher.extended(
   map: StreetMap,
   noise: Noise,
   point: Sighting,
-  targets: List<CostedPlace>,
+  targets: List<Target>,
 ) -> List<Path> {
   claim every path in result { path.runs(@committed, point.time) }
   claim every path in result { path.extends_one_of(@paths) }
 
   if targets.is_empty() { return [] }
-  var origins = List<CostedPlace>()
-  for path in @paths {
-    place = path.end else return []
-    cost = path.cost + if path.has_just_turned() { early_turn_cost } else { 0 }
-    origins.push(CostedPlace { place, cost, debt: path.debt })
-  }
+  var origins = List<Origin>()
+  for path in @paths { origins.push(path.origin() else return []) }
 
   query = Query {
     origins,
@@ -295,34 +283,40 @@ fn Matcher.extended(
   }
 
   arrivals = search.best_arrivals(map, query)
-  var paths = arrivals.map(arrival => {
-    Arrival { origin, route, slip, cost } = arrival
-    earlier = @paths[origin]
-    leg = Leg { start: @latest, end: point.time, course: :drive(route), slip }
-    behind = slip + point.distance_before(Place { ..route.end(), offset: route.end_offset - slip })
-    has_paid = route.links.size > 1 and route.links[1].is_reverse_of(route.links[0])
-    Path {
-      legs: earlier.legs + [Frozen.of(leg)],
-      end: route.end(),
-      cost: cost - arrivals[0].cost,
-      debt: slips.cost(behind, earlier.slack) + if has_paid { 0 } else { earlier.debt },
-      slack: slips.slack_after(earlier.slack, route.length(), behind),
-    }
-  })
-
-  // A turn pays only the debt that some other path has avoided.
-  shared_debt = paths.map(path => path.debt).min() else return []
-  for edit path in paths { path.debt -= shared_debt }
-  paths.sort_by(path => path.cost + path.debt)
-  paths
+  ranked(arrivals.map(arrival => {
+    @paths[arrival.origin].followed_by(arrival, @latest, point, least_cost: arrivals[0].cost)
+  }))
 }
 
-// If a place is a link's start, returns how far the point is back along some other street. That's a
-// slip too, or a path would enter the next street to avoid one, and then couldn't turn around.
-fn Sighting.distance_before(self, place: Place) -> Size {
-  if place.offset > 0 { return 0 }
+// Returns where a search goes on from the path, or none if it's off the map.
+fn Path.origin(self) -> Origin? {
+  for_turn = if @legs.last()?.course is some(:drive(route)) { turns.cost_after(route) } else { 0 }
+  Origin { place: try @end, cost: @cost + for_turn, debt: @slips.debt }
+}
 
-  seen = @nearby.first_where(near => near.place == place) else panic("a path ends near its point")
-  nearest = @nearby.min_by(near => near.meters) else panic("a path ends near its point")
-  geo.centimeters(seen.meters - nearest.meters)
+// Returns the path with one more leg, from `start` to the point. Costs count from `least_cost`.
+fn Path.followed_by(
+  self,
+  arrival: Arrival,
+  start: Moment,
+  point: Sighting,
+  least_cost: Int,
+) -> Path {
+  Arrival { route, slip, cost, .. } = arrival
+  leg = Leg { start, end: point.time, course: :drive(route), slip }
+  Path {
+    legs: @legs + [Frozen.of(leg)],
+    end: route.end(),
+    cost: cost - least_cost,
+    slips: @slips.after(route, slip, point.nearby),
+  }
+}
+
+// Puts the likeliest path first. The debt that they all share is forgiven, so a turn pays only what
+// some other path has avoided.
+fn ranked(take paths: List<Path>) -> List<Path> {
+  shared_debt = paths.map(path => path.slips.debt).min() else return []
+  for edit path in paths { path.slips.debt -= shared_debt }
+  paths.sort_by(path => path.cost + path.slips.debt)
+  paths
 }

@@ -9,17 +9,17 @@ import ./links { Link, Place }
 import ./routes { Route, is_connected }
 import ./slips
 import ./street_map { StreetMap }
+import ./turns
 
-// Without this cost, noise near a junction would be explained by turning back and forth.
-const u_turn_cost = 150_00
+// Where a path ends, with the cost of having reached there and the debt that a turn would pay.
+pub data Origin { place: Place, cost: Size, debt: Size = 0 }
 
-// An origin with the cost of having reached it, or a target with the cost of ending there. A route
-// that begins by turning around pays its origin's `debt` too, since it could have turned sooner.
-pub data CostedPlace { place: Place, cost: Size, debt: Size = 0 }
+// Where a route may end, with the cost of ending there.
+pub data Target { place: Place, cost: Size }
 
 pub data Query {
-  origins: List<CostedPlace>,
-  targets: List<CostedPlace>,
+  origins: List<Origin>,
+  targets: List<Target>,
   center: Position,  // Every target is within `radius` meters of this.
   radius: F64,
   max_length: Size,
@@ -40,7 +40,7 @@ fn Arrival.target(self) -> (Int, Int) { (@route.end().link.id(), @route.end_offs
 type Visit { link: Link, previous: Size?, origin: Size, length: Int, cost: Int }
 
 // Each visit is its origin's own link, or carries on from where an earlier visit ended.
-spec fn lead_from(visits: [Visit], origins: [CostedPlace]) -> Bool {
+spec fn lead_from(visits: [Visit], origins: [Origin]) -> Bool {
   every number, visit in visits {
     visit.origin < origins.size
       and if visit.previous is some(previous) {
@@ -53,7 +53,7 @@ spec fn lead_from(visits: [Visit], origins: [CostedPlace]) -> Bool {
   }
 }
 
-spec fn leaves_from(arrival: Arrival, origins: [CostedPlace]) -> Bool {
+spec fn leaves_from(arrival: Arrival, origins: [Origin]) -> Bool {
   arrival.origin < origins.size and arrival.route.start() == origins[arrival.origin].place
 }
 
@@ -112,18 +112,18 @@ fn Visit.is_as_good_as(self, other: Visit) -> Bool {
 }
 
 fn Visit.followed_by(self, link: Link, own_number: Size, debt: Size) -> Visit {
-  turn_cost = u_turn_cost + if @previous is none { debt } else { 0 }
+  turn_cost = turns.cost(@link, link, debt: if @previous is none { debt } else { 0 })
   Visit {
     link,
     previous: own_number,
     origin: @origin,
     length: @length + @link.length(),
-    cost: @cost + @link.length() + if link.is_reverse_of(@link) { turn_cost } else { 0 },
+    cost: @cost + @link.length() + turn_cost,
   }
 }
 
 // Returns the arrival at a target that's on a visit's link, if it's in reach.
-fn Query.arrival_by(self, visits: [Visit], number: Size, target: CostedPlace) -> Arrival? {
+fn Query.arrival_by(self, visits: [Visit], number: Size, target: Target) -> Arrival? {
   proved require lead_from(visits, @origins) and target.place.link == visits[number].link
   claim if result is some(arrival) { leaves_from(arrival, @origins) }
 

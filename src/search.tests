@@ -1,8 +1,8 @@
 import ./towns { Traffic, at, grid, link_name, place, route_name }
 
-fn query_for(map: StreetMap, origins: List<CostedPlace>, center: Position, meters: Int) -> Query {
+fn query_for(map: StreetMap, origins: List<Origin>, center: Position, meters: Int) -> Query {
   targets = map.places_near(center, 60.0).map(near => {
-    CostedPlace { place: near.place, cost: geo.centimeters(near.meters * 3.0) }
+    Target { place: near.place, cost: geo.centimeters(near.meters * 3.0) }
   })
 
   Query {
@@ -17,7 +17,7 @@ fn query_for(map: StreetMap, origins: List<CostedPlace>, center: Position, meter
 }
 
 fn best_route(map: StreetMap, from: Place, to: Position, meters: Int) -> Text? {
-  query = query_for(map, [CostedPlace { place: from, cost: 0 }], to, meters)
+  query = query_for(map, [Origin { place: from, cost: 0 }], to, meters)
   route_name(map, (try best_arrivals(map, query).first()).route)
 }
 
@@ -35,7 +35,7 @@ test "a bus that seems to slip back a little stays where it is" {
   from = place(map, "e00", 130)
   [arrival, ..] = best_arrivals(
     map,
-    query_for(map, [CostedPlace { place: from, cost: 0 }], at(90, 0), 100),
+    query_for(map, [Origin { place: from, cost: 0 }], at(90, 0), 100),
   ) else panic("it arrives")
   expect arrival.route.links.size == 1 and arrival.route.end() == from
   expect best_route(map, from, at(70, 0), 100) is none
@@ -88,7 +88,7 @@ test "it finds what trying every route finds" (
   origins = starts.map(((which, along, cost, debt)) => {
     link = all_links[Int(which) % all_links.size]
     place = Place { link, offset: link.length() * along / 600 }
-    CostedPlace { place, cost: cost * 100, debt: debt * 20 }
+    Origin { place, cost: cost * 100, debt: debt * 20 }
   })
 
   var query = query_for(map, origins, at(goal.0, goal.1), 300 + reach)
@@ -96,13 +96,13 @@ test "it finds what trying every route finds" (
     query.radius += 71.0
     query.targets += query.targets.map(target => {
       offset = max(target.place.offset - 70_00, 0)
-      CostedPlace { place: Place { ..target.place, offset }, cost: target.cost + 90_00 }
+      Target { place: Place { ..target.place, offset }, cost: target.cost + 90_00 }
     })
   }
 
   var expected = Map<(Int, Int), Int>(), max_cost = Int.max_value()
   for origin in origins {
-    CostedPlace { place, cost, debt } = origin
+    Origin { place, cost, debt } = origin
     try_every_route(edit expected, edit max_cost, query, all_links, place, 0, cost, debt)
   }
 
