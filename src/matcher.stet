@@ -162,13 +162,14 @@ pub fn Matcher.add(edit self, map: StreetMap, noise: Noise, point: Sighting) {
   @latest = point.time
 }
 
-// Returns where the bus is, if there's only one path and all of it has been committed.
-pub fn Matcher.settled_place(self) -> Place? {
-  if @paths.size == 1 and @paths[0].legs.is_empty() { @paths[0].end } else { none }
-}
+// Where a bus's only path ends, and the slack that it has there.
+pub data Tip { place: Place, slack: Size }
 
-// The slack of the cheapest path.
-pub fn Matcher.slack(self) -> Size { @paths[0].slips.slack }
+// Returns the path's tip, if there's only one path and all of it has been committed.
+pub fn Matcher.settled_tip(self) -> Tip? {
+  if @paths.size > 1 or not @paths[0].legs.is_empty() { return none }
+  Tip { place: try @paths[0].end, slack: @paths[0].slips.slack }
+}
 
 // Returns the legs of the cheapest path that aren't committed yet. The first is the next to be.
 pub fn Matcher.pending(self) -> [Frozen<Leg>] { @paths[0].legs }
@@ -190,15 +191,18 @@ pub fn Matcher.retain_rivals(edit self, passes: pure fn([Frozen<Leg>]) -> Bool) 
 }
 
 // Moves a settled bus along its link, with no search.
-pub fn Matcher.coast(edit self, held_from: Moment, time: Moment, to: Place, slack: Size) {
+pub fn Matcher.coast(edit self, held_from: Moment, time: Moment, to: Tip) {
   require time > @latest
-  require @settled_place() is some(from) and from.link == to.link and from.offset <= to.offset
+  require @settled_tip() is some(from)
+    and from.place.link == to.place.link
+    and from.place.offset <= to.place.offset
   claim @latest == time
 
-  from = @settled_place() else panic("the bus is settled")
-  course: Course = :drive(Route([to.link], from.offset, to.offset))
+  from = @settled_tip() else panic("the bus is settled")
+  course: Course = :drive(Route([to.place.link], from.place.offset, to.place.offset))
   leg = Leg { start: @latest, end: time, course, held_from }
-  @paths = [Path { legs: [Frozen.of(leg)], end: to, cost: 0, slips: Slips { slack } }]
+  slips = Slips { slack: to.slack }
+  @paths = [Path { legs: [Frozen.of(leg)], end: to.place, cost: 0, slips }]
   @latest = time
 }
 

@@ -1,7 +1,6 @@
 // Decides which points can be thinned. A run of points in the middle of a lone street becomes one
 // stretch. The run's last point is kept, so the bus still enters and leaves at the same times.
-import ./links { Place }
-import ./matcher
+import ./matcher { Tip }
 import ./setup { Setup }
 import ./slips
 import ./street_map { Nearby }
@@ -27,9 +26,6 @@ pub fn Policy.should_thin(self, load: Load) -> Bool {
     :off => false
   }
 }
-
-// Where a bus's only path ends, and the slack that it has there.
-pub data Tip { place: Place, slack: Size }
 
 // Returns where a bus that was at `tip` is now, if a search could only find it on the same link.
 pub fn further_on(setup: Setup, tip: Tip, elapsed: Duration, nearby: [Nearby]) -> Tip? {

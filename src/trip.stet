@@ -2,13 +2,13 @@
 import ./events { Break, CloseReason, ClosedTrip, Event, covers }
 import ./halts { touches_halt }
 import ./joining { Joiner }
-import ./matcher { Leg, Matcher, Sighting }
+import ./matcher { Leg, Matcher, Sighting, Tip }
 import ./points { Point }
 import ./rests { Finding, Trail }
 import ./setup { Setup }
 import ./stays { Stays }
 import ./stretches { Rest, Stretch }
-import ./thinning { Tip }
+import ./thinning
 
 // The last of a run of points on an unambiguous road, which stands in for them all.
 type Held { time: Moment, tip: Tip, first_time: Moment }
@@ -125,13 +125,13 @@ pub fn Trip.add(edit self, setup: Setup, point: Point, may_thin: Bool, edit even
 }
 
 fn Trip.unambiguous_tip(self, setup: Setup, point: Sighting) -> Tip? {
-  from = @held?.tip else Tip { place: try @matcher.settled_place(), slack: @matcher.slack() }
+  from = @held?.tip else try @matcher.settled_tip()
   thinning.further_on(setup, from, point.time - @latest(), point.nearby)
 }
 
 fn Trip.release_held(edit self) {
   held = @held.take() else return
-  @matcher.coast(held.first_time, held.time, held.tip.place, held.tip.slack)
+  @matcher.coast(held.first_time, held.time, held.tip)
 }
 
 // Commits the legs whose path and rest are both decided, or that ended by `deadline`, which is by
