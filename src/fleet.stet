@@ -6,19 +6,11 @@ import ./events { Event }
 import ./feed { Entry }
 import ./feed_clock { FeedClock }
 import ./setup { Setup }
+import ./sweeps { Sweeps }
 import ./tracker { Report, Tracker }
 import ./travel_times { TravelTimes }
 
 const lane_count = 32
-
-// How often, by the feed's clock and in real time, it looks for what has waited too long.
-const sweep_interval = 5s
-
-// If many buses' clocks disagree, the feed's time jumps back every few lines. A sweep visits every
-// open trip, so those that follow it back have a budget of visits, which each line adds to. It
-// starts full, at a fraction of a second's work.
-const visits_per_line = 1
-const max_spare_visits = 15_000_000
 
 // An event, after the number of the line that caused it.
 type NumberedEvent = (Size, Event)
@@ -33,9 +25,7 @@ pub type Fleet {
   drives: Drives = Drives.new(),
   travel_times: TravelTimes,
   lines_read: Size = 0,
-  last_sweep: Moment = Moment.epoch(),
-  since_sweep: Duration = 0s,  // in real time
-  spare_visits: Int = max_spare_visits,
+  sweeps: Sweeps = Sweeps.new(),
   rejections: List<NumberedEvent> = [],
 }
 
@@ -57,7 +47,7 @@ pub fn Fleet.add(
   var events = List<Event>()
   for entry in take entries {
     @lines_read += 1
-    @spare_visits = min(@spare_visits + visits_per_line, max_spare_visits)
+    @sweeps.count_line()
     match take entry {
       :point(vehicle, point) => {
         @clock.hear(vehicle, point.time)
@@ -80,7 +70,7 @@ pub fn Fleet.add(
 pub fn Fleet.tick(edit self, setup: Setup) -> List<Event> {
   var events = List<Event>()
   @clock.tick()
-  @since_sweep += 1s
+  @sweeps.tick()
   @sweep_if_due(setup, edit events)
   events
 }
@@ -95,22 +85,23 @@ pub fn Fleet.finish(take self, setup: Setup) -> List<Event> {
 
 fn Fleet.sweep_if_due(edit self, setup: Setup, edit events: List<Event>) {
   now = @clock.now() else return
+  reason = @sweeps.reason_at(now, setup.silence) else return
+  @sweeps.record(reason, now, open_trips: @lanes.sum(lane => lane.tracker.open_trips()))
+  @apply_limits(setup, edit events)
+  @publish_due_rows(setup, now, edit events)
+}
 
-  // The feed's time wavers, but if it has gone back a long way the sweeps have to follow it.
-  if now < @last_sweep + sweep_interval and @since_sweep <= sweep_interval {
-    if now >= @last_sweep - setup.silence or @spare_visits < 0 { return }
-    @spare_visits -= @lanes.sum(lane => lane.tracker.open_trips())
-  }
-
-  @last_sweep = now
-  @since_sweep = 0s
+// Commits what has waited too long, and closes the trips that have been silent too long.
+fn Fleet.apply_limits(edit self, setup: Setup, edit events: List<Event>) {
   reading = @clock.read()
   @run_lanes(
     setup,
     edit events,
     (edit tracker, edit found) => tracker.sweep(setup, reading, edit found),
   )
+}
 
+fn Fleet.publish_due_rows(edit self, setup: Setup, now: Moment, edit events: List<Event>) {
   // The point that shows a bus to have left a street can follow a silence, and then has its wait.
   due = now - setup.silence - setup.wait
   @drives.settle(due, edit @travel_times, (vehicle, deadline) => {

@@ -254,10 +254,10 @@ test "a late fleet gets the same lines once the sweeps that follow its time back
   setup = setup_for(grid([]))
   entries = two_operators(each(301, 360, 3600))
   var free = Fleet(setup), rationed = Fleet(setup)
-  rationed.spare_visits = 0
+  rationed.sweeps = Sweeps(spare_visits: 0)
   expected = free.add(setup, entries)
   events = rationed.add(setup, entries)
-  expect free.spare_visits < max_spare_visits - 1000  // So the other did run short.
+  expect free.sweeps.spare_visits < sweeps.max_spare_visits - 1000  // So the other did run short.
   expect events.count(event => event is :trip_closed(_)) >= 60
   expect outline(setup.map, events).sorted() == outline(setup.map, expected).sorted()
 }
@@ -265,7 +265,7 @@ test "a late fleet gets the same lines once the sweeps that follow its time back
 test "when sweeps are rationed, they still follow the time back after three wrong dates" {
   setup = setup_for(grid([]))
   var fleet = Fleet(setup)
-  fleet.spare_visits = -5
+  fleet.sweeps = Sweeps(spare_visits: -5)
   wrong = ["x", "y", "z"].map(bus => at(bus, 86_400, 100))
   others = List.filled_by(120, i => at(["a", "b", "c"][i % 3], 60 + i / 3 * 10, 100))
   events = outline(setup.map, fleet.add(setup, wrong[..] + others[..3] + along_e10 + others[3..]))
