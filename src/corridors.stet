@@ -1,6 +1,7 @@
 // The runs of streets that are timed as a whole.
 import ./links { Link }
 import ./routes { is_connected }
+import ./speeds
 import ./stretches { Seconds }
 
 pub type FreeSpeed = Int where 1 <= it <= 130  // km/h
@@ -26,10 +27,9 @@ pub fn Corridor.extend(edit self, link: Link, speed: FreeSpeed?) {
   if edit @free_time is some(time) and speed is some(it) { time += time_at(link, it) }
 }
 
-// 1 cm/ms is 36 km/h.
 fn time_at(link: Link, speed: FreeSpeed) -> Seconds {
-  // It's rounded half up to a millisecond.
+  // It's rounded half up to a millisecond. 1 cm/ms is 36 km/h, which isn't taken from the code.
   claim -speed < (result.units * speed - link.length() * 36) * 2 <= speed
 
-  Seconds.units(link.length() * 36).div(speed, :half_up)
+  speeds.time_for(link.length(), speed)
 }

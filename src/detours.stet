@@ -2,6 +2,7 @@
 // mid-street makes such a path.
 import ./geo
 import ./links { Place }
+import ./speeds
 import ./street_map { StreetMap }
 import ./stretches { Stretch }
 
@@ -54,9 +55,9 @@ fn Passage.is_unlikely_with(self, map: StreetMap, next: Passage) -> Bool {
   next.end <= @pair_deadline() and pair.is_unlikely(map)
 }
 
-// It's faster than 50 km/h, and over 1.5 times as long as the straight line. 1 cm/ms is 36 km/h.
+// It's faster than 50 km/h, and over 1.5 times as long as the straight line.
 fn Passage.is_unlikely(self, map: StreetMap) -> Bool {
-  if @length * 36 <= (@end - @start).ms() * 50 { return false }
+  if not speeds.is_above(@length, (@end - @start).ms(), km_per_hour: 50) { return false }
 
   straight = geo.meters_between(map.position_of(@from), map.position_of(@to))
   @length * 2 > geo.centimeters(straight) * 3

@@ -4,11 +4,11 @@ import ./corridors { Corridor }
 import ./events { Break, ClosedTrip, CorridorTime, Event, Rejection, TravelTime }
 import ./links { Direction }
 import ./setup { Setup }
+import ./speeds { Speed }
 import ./street_map { StreetMap }
 import ./stretches { Seconds, Share, Stretch }
 
 type Meters = Decimal(2)
-type Speed = Decimal(1)
 
 type Line =
   | stretch(StretchLine)
@@ -128,7 +128,7 @@ fn travel_time_line(map: StreetMap, row: TravelTime) -> TravelTimeLine {
     buses: row.buses,
     total_seconds: row.total,
     mean_seconds: row.total.div(row.buses, :half_up),
-    km_per_hour: km_per_hour(row.link.length() * row.buses, row.total),
+    km_per_hour: speeds.mean(row.link.length() * row.buses, row.total),
     late: row.is_late,
   }
 }
@@ -157,7 +157,7 @@ fn corridor_time_line(corridor: Corridor, row: CorridorTime) -> CorridorTimeLine
     buses: runs.size,
     total_seconds: total,
     mean_seconds: total.div(runs.size, :half_up),
-    km_per_hour: km_per_hour(length * runs.size, total),
+    km_per_hour: speeds.mean(length * runs.size, total),
     median_seconds: percentile(runs, 50),
     p95_seconds: percentile(runs, 95),
     free_seconds: some(corridor.free_time),
@@ -183,9 +183,4 @@ fn percentile(runs: [Seconds], percent: Int) -> Seconds {
   claim is_percentile(result, runs, percent)
 
   runs[(runs.size * percent).ceil_div(100) - 1]
-}
-
-fn km_per_hour(centimeters: Int, time: Seconds) -> Speed? {
-  if time == 0 { return none }
-  Speed.from_ratio(centimeters * 36, time.units, :half_up)  // 1 cm/ms is 36 km/h.
 }
