@@ -13,16 +13,16 @@ type Witness { vehicle: Text, time: Moment, heard_at_tick: Size }
 type Heard { turn: Size, time: Moment }
 
 pub type FeedClock {
-  longest_wait: Duration,
+  silence: Duration,
   witnesses: List<Witness> = [],  // a bus at most once, and the most recent last
-  // each bus's points in its last `longest_wait`, in order
+  // each bus's points in its last `silence`, in order
   recent: Map<Text, Deque<Heard>> = Map(),
   turns: Size = 0,
   ticks: Size = 0,
 }
 
-// The clock needn't tell apart waits that are longer than `longest_wait`.
-pub fn FeedClock.new(longest_wait: Duration) -> FeedClock { FeedClock { longest_wait } }
+// The clock needn't tell apart waits that are longer than `silence`, which closes the trip.
+pub fn FeedClock.new(silence: Duration) -> FeedClock { FeedClock { silence } }
 
 pub fn FeedClock.hear(edit self, vehicle: Str, time: Moment) {
   // Many feeds repeat a parked bus's last point for hours, which says nothing about the time.
@@ -30,7 +30,7 @@ pub fn FeedClock.hear(edit self, vehicle: Str, time: Moment) {
   if recent.last()?.time == time { return }
 
   @turns += 1
-  while recent.first() is some(first) and first.time < time - @longest_wait { recent.pop_front() }
+  while recent.first() is some(first) and first.time < time - @silence { recent.pop_front() }
   while recent.last() is some(last) and last.time >= time { recent.pop_back() }
   recent.push_back(Heard { turn: @turns, time })
 

@@ -45,7 +45,7 @@ fn Model.open_time(self, stop: Stop, from: Moment, to: Moment) -> Duration {
   max(min(to, closes) - max(from, opens), 0s)
 }
 
-fn Model.has_stayed(self, from: Stop, to: Stop) -> Bool {
+fn Model.hardly_moved(self, from: Stop, to: Stop) -> Bool {
   moved = to.driven - from.driven + (to.slip - from.slip).abs()
   seconds = (to.time - from.time).float_seconds()
   seconds >= 60.0 and moved <= min(seconds, 80.0) + @leeway
@@ -62,7 +62,7 @@ pub fn Model.rests(self, stops: [Stop], at: Size) -> (Duration, Duration) {
 
 fn Model.rest_at(self, stops: [Stop], at: Size, from: Moment, to: Moment) -> Duration {
   is_resting = stops[..at + 1].any(a => stops[at..].any(b => {
-    @has_stayed(a, b) and @open_time(a, from, to) > 0s and @open_time(b, from, to) > 0s
+    @hardly_moved(a, b) and @open_time(a, from, to) > 0s and @open_time(b, from, to) > 0s
   }))
 
   if is_resting { @open_time(stops[at], from, to) } else { 0s }

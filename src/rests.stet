@@ -3,7 +3,7 @@
 part proofs/rests
 
 import ./geo
-import ./halts { distance, halt_stands, is_halt, touches_halt }
+import ./rest_spec { distance, rest_stands, is_rest, touches_rest }
 import ./layovers { Schedule }
 import ./links { Place }
 import ./matcher { Leg, Noise, is_chain }
@@ -23,7 +23,7 @@ fn max_drift(noise: Noise) -> Int { geo.centimeters(noise * 4.0) }
 // A point on a bus's path. Its `place` is `slip` behind the path's end, which never moves back.
 type Fix { time: Moment, place: Place, driven: Size, slip: Size }
 
-fn has_stayed(from: Fix, to: Fix, drift: Int) -> Bool {
+fn hardly_moved(from: Fix, to: Fix, drift: Int) -> Bool {
   // A bus that has turned around seems to slip backward until its path catches up, so that counts.
   moved = to.driven - from.driven + (to.slip - from.slip).abs()
   elapsed = to.time - from.time
@@ -36,7 +36,7 @@ fn is_resting(fixes: [Fix], at: Size, drift: Int, is_in_reach: fn(Place) -> Bool
 
   // Looking up the schedule costs the most, so it comes last.
   fixes[..at + 1].any(from => fixes[at..].any(to => {
-    has_stayed(from, to, drift) and is_in_reach(from.place) and is_in_reach(to.place)
+    hardly_moved(from, to, drift) and is_in_reach(from.place) and is_in_reach(to.place)
   }))
 }
 
@@ -83,7 +83,7 @@ pub data Finding { rest: Rest? = none, is_final: Bool = true }
 pub fn Trail.find_rest(self, setup: Setup, vehicle: Str, legs: [Frozen<Leg>]) -> Finding {
   require not legs.is_empty()
   claim if result.rest is not none and is_chain(@history + legs) {
-    touches_halt(@history + legs, @history.size)
+    touches_rest(@history + legs, @history.size)
   }
 
   leg = legs[0]
@@ -131,16 +131,16 @@ pub fn Trail.find_rest(self, setup: Setup, vehicle: Str, legs: [Frozen<Leg>]) ->
   }
 
   prove if is_joined and finding.rest is not none {
-    touches_halt(@history + legs, @history.size)
+    touches_rest(@history + legs, @history.size)
   } by {
     path = @history + legs[..traced]
-    halt_is_on_path(
+    rest_is_on_path(
       fixes,
       path,
       if is_slow_around(fixes, first) { first } else { first + 1 },
       @history.size,
     )
-    halt_stands(path, @history + legs, @history.size)
+    rest_stands(path, @history + legs, @history.size)
   }
 
   finding

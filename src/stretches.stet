@@ -50,7 +50,7 @@ pub fn Stretch.new(
   pieces = route.pieces()
   lengths = pieces.map(piece => piece.length())
   elapsed = end.ms() - start.ms()
-  layover = layover_ms(rest?.length else 0s, elapsed, lengths.sum())
+  layover = ms_to_leave_out(rest?.length else 0s, elapsed, lengths.sum())
   driving = divide(elapsed - layover, lengths)
 
   var shares = List<Share>()
@@ -88,7 +88,7 @@ pub fn Stretch.join(edit self, next: Stretch) {
   @end = next.end
 }
 
-fn layover_ms(scheduled: Duration, elapsed_ms: Size, length: Size) -> Int {
+fn ms_to_leave_out(scheduled: Duration, elapsed_ms: Size, length: Size) -> Int {
   min(scheduled.ms(), spare_ms(elapsed_ms, length))
 }
 

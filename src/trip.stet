@@ -1,6 +1,6 @@
 // One bus's run of points, with no long silence between any two.
 import ./events { Break, CloseReason, ClosedTrip, Event, covers }
-import ./halts { touches_halt }
+import ./rest_spec { touches_rest }
 import ./joining { Joiner }
 import ./matcher { Leg, Matcher, Sighting, Tip }
 import ./points { Point }
@@ -30,7 +30,7 @@ pub type Trip {
   claim @start
     == if @joiner.taken.size == 0 { @matcher.committed.time } else { @matcher.history[0].start }
 
-  // Whichever path is printed in the end, a stretch only has a layover if it touches a halt on it.
+  // Whichever path is printed in the end, a stretch only has a layover if it touches a rest on it.
   claim every path in @matcher.paths { bears_out(@matcher.history + path.legs, @joiner.taken) }
   claim @trail.history == @matcher.history
 
@@ -61,10 +61,10 @@ spec fn has_layover(event: Event) -> Bool {
   event is :stretch(_, stretch) and stretch.shares.sum(share => share.layover.units) > 0
 }
 
-// Each layover that was reported touches a halt on this path, which starts with the trip.
+// Each layover that was reported touches a rest on this path, which starts with the trip.
 spec fn bears_out(path: [Frozen<Leg>], reported: [Event]) -> Bool {
   every i, event in reported {
-    if has_layover(event) { touches_halt(path, i) }
+    if has_layover(event) { touches_rest(path, i) }
   }
 }
 
@@ -179,7 +179,7 @@ fn Trip.commit_next(edit self, setup: Setup, deadline: Moment, edit events: List
 
   // The prover finds this by itself, but it's the reason that the new layover is borne out.
   prove every path in @matcher.paths {
-    finding.rest is none or touches_halt(@matcher.history + path.legs, @joiner.taken.size)
+    finding.rest is none or touches_rest(@matcher.history + path.legs, @joiner.taken.size)
   }
 
   @trail.add(setup.schedule, leg)
@@ -196,7 +196,7 @@ fn Trip.decide_rest(edit self, setup: Setup, deadline: Moment) -> Finding? {
   claim result is not none or @matcher.pending()[0].end > deadline
   claim every path in @matcher.paths {
     if result?.rest is not none and path.legs.first() == @matcher.pending()[0] {
-      touches_halt(@matcher.history + path.legs, @joiner.taken.size)
+      touches_rest(@matcher.history + path.legs, @joiner.taken.size)
     }
   }
 

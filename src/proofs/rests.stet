@@ -1,4 +1,4 @@
-// Shows that a rest which is found among the fixes is a halt on the path that they trace.
+// Shows that a rest which is found among the fixes is one on the path that they trace.
 part of rests
 
 // The fixes are the last points of the path, with their own times and the distances between them.
@@ -36,18 +36,18 @@ spec fn is_slow_around(fixes: [Fix], at: Int) -> Bool {
   }
 }
 
-proof fn halt_is_on_path(fixes: [Fix], path: [Frozen<Leg>], at: Int, leg: Int) {
+proof fn rest_is_on_path(fixes: [Fix], path: [Frozen<Leg>], at: Int, leg: Int) {
   require traces(fixes, path), is_slow_around(fixes, at)
 
   spec first = path.size + 1 - fixes.size
 
   require leg <= first + at <= leg + 1
 
-  claim touches_halt(path, leg)
+  claim touches_rest(path, leg)
 
   prove every from in 0..fixes.size {
     every to in from..fixes.size {
-      if from <= at <= to and is_slow(fixes[from], fixes[to]) { touches_halt(path, leg) }
+      if from <= at <= to and is_slow(fixes[from], fixes[to]) { touches_rest(path, leg) }
     }
   } by {
     distances_add_up(fixes, path, from, to)

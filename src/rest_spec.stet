@@ -7,7 +7,7 @@ pub spec fn distance(leg: Leg) -> Int {
 }
 
 // The legs have no break, take a minute or more, and cover no more than 1 m a second.
-pub spec fn is_halt(legs: [Frozen<Leg>]) -> Bool {
+pub spec fn is_rest(legs: [Frozen<Leg>]) -> Bool {
   if legs.size == 0 { return false }
 
   elapsed = legs[legs.size - 1].end - legs[0].start
@@ -16,14 +16,14 @@ pub spec fn is_halt(legs: [Frozen<Leg>]) -> Bool {
     and every leg in legs { leg.course is :drive(_) }
 }
 
-// One of the two points of `path[at]` is in a halt, which may begin or end with that point.
-pub spec fn touches_halt(path: [Frozen<Leg>], at: Int) -> Bool {
+// One of the two points of `path[at]` is in a rest, which may begin or end with that point.
+pub spec fn touches_rest(path: [Frozen<Leg>], at: Int) -> Bool {
   any from in 0..path.size {
-    any to in from..path.size + 1 { from <= at + 1 and at <= to and is_halt(path[from..to]) }
+    any to in from..path.size + 1 { from <= at + 1 and at <= to and is_rest(path[from..to]) }
   }
 }
 
-// No later leg can take a halt back.
-pub proof fn halt_stands(path: [Frozen<Leg>], longer: [Frozen<Leg>], at: Int) {
-  claim if path.is_prefix_of(longer) and touches_halt(path, at) { touches_halt(longer, at) }
+// No later leg can take a rest back.
+pub proof fn rest_stands(path: [Frozen<Leg>], longer: [Frozen<Leg>], at: Int) {
+  claim if path.is_prefix_of(longer) and touches_rest(path, at) { touches_rest(longer, at) }
 }
