@@ -319,6 +319,10 @@ fn Path.followed_by(
 // Puts the likeliest path first. The debt that they all share is forgiven, so a turn pays only what
 // some other path has avoided.
 fn ranked(take paths: List<Path>) -> List<Path> {
+  claim every path in result {
+    any given in old paths { given.legs == path.legs and given.end == path.end }
+  }
+
   shared_debt = paths.map(path => path.slips.debt).min() else return []
   for edit path in paths { path.slips.debt -= shared_debt }
   paths.sort_by(path => path.cost + path.slips.debt)

@@ -3,21 +3,23 @@
 import ./stretches { Seconds }
 
 // What a row keeps of the times that count toward it.
-pub trait Figures { add(edit self, seconds: Seconds) }
+pub trait Figures {
+  empty() -> Self
+  add(edit self, seconds: Seconds)
+}
 
 pub data Tally<F> { figures: F, is_late: Bool, undecided: Size = 0 }
 
 // One kind of row, by what each is about.
 pub type Tallies<K: Key + Copy + Owned, F: Figures + Copy + Owned> {
-  blank: F,
   pub readonly rows: Map<K, Tally<F>>,
 }
 
-pub fn Tallies.new(take blank: F) -> Tallies<K, F> { Tallies { blank, rows: Map() } }
+pub fn Tallies.new() -> Tallies<K, F> { Tallies { rows: Map() } }
 
 // Makes a row wait for one more time. A row's first time decides whether it's late.
 pub fn Tallies.hold(edit self, key: K, is_late: Bool) {
-  @rows.get_or_insert_by(key, () => Tally { figures: @blank, is_late }).undecided += 1
+  @rows.get_or_insert_by(key, () => Tally { figures: F.empty(), is_late }).undecided += 1
 }
 
 // Ends the wait for a time that was held.
@@ -29,6 +31,9 @@ pub fn Tallies.decide(edit self, key: K, seconds: Seconds, is_timed: Bool) {
 
 // Removes and returns the rows that wait for nothing, in the given order.
 pub fn Tallies.take_decided(edit self, order: fn(K) -> Int) -> List<(K, Tally<F>)> {
+  claim every row in result { identical((old @rows).get(row.0), some(row.1)) }
+  claim every key, tally in @rows { identical((old @rows).get(key), some(tally)) }
+
   var decided = List<(K, Tally<F>)>()
   for key, tally in take replace(edit @rows, Map()) {
     if tally.undecided > 0 { @rows[key] = tally } else { decided.push((key, tally)) }

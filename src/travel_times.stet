@@ -10,6 +10,8 @@ type Totals { buses: Size = 0, seconds: Seconds = 0 }
 type RunTimes { runs: List<Seconds> = [] }
 
 Totals is Figures {
+  fn empty() -> Totals { Totals {} }
+
   fn add(edit self, seconds: Seconds) {
     @buses += 1
     @seconds += seconds
@@ -17,17 +19,17 @@ Totals is Figures {
 }
 
 RunTimes is Figures {
+  fn empty() -> RunTimes { RunTimes {} }
   fn add(edit self, seconds: Seconds) { @runs.push(seconds) }
 }
 
-type Period { streets: Tallies<Link, Totals>, corridors: Tallies<Size, RunTimes> }
+type Period {
+  streets: Tallies<Link, Totals> = Tallies.new(),
+  corridors: Tallies<Size, RunTimes> = Tallies.new(),
+}
   claim every link, tally in @streets.rows {
     is_believable(link, tally.figures.buses, tally.figures.seconds)
   }
-
-fn Period.new() -> Period {
-  Period { streets: Tallies(Totals {}), corridors: Tallies(RunTimes {}) }
-}
 
 // The buses' mean time is at most 20 minutes, or else at most 7.2 ms a centimeter, which is 5 km/h.
 pub spec fn is_believable(link: Link, buses: Int, total: Seconds) -> Bool {
@@ -66,7 +68,7 @@ pub fn TravelTimes.hold(
 
   period_end = left_at.round_down(@period) + @period
   is_late = period_end <= @on_time_after
-  edit period = @periods.get_or_insert_by(period_end, () => Period.new())
+  edit period = @periods.get_or_insert(period_end, Period {})
   period.streets.hold(link, is_late)
   for run in runs { period.corridors.hold(run.corridor, is_late) }
   Timing { link, seconds, runs, period_end }
