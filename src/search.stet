@@ -92,6 +92,7 @@ pub fn best_arrivals(map: StreetMap, query: Query) -> List<Arrival> {
     left = query.least_distance_left(map.junctions[visit.link.end()])
     if visit.length + visit.link.length() + left > query.max_length { continue }
     for link in map.links_after(visit.link) {
+      // Each new visit carries on from this one, which is why a route is connected.
       invariant lead_from(visits, query.origins)
       invariant number < visits.size and visits[number] == visit
 

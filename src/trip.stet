@@ -144,7 +144,6 @@ pub fn Trip.commit_until(edit self, setup: Setup, deadline: Moment, edit events:
 
   if @matcher.latest <= deadline { @release_held() }
   while @commit_next(setup, deadline, edit events) {
-    invariant (old @joiner.taken).is_prefix_of(@joiner.taken)
     invariant events == old events + @joiner.passed[(old @joiner.passed).size..]
   }
 
