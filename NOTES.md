@@ -43,8 +43,7 @@
   But a trip's only point doesn't shut out one that's more than `--silence` earlier.
 - A point is rejected if it's dated before 1970, or over 10 minutes after the machine's clock.
 - The feed's time is the median of the last five buses to report, and runs on in real time when they
-  fall silent. If three of those five are ahead, periods are published early, and other buses' rows
-  are `late`.
+  fall silent. If three of those five are ahead, periods are published early.
 - Those five buses measure a wait by their own clocks, so late buses and wrong clocks cut it short
   by no more than the time between two of their points. But three that are newly heard, and are
   ahead, look like a gap in a recording, which can close trips once.
@@ -72,9 +71,6 @@
   recording, where the next point is at hand. A point that was thinned counts as a point.
 
 ### Travel times
-- A street counts toward travel times only if the bus drove all of it, in one trip, with no break.
-  A bus that never leaves its first road is never timed.
-- A drive belongs to the period in which the bus left the street.
 - A halt at a turn belongs to the drive in.
 - A stretch belongs to the stay of its first point, so the one in which a bus pulls away can still
   close a loop. A loop ends the runs of corridors that the bus had begun.
